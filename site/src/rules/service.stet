@@ -1,0 +1,71 @@
+// A member's record of service: when they were hired, and when they were away.
+import json { Json }
+import ./calendar { Day, cut_day, opening_day }
+
+pub table Reason | label: Str             | is_protected: Bool {
+  personal       | "Personal leave"       | false
+  layoff         | "Layoff"               | false
+  resigned       | "Resigned and rehired" | false
+  parental       | "Parental leave"       | true
+  medical        | "Medical leave"        | true
+  military       | "Military leave"       | true
+}
+
+// `first` and `last` are both days away.
+pub data Break { reason: Reason, first: Day, last: Day }
+
+pub fn Break.length(self) -> Int { @last - @first + 1 }
+
+// Two breaks for one reason need a day between them. Otherwise a long leave could be entered in
+// pieces, and each piece would earn its own allowance.
+fn Break.is_clear_before(self, later: Break) -> Bool {
+  @last + (if @reason == later.reason { 1 } else { 0 }) < later.first
+}
+
+pub type Service { pub readonly hired: Day, pub readonly breaks: List<Break> }
+  claim opening_day <= @hired < cut_day
+  claim every away in @breaks { @hired < away.first <= away.last < cut_day }
+  // The breaks are in order, and no day is in two of them.
+  // allow(slow-guard): a working life has a handful of breaks.
+  claim every later in 0..@breaks.size {
+    every earlier in 0..later { @breaks[earlier].is_clear_before(@breaks[later]) }
+  }
+
+pub Service is Json
+
+pub type Mistake =
+  | hired_before_opening
+  | hired_after_cut
+  | ends_before_start
+  | starts_before_hire(Break)
+  | ends_after_cut
+  | overlaps(Break, Break)
+
+// The breaks may be in any order.
+pub fn Service.new(hired: Day, take breaks: List<Break>) -> Service {
+  claim if succeeds {
+    result.hired == hired and is_permutation(result.breaks, old breaks)
+  }
+
+  if hired < opening_day { fail Mistake.hired_before_opening }
+  if hired >= cut_day { fail Mistake.hired_after_cut }
+  breaks.sort_by(away => away.first)
+  for away in breaks {
+    if away.last < away.first { fail Mistake.ends_before_start }
+    if away.first <= hired { fail Mistake.starts_before_hire(away) }
+    if away.last >= cut_day { fail Mistake.ends_after_cut }
+  }
+
+  for at, later in breaks {
+    if breaks[..at].first_where(away => not away.is_clear_before(later)) is some(earlier) {
+      fail Mistake.overlaps(earlier, later)
+    }
+  }
+
+  Service { hired, breaks }
+}
+
+// Removing a break that isn't there changes nothing, so it's safe to do twice.
+pub fn Service.remove(edit self, away: Break) {
+  if @breaks.find(away) is some(at) { _ = @breaks.remove(at) }
+}
