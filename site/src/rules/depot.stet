@@ -1,0 +1,60 @@
+// Who holds which post, and who is senior to whom (article 3).
+import ./agreement { Terms }
+import ./calendar { Day }
+import ./jobs { Cents, Shift, Skill, Slot }
+
+// What a person would accept. The alternative is a layoff.
+pub data Limits { shifts: List<Shift>, lowest_pay: Cents = 0 }
+
+// Everyone draws a different `lot` on being hired, so it also says who they are.
+pub data Worker { name: Text, lot: Int, hired: Day, days: Int, skills: List<Skill>, limits: Limits }
+
+// More days come first, then the earlier hire date, and then the lower lot.
+pub fn Worker.outranks(self, other: Worker) -> Bool {
+  if @days != other.days { return @days > other.days }
+  if @hired != other.hired { return @hired < other.hired }
+  @lot < other.lot
+}
+
+// Of any two people exactly one is senior, and seniority never goes round in a circle.
+pub proof fn seniority_is_an_order(a: Worker, b: Worker, c: Worker) {
+  claim if a.lot != b.lot { a.outranks(b) != b.outranks(a) }
+  claim if a.outranks(b) and b.outranks(c) { a.outranks(c) }
+  claim a.outranks(b) == ((-a.days, a.hired, a.lot) < (-b.days, b.hired, b.lot))
+}
+
+pub data Post { slot: Slot, holder: Worker? }
+
+// Whether one person holds both posts.
+pub fn share_a_holder(a: Post, b: Post) -> Bool {
+  a.holder is some(one) and b.holder is some(other) and one.lot == other.lot
+}
+
+// A post is known by its position in `posts`.
+pub type Depot { pub readonly posts: List<Post>, pub readonly terms: Terms }
+  // Nobody holds two posts.
+  claim every a in 0..@posts.size {
+    every b in 0..@posts.size { a == b or not share_a_holder(@posts[a], @posts[b]) }
+  }
+
+// Returns none if someone is in two of the posts.
+pub fn Depot.of(take posts: List<Post>, terms: Terms) -> Depot? {
+  for at, post in posts {
+    if posts[..at].any(other => share_a_holder(post, other)) { return none }
+  }
+
+  Depot { posts, terms }
+}
+
+// The holder of a post that's known to have one.
+pub fn Depot.holder(self, post: Size) -> Worker {
+  @posts[post].holder else panic("the post is vacant")
+}
+
+// Everyone, from the most senior to the most junior.
+pub fn Depot.seniority_list(self) -> List<Worker> {
+  claim is_permutation(result, @posts.filter_map(post => post.holder))
+  claim every at in 1..result.size { not result[at].outranks(result[at - 1]) }
+
+  @posts.filter_map(post => post.holder).sorted_by(it => (-it.days, it.hired, it.lot))
+}

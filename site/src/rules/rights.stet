@@ -1,0 +1,127 @@
+// Which posts are open to someone who has lost their own (article 4).
+import ./agreement { Terms }
+import ./depot { Depot, Post, Worker }
+import ./jobs { Job, Skill }
+
+// Why a post is closed to someone. Their own limits come last, so those are only given as the
+// reason when the agreement would allow the move.
+pub type Barrier =
+  | own_post
+  | unqualified(Skill)
+  | pays_more
+  | other_department
+  | senior_holder
+  | not_most_junior
+  | vacancy_first
+  | shift_refused
+  | pay_too_low
+
+// The two rules that no clause can change.
+pub spec fn is_fair(worker: Worker, post: Post) -> Bool {
+  is_qualified = every skill in post.slot.job.needs { worker.skills.has(skill) }
+  is_qualified and if post.holder is some(holder) { worker.outranks(holder) }
+}
+
+pub spec fn is_acceptable(worker: Worker, lost: Job, post: Post, terms: Terms) -> Bool {
+  worker.limits.shifts.has(post.slot.shift)
+    and terms.pay(lost, post.slot.job) >= worker.limits.lowest_pay
+}
+
+spec fn is_in_reach(worker: Worker, lost: Job, post: Post, terms: Terms) -> Bool {
+  is_fair(worker, post)
+    and post.slot.job.rate - lost.rate <= terms.largest_raise
+    and (not terms.is_own_department_only or post.slot.job.department == lost.department)
+    and is_acceptable(worker, lost, post, terms)
+}
+
+// Article 4 as it's worded: whether the holder of `from` may take `to`, and would.
+pub spec fn is_open(depot: Depot, from: Int, to: Int) -> Bool {
+  if not (0 <= from < depot.posts.size and 0 <= to < depot.posts.size) { return false }
+  worker = depot.posts[from].holder else return false
+  (lost, post) = (depot.posts[from].slot.job, depot.posts[to])
+  if not is_in_reach(worker, lost, post, depot.terms) { return false }
+  holder = post.holder else return true
+  every other in depot.posts {
+    if other.holder is some(colleague) {
+      other.slot != post.slot or not holder.outranks(colleague)
+    } else {
+      other.slot != post.slot
+        and not (depot.terms.is_vacancy_first and is_in_reach(worker, lost, other, depot.terms))
+    }
+  }
+}
+
+// What stops the holder of `from` from taking `to`, if anything does.
+pub fn barrier(depot: Depot, from: Size, to: Size) -> Barrier? {
+  claim (result is none) == is_open(depot, from, to)
+
+  (worker, lost) = (depot.holder(from), depot.posts[from].slot.job)
+  post = depot.posts[to]
+  if from == to { return :own_post }
+  if job_barrier(worker, lost, post.slot.job, depot.terms) is some(found) { return found }
+  if post.holder is some(holder) {
+    if not worker.outranks(holder) { return :senior_holder }
+    if is_shielded(holder, post, depot) { return :not_most_junior }
+    if depot.terms.is_vacancy_first and has_vacancy(worker, lost, depot) { return :vacancy_first }
+  }
+
+  own_barrier(worker, lost, post, depot.terms)
+}
+
+fn job_barrier(worker: Worker, lost: Job, job: Job, terms: Terms) -> Barrier? {
+  if job.needs.first_where(skill => not worker.skills.has(skill)) is some(missing) {
+    return :unqualified(missing)
+  }
+
+  if job.rate > lost.rate + terms.largest_raise { return :pays_more }
+  if terms.is_own_department_only and job.department != lost.department { return :other_department }
+  none
+}
+
+fn own_barrier(worker: Worker, lost: Job, post: Post, terms: Terms) -> Barrier? {
+  if not worker.limits.shifts.has(post.slot.shift) { return :shift_refused }
+  if terms.pay(lost, post.slot.job) < worker.limits.lowest_pay { return :pay_too_low }
+  none
+}
+
+// A holder is safe while the same job and shift has a vacancy, or someone more junior.
+fn is_shielded(holder: Worker, post: Post, depot: Depot) -> Bool {
+  depot.posts.any(other => {
+    other.slot == post.slot and (other.holder.map(it => holder.outranks(it)) else true)
+  })
+}
+
+fn has_vacancy(worker: Worker, lost: Job, depot: Depot) -> Bool {
+  depot.posts.any(post => {
+    post.holder is none
+      and job_barrier(worker, lost, post.slot.job, depot.terms) is none
+      and own_barrier(worker, lost, post, depot.terms) is none
+  })
+}
+
+// Every post that's open to the holder of `from`, with the one that article 5 expects them to want
+// first: the best rate, then their own shift, then a vacancy, and then the most junior holder.
+pub fn open_posts(depot: Depot, from: Size) -> List<Size> {
+  claim every to in result { is_open(depot, from, to) }
+  claim every to in 0..depot.posts.size {
+    if is_open(depot, from, to) { result.has(to) }
+  }
+
+  claim every at in 1..result.size {
+    depot.posts[result[at - 1]].slot.job.rate >= depot.posts[result[at]].slot.job.rate
+  }
+
+  var found = List<Size>()
+  for to in 0..depot.posts.size {
+    if barrier(depot, from, to) is none { found.push(to) }
+  }
+
+  found.sort_by(to => preference(depot.posts[to], depot.posts[from]))
+  found
+}
+
+fn preference(post: Post, lost: Post) -> (Int, Bool, Int, Int, Int) {
+  (rate, is_other_shift) = (post.slot.job.rate, post.slot.shift != lost.slot.shift)
+  holder = post.holder else return (-rate, is_other_shift, -1, 0, 0)
+  (-rate, is_other_shift, holder.days, -holder.hired, -holder.lot)
+}

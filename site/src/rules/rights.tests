@@ -1,0 +1,69 @@
+import ./depot { Limits }
+import ./helpers { depot_of, post, worker }
+
+// Says what stops a day welder from taking each of the other posts.
+fn barriers(welder: Worker, others: List<Post>, terms: Terms = Terms {}) -> List<Barrier?> {
+  depot = depot_of([post(:welder, :days, welder)] + others, terms)
+  List.filled_by(others.size, at => barrier(depot, 0, at + 1))
+}
+
+test "one day of seniority decides, and a tie goes by lot" {
+  others: List<Post> = [
+    post(:cleaner, :days, worker(99)),
+    post(:cleaner, :evenings, worker(101)),
+    post(:yard_driver, :days, worker(100, lot: 2)),
+    post(:yard_driver, :evenings, worker(100, lot: 4)),
+  ]
+  expect barriers(worker(100, lot: 3), others) == [none, :senior_holder, :senior_holder, none]
+}
+
+test "a job takes every one of its qualifications, even when it's vacant" {
+  expect barriers(worker(9, skills: [:inventory]), [post(:storekeeper, :days)])
+    == [:unqualified(:forklift)]
+}
+
+test "only the most junior holder of a job and shift can be bumped, and none beside a vacancy" {
+  others: List<Post> = [
+    post(:cleaner, :days, worker(2)),
+    post(:cleaner, :days, worker(1)),
+    post(:cleaner, :nights, worker(3)),
+    post(:cleaner, :nights),
+  ]
+  expect barriers(worker(9), others) == [:not_most_junior, none, :not_most_junior, none]
+}
+
+test "a raise is limited to the cent" {
+  mechanic: List<Post> = [post(:mechanic, :days)]
+  expect barriers(worker(9), mechanic, Terms { largest_raise: 209 }) == [:pays_more]
+  expect barriers(worker(9), mechanic, Terms { largest_raise: 210 }) == [none]
+}
+
+test "a person's own limits are kept, and protected pay can meet them" {
+  welder = worker(9, limits: Limits { shifts: [:days], lowest_pay: 2710 })
+  others: List<Post> = [
+    post(:yard_driver, :days), post(:yard_driver, :nights), post(:cleaner, :days),
+  ]
+  expect barriers(welder, others) == [none, :shift_refused, :pay_too_low]
+  expect barriers(welder, others, Terms { protected_pay: 80 }) == [none, :shift_refused, none]
+}
+
+test "the employer's clauses close posts, but a vacancy that's refused closes none" {
+  others: List<Post> = [post(:tire_fitter, :days, worker(1)), post(:cleaner, :nights)]
+  no_nights = worker(9, limits: Limits { shifts: [:days] })
+  expect barriers(worker(9), others, Terms { is_own_department_only: true })
+    == [none, :other_department]
+  expect barriers(worker(9), others, Terms { is_vacancy_first: true }) == [:vacancy_first, none]
+  expect barriers(no_nights, others, Terms { is_vacancy_first: true }) == [none, :shift_refused]
+}
+
+test "the best rate comes first, then the same shift, a vacancy and the most junior holder" {
+  depot = depot_of([
+    post(:welder, :days, worker(9)),
+    post(:cleaner, :evenings, worker(1)),
+    post(:cleaner, :nights),
+    post(:cleaner, :days, worker(4)),
+    post(:yard_driver, :evenings, worker(3)),
+    post(:yard_driver, :nights, worker(2)),
+  ])
+  expect open_posts(depot, 0) == [5, 4, 3, 2, 1]
+}
