@@ -1,0 +1,120 @@
+// Follows a cut through each displaced colleague (article 5).
+import ./depot { Depot, Post, Worker, share_a_holder }
+import ./rights { is_fair, is_open, open_posts }
+
+// `path` begins with the post that's cut, and the holder of each post on it moves to the next.
+//
+// Every move is judged on the depot as it stood before the cut. That's enough, because a post that
+// was taken earlier in the chain had a holder who outranks everyone displaced later.
+pub type Chain { pub readonly depot: Depot, pub readonly path: List<Size> }
+  claim @path.size > 0 and every post in @path { post < @depot.posts.size }
+  claim @depot.posts[@path[0]].holder is not none
+  claim every step in 1..@path.size { is_open(@depot, @path[step - 1], @path[step]) }
+  // Nobody displaces a person with greater seniority, or takes a post they aren't qualified for.
+  claim descends(@depot, @path)
+  claim every step in 1..@path.size {
+    @depot.posts[@path[step - 1]].holder is some(mover)
+      and is_fair(mover, @depot.posts[@path[step]])
+  }
+  // A colleague is laid off only when no post is open to them.
+  claim @path.size == 1
+    or every to in 0..@depot.posts.size { not is_open(@depot, @path[@path.size - 1], to) }
+
+// Whether the first post is held by someone who outranks whoever is in the second.
+spec fn is_above(a: Post, b: Post) -> Bool {
+  a.holder is some(senior) and if b.holder is some(junior) { senior.outranks(junior) }
+}
+
+spec fn descends(depot: Depot, path: [Size]) -> Bool {
+  every later in 0..path.size {
+    path[later] < depot.posts.size and every earlier in 0..later {
+      path[earlier] < depot.posts.size
+        and is_above(depot.posts[path[earlier]], depot.posts[path[later]])
+    }
+  }
+}
+
+// The holder of `cut` takes `choice`, and each person displaced takes the best post open to them.
+pub fn follow(depot: Depot, cut: Size, choice: Size) -> Chain {
+  proved require is_open(depot, cut, choice)
+  claim terminates
+  claim identical(result.depot, depot) and result.path.size >= 2
+  claim result.path[0] == cut and result.path[1] == choice
+
+  var path: List<Size> = [cut, choice], last = choice
+  while depot.posts[last].holder is not none {
+    invariant path.size >= 2
+      and path[0] == cut
+      and path[1] == choice
+      and path[path.size - 1] == last
+    invariant every step in 1..path.size { is_open(depot, path[step - 1], path[step]) }
+    invariant descends(depot, path)
+    decreases posts_below(depot.posts[last], depot.posts)
+
+    next = open_posts(depot, last).first() else break
+    proof fewer_below(depot.posts[last], depot.posts[next], depot.posts)
+    path.push(next)
+    last = next
+  }
+
+  Chain { depot, path }
+}
+
+spec fn posts_below(top: Post, posts: [Post]) -> Int { posts.count(post => is_above(top, post)) }
+
+// Each move goes down the seniority list, which is why a chain has to end.
+proof fn fewer_below(upper: Post, lower: Post, posts: [Post]) {
+  require is_above(upper, lower)
+  claim posts_below(lower, posts) + (if posts.has(lower) { 1 } else { 0 })
+    <= posts_below(upper, posts)
+}
+
+// The holder of `cut` is laid off, and nobody moves.
+pub fn step_aside(depot: Depot, cut: Size) -> Chain {
+  require cut < depot.posts.size and depot.posts[cut].holder is not none
+
+  Chain { depot, path: [cut] }
+}
+
+pub fn Chain.moves(self) -> Size { @path.size - 1 }
+
+// The post at this step, as it was before the cut.
+pub fn Chain.post(self, step: Size) -> Post { @depot.posts[@path[step]] }
+
+// Returns none if the chain ends in a vacancy.
+pub fn Chain.laid_off(self) -> Worker? { @post(@moves()).holder }
+
+// The posts once this many moves have been made.
+pub fn Chain.posts_after(self, moves: Size) -> List<Post> {
+  require moves < @path.size
+  spec before = @depot.posts
+
+  claim result.size == before.size and result[@path[0]].holder is none
+  claim every at in 0..before.size { result[at].slot == before[at].slot }
+
+  // Nobody holds two posts.
+  claim every a in 0..before.size {
+    every b in 0..before.size { a == b or not share_a_holder(result[a], result[b]) }
+  }
+
+  // Each mover is in the next post, everyone else has stayed put, and only the last person
+  // displaced is without a post.
+  claim every step in 1..=moves { result[@path[step]].holder == before[@path[step - 1]].holder }
+  claim every at in 0..before.size { @path[..moves + 1].has(at) or result[at] == before[at] }
+  claim every post in result { not share_a_holder(post, before[@path[moves]]) }
+
+  var posts = @depot.posts
+  posts[@path[0]].holder = none
+  for step in 1..moves + 1 {
+    invariant every done in 1..step { posts[@path[done]].holder == before[@path[done - 1]].holder }
+    invariant every at in 0..before.size { @path[..step].has(at) or posts[at] == before[at] }
+    invariant every at in 0..before.size { not share_a_holder(posts[at], before[@path[step - 1]]) }
+    invariant every a in 0..before.size {
+      every b in 0..before.size { a == b or not share_a_holder(posts[a], posts[b]) }
+    }
+
+    posts[@path[step]].holder = @post(step - 1).holder
+  }
+
+  posts
+}

@@ -1,0 +1,92 @@
+import ./agreement { Terms }
+import ./depot { Limits }
+import ./helpers { depot_of, post, worker }
+import ./jobs { Job, Shift, Skill, Slot }
+
+fn ladder(cleaner: Worker?) -> Depot {
+  depot_of([
+    post(:welder, :days, worker(40)),
+    post(:storekeeper, :days, worker(30)),
+    post(:yard_driver, :days, worker(20)),
+    post(:cleaner, :days, cleaner),
+  ])
+}
+
+fn names(posts: [Post]) -> List<Text> { posts.map(post => post.holder?.name else "-") }
+
+test "a chain ends when someone fills a vacancy" {
+  chain = follow(ladder(none), 0, 1)
+  expect chain.path == [0, 1, 2, 3] and chain.laid_off() is none
+  expect names(chain.posts_after(1)) == ["-", "W40", "W20", "-"]
+  expect names(chain.posts_after(3)) == ["-", "W40", "W30", "W20"]
+}
+
+test "a chain ends when someone has nowhere to go" {
+  expect follow(ladder(worker(10)), 0, 1).laid_off() == worker(10)
+  expect follow(ladder(worker(25)), 0, 1).path == [0, 1, 2]
+  expect follow(ladder(worker(25)), 0, 1).laid_off() == worker(20)
+}
+
+test "stepping aside moves nobody" {
+  chain = step_aside(ladder(none), 0)
+  expect chain.laid_off() == worker(40)
+  expect names(chain.posts_after(0)) == ["-", "W30", "W20", "-"]
+}
+
+// With so few values, ties and shared jobs are common.
+type Few = Int where 0 <= it <= 2
+
+data Sketch {
+  job: Few,
+  shift: Few,
+  days: Few,
+  hired: Few,
+  is_vacant: Bool,
+  lacks: Skill,
+  refuses: Shift?,
+}
+
+fn sketched(sketches: [Sketch], terms: Terms) -> Depot {
+  jobs = [Job.welder, Job.tire_fitter, Job.cleaner]
+  depot_of(
+    List.filled_by(sketches.size, lot => {
+      sketch = sketches[lot]
+      limits = Limits { shifts: Shift.all.filter(shift => shift != sketch.refuses) }
+      skills = Skill.all.filter(skill => skill != sketch.lacks)
+      holder = Worker {
+        ..worker(sketch.days, lot: lot, skills: skills, limits: limits),
+        hired: sketch.hired,
+      }
+
+      post(jobs[sketch.job], Shift.all[sketch.shift], if sketch.is_vacant { none } else { holder })
+    }),
+    terms,
+  )
+}
+
+// Plays a chain out as a steward would, by changing the depot after each move. The displaced person
+// is pinned to the post that was cut, at their old rate, while they choose.
+fn played_out(depot: Depot, cut: Size, choice: Size) -> List<Size> {
+  var posts = depot.posts, path: List<Size> = [cut], next = choice
+  loop {
+    path.push(next)
+    displaced = copy posts[next]
+    posts[next].holder = posts[cut].holder
+    if displaced.holder is none { return path }
+    posts[cut] = displaced
+    next = open_posts(depot_of(posts, depot.terms), cut).first() else return path
+  }
+}
+
+test "judging each move on the old depot gives the same chain as playing it out" (
+  sketches: List<Sketch>,
+  terms: Terms,
+) {
+  depot = sketched(sketches[..min(sketches.size, 12)], terms)
+  for cut, post in depot.posts {
+    if post.holder is none { continue }
+    for choice in open_posts(depot, cut) {
+      expect follow(depot, cut, choice).path == played_out(depot, cut, choice)
+    }
+  }
+}
