@@ -1,5 +1,6 @@
 // Follows a cut through each displaced colleague (article 5).
 import ./depot { Depot, Post, Worker, share_a_holder }
+import ./jobs { Slot }
 import ./rights { is_fair, is_open, open_posts }
 
 // `path` begins with the post that's cut, and the holder of each post on it moves to the next.
@@ -80,6 +81,17 @@ pub fn Chain.moves(self) -> Size { @path.size - 1 }
 
 // The post at this step, as it was before the cut.
 pub fn Chain.post(self, step: Size) -> Post { @depot.posts[@path[step]] }
+
+// The job and shift that the member takes, in a chain where she moves.
+pub fn Chain.slot(self) -> Slot { @post(1).slot }
+
+// What she's paid there.
+pub fn Chain.pay(self) -> Int { @pay_at(1) }
+
+// What the person who makes this move is paid afterward.
+pub fn Chain.pay_at(self, step: Size) -> Int {
+  @depot.terms.pay(@post(step - 1).slot.job, @post(step).slot.job)
+}
 
 // Returns none if the chain ends in a vacancy.
 pub fn Chain.laid_off(self) -> Worker? { @post(@moves()).holder }

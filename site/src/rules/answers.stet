@@ -1,0 +1,21 @@
+// What the page asks a member.
+import json { Json }
+import ./depot { Limits }
+import ./jobs { Skill, Slot }
+import ./people { Member }
+import ./service { Service }
+
+// `ranking` names jobs and shifts, and not posts, since a clause can change which post in a job and
+// shift is the one that's open. It's empty until the member puts her choices in order.
+pub data Answers { service: Service, skills: List<Skill>, limits: Limits, ranking: List<Slot> = [] }
+pub Answers is Json
+
+// The member whose post is cut, and what she has said.
+pub data Case { member: Member, answers: Answers }
+pub Case is Json
+
+// Ticks or unticks one of a list of choices.
+pub fn set_ticked<T: Equal + Copy + Owned>(edit ticked: List<T>, choice: T, is_ticked: Bool) {
+  ticked.retain(other => other != choice)
+  if is_ticked { ticked.push(choice) }
+}

@@ -1,0 +1,41 @@
+import ./agreement { in_force }
+import ./people { Member }
+import ./roster { case_on_file }
+
+fn story(chain: Chain) -> Text {
+  chain.path.map(at => chain.depot.posts[at].holder?.name else "vacancy").join(" > ")
+}
+
+test "Dana's options on file" {
+  expect choices_for(case_on_file(:dana), in_force).map(story) == [
+    "Dana > Priya > Cal > vacancy",
+    "Dana > Cal > vacancy",
+    "Dana > Bea > vacancy",
+    "Dana > Noor > Theo > Zoe > Ravi",
+    "Dana > Theo > Zoe > Ravi",
+    "Dana > Mei > Kit",
+    "Dana > vacancy",
+  ]
+}
+
+test "ranked choices come first, and one that's closed is passed over" {
+  var case = case_on_file(:dana)
+  case.answers.ranking = [
+    Slot { job: :welder, shift: :nights },
+    Slot { job: :parts_clerk, shift: :evenings },
+  ]
+  expect choices_for(case, in_force)[..2].map(story)
+    == ["Dana > vacancy", "Dana > Priya > Cal > vacancy"]
+}
+
+test "no job and shift is offered twice, under any terms" (terms: Terms, member: Member) {
+  case = case_on_file(member)
+  slots = choices_for(case, terms).map(chain => chain.slot())
+  expect Set.of(slots).size == slots.size
+}
+
+test "a choice that's hidden for now isn't dropped from the ranking" {
+  [a, b, c] =
+    [jobs.Shift.days, :evenings, :nights].map(shift => Slot { job: :welder, shift }) else never
+  expect reranked([a, b, c], [c, a]) == [c, a, b]
+}
