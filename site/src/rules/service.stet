@@ -65,7 +65,9 @@ pub fn Service.new(hired: Day, take breaks: List<Break>) -> Service {
   Service { hired, breaks }
 }
 
-// Removing a break that isn't there changes nothing, so it's safe to do twice.
-pub fn Service.remove(edit self, away: Break) {
-  if @breaks.find(away) is some(at) { _ = @breaks.remove(at) }
+// The same record with one break taken out, another put in, or both.
+pub fn Service.exchanging(self, removed: Break?, added: Break?) -> Service {
+  var breaks = @breaks.filter(away => away != removed)
+  if added is some(away) { breaks.push(away) }
+  Service(@hired, breaks)
 }

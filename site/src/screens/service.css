@@ -1,0 +1,19 @@
+small { color: var(--muted-foreground); }
+
+.breaks { outline: none; }
+.breaks:empty { display: none; }
+.breaks li { padding: 0.7rem 0; border-top: 1px solid var(--rule); }
+
+.entry { display: flex; align-items: center; }
+.entry > div { display: grid; flex: 1; gap: 0.1rem; }
+
+.total { color: var(--you); font: 700 3rem / 1 var(--font-heading); }
+
+.sum { display: grid; gap: 0.35rem; margin: 0; }
+.sum div { display: flex; justify-content: space-between; gap: 1rem; }
+.sum dt { color: inherit; font-size: inherit; font-weight: inherit; }
+.sum dd { margin: 0; }
+.sum div:last-child { padding-top: 0.4rem; border-top: 3px double var(--rule); font-weight: 700; }
+
+.neighbors li { display: grid; grid-template-columns: 2rem 1fr auto; gap: 0.3rem; padding: 0.35rem 0.6rem; }
+.neighbors .you { border-radius: var(--radius); background: var(--you-tint); color: var(--you); }

@@ -1,0 +1,135 @@
+// Asks about a member's service, and shows how her seniority is counted.
+import icons { Icon }
+import widgets/toasts
+import ../parts/record_forms { BreakForm, HireDateForm }
+import ../rules/agreement { in_force }
+import ../rules/calendar { cut_day, spell }
+import ../rules/seniority { tally }
+import ../rules/service { Break }
+import ../session
+import ../words
+
+pub view ServiceScreen() {
+  <div class="pair">
+    <section class="panel">
+      <h2>"Your record"</h2>
+      <HireDate/>
+      <Breaks/>
+    </section>
+    <section class="panel">
+      <h2>"Your seniority"</h2>
+      <Sum/>
+      <Neighbors/>
+    </section>
+  </div>
+}
+
+view HireDate() {
+  var is_correcting = false
+
+  <div class="entry">
+    <div><strong>"First hired"</strong><span>{spell(session.answers.service.hired)}</span></div>
+    <button class="ghost icon" aria-label="Change your hire date" on.click={@is_correcting = true}>
+      <Icon name={icons.pencil}/>
+    </button>
+  </div>
+  if @is_correcting { <HireDateForm on.close={@is_correcting = false}/> }
+}
+
+action remove_break(away: Break) {
+  overlap if running
+
+  who = session.member
+  session.change_break(who, away, none)
+  if await toasts.show_with_button("{away.reason.label} removed.", "Undo") {
+    session.change_break(who, none, away) catch found {
+      toasts.show(words.mistake(found), kind: :error)
+    }
+  }
+}
+
+view Breaks() {
+  var is_adding = false
+  var correcting: Break? = none
+
+  <h3>"Breaks in your service"</h3>
+  if session.answers.service.breaks.is_empty() {
+    <p class="muted">"None. If you've been on leave, been laid off or resigned, add it here."</p>
+  }
+  <ul class="breaks bare-list" tabindex="-1">
+    for away in session.answers.service.breaks key away.first {
+      <li class="entry">
+        <div>
+          <strong>{away.reason.label}</strong>
+          <span>{words.dates(away)}</span>
+          <small>{words.break_ruling(away, in_force)}</small>
+        </div>
+        <button
+          class="ghost icon"
+          aria-label="Change the break from {spell(away.first)}"
+          on.click={@correcting = away}
+        >
+          <Icon name={icons.pencil}/>
+        </button>
+        <button
+          class="ghost icon"
+          aria-label="Remove the break from {spell(away.first)}"
+          on.click={remove_break(away)}
+        >
+          <Icon name={icons.x}/>
+        </button>
+      </li>
+    }
+  </ul>
+  <div><button on.click={@is_adding = true}><Icon name={icons.plus}/>"Add a break"</button></div>
+  if @is_adding or @correcting is not none {
+    <BreakForm original={@correcting} on.close={(@is_adding, @correcting) = (false, none)}/>
+  }
+}
+
+view Sum() {
+  live service = session.answers.service
+  live count = tally(@service, in_force)
+
+  <p class="total" role="status">{words.days(@count.days)}</p>
+  <dl class="sum">
+    <div>
+      <dt>"{spell(@service.hired)} to {spell(cut_day - 1)}"</dt>
+      <dd class="figure">{@count.since_hire.with_commas()}</dd>
+    </div>
+    for at, away in @service.breaks key away.first {
+      lost = @count.deductions[at]
+      <div>
+        <dt>"{away.reason.label}, from {spell(away.first)}"</dt>
+        <dd class="figure" class.loss={lost > 0}>
+          if lost > 0 { "−{lost.with_commas()}" } else { "0" }
+        </dd>
+      </div>
+    }
+    <div><dt>"Days of seniority"</dt><dd class="figure">{@count.days.with_commas()}</dd></div>
+  </dl>
+}
+
+// The people just above and below her, whom a few days either way could pass.
+view Neighbors() {
+  live you = session.depot.holder(session.post)
+  live list = session.depot.seniority_list()
+  live place = @list.find(@you) else panic("a member is always on the list")
+
+  <h3>"Number {@place + 1} of {@list.size} on the seniority list"</h3>
+  <ol class="neighbors bare-list">
+    for at in max(0, @place - 2)..min(@list.size, @place + 3) {
+      worker = @list[at]
+      <li class.you={at == @place}>
+        <span class="figure">"{at + 1}."</span>
+        <span>
+          <strong>
+            if at == @place { "You" } else { {worker.name} }
+          </strong>
+          if at != @place { <small>" {words.standing(worker, @you)}"</small> }
+        </span>
+        <span class="figure">{worker.days.with_commas()}</span>
+      </li>
+    }
+  </ol>
+}

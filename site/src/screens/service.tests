@@ -1,0 +1,101 @@
+import test_tabs { BrowserTab, css, open_tab }
+
+with test_tabs
+
+fn add_break(tab: BrowserTab, reason: Str, first: Str, last: Str) {
+  tab.click("Add a break")
+  tab.type("Reason", reason)
+  tab.type("First day away", first)
+  tab.type("Last day away", last)
+  tab.click("Save")
+}
+
+test "Dana's days are added up line by line, and the tiebreaker is explained" {
+  tab = open_tab("/?step=service")
+  expect tab.texts(css(".total")) == ["4,801 days"]
+  expect tab.texts(css(".sum dd")) == ["4,921", "0", "−120", "4,801"]
+  expect tab.texts(css(".breaks small"))
+    == ["180 days away. It counts in full.", "150 days away. The first 30 count."]
+  expect tab.is_visible("Number 9 of 24 on the seniority list")
+  expect tab.texts(css(".neighbors strong")) == ["Abe", "Marek", "You", "Noor", "Priya"]
+  expect tab.texts(css(".neighbors small"))[1..3]
+    == ["43 days ahead of you", "tied on days, and behind you by hire date"]
+}
+
+test "one more day of leave drops her below Noor, and lasts through a reload" {
+  tab = open_tab("/?step=service")
+  tab.click("Change the break from Feb 1, 2021")
+  tab.type("Last day away", "2021-07-01")
+  tab.click("Save")
+  tab.reload()
+  expect tab.texts(css(".total")) == ["4,800 days"]
+  expect tab.texts(css(".neighbors strong")) == ["Marek", "Noor", "You", "Priya", "Ines"]
+}
+
+test "resigning starts the count over" {
+  tab = open_tab("/?step=service")
+  add_break(tab, "Resigned and rehired", "2026-01-01", "2027-02-27")
+  expect tab.texts(css(".sum dd")) == ["4,921", "0", "−120", "−4,800", "1"]
+  expect tab.is_visible("1 day") and tab.is_visible("Number 24 of 24 on the seniority list")
+}
+
+test "a break that doesn't fit is explained, and isn't counted" {
+  (first, last, message) = each(
+    ("2022-01-01", "", "Enter both the first and the last day away."),
+    ("2022-01-02", "2022-01-01", "The last day away can't be before the first."),
+    ("2012-01-01", "2014-01-01", "The break from Jan 1, 2012 has to start after your hire date."),
+    ("2026-01-01", "2027-03-01", "A break has to end before the cut, on Mar 1, 2027."),
+    (
+      "2021-06-30",
+      "2021-12-01",
+      "Feb 1, 2021 to Jun 30, 2021 overlaps Jun 30, 2021 to Dec 1, 2021. A day can only be in one break.",
+    ),
+    (
+      "2021-07-01",
+      "2021-12-01",
+      "Feb 1, 2021 to Jun 30, 2021 runs straight into Jul 1, 2021 to Dec 1, 2021. Enter them as one break.",
+    ),
+  )
+  tab = open_tab("/?step=service")
+  add_break(tab, "Personal leave", first, last)
+  expect tab.texts(css("dialog .alert")) == [message]
+  tab.click("Cancel")
+  expect tab.texts(css(".total")) == ["4,801 days"]
+}
+
+test "a removed break can be put back, unless another has taken its place" {
+  tab = open_tab("/?step=service")
+  tab.click("Remove the break from Feb 1, 2021")
+  expect tab.texts(css(".total")) == ["4,921 days"]
+  tab.click("Undo")
+  expect tab.texts(css(".total")) == ["4,801 days"]
+  tab.click("Remove the break from Feb 1, 2021")
+  add_break(tab, "Medical leave", "2021-02-01", "2021-06-30")
+  tab.click("Undo")
+  expect tab.has_text(css(".toast"), "A day can only be in one break.")
+  expect tab.texts(css(".total")) == ["4,921 days"]
+}
+
+test "a hire date counts once it's saved, and not while it's being typed" {
+  tab = open_tab("/?step=service")
+  tab.click("Change your hire date")
+  tab.type("First hired on", "2020-01-01")
+  tab.click("Save")
+  expect tab.texts(css("dialog .alert"))
+    == ["The break from May 2, 2016 has to start after your hire date."]
+  expect tab.texts(css(".total")) == ["4,801 days"]
+  tab.type("First hired on", "2013-09-01")
+  tab.click("Save")
+  expect tab.texts(css(".total")) == ["4,809 days"] and tab.count(css("dialog")) == 0
+}
+
+test "two tabs that each change the record keep both changes" {
+  (one, other) = (open_tab("/?step=service"), open_tab("/?step=service"))
+  one.click("Change the break from Feb 1, 2021")
+  other.click("Change your hire date")
+  other.type("First hired on", "2013-09-01")
+  one.type("Reason", "Medical leave")
+  other.click("Save")
+  one.click("Save")
+  expect one.texts(css(".total")) == ["4,929 days"] and other.texts(css(".total")) == ["4,929 days"]
+}
