@@ -38,6 +38,9 @@ h2 { font-size: 1.35rem; }
   background: var(--sheet);
 }
 
+.panel > * { margin-block: 0; }
+.panel > figure { margin-inline: 0; }
+
 .pair {
   display: grid;
   grid-template-columns: repeat(auto-fit, minmax(min(100%, 24rem), 1fr));

@@ -5,7 +5,8 @@ import ../parts/record_forms { BreakForm, HireDateForm }
 import ../rules/agreement { in_force }
 import ../rules/calendar { cut_day, spell }
 import ../rules/seniority { tally }
-import ../rules/service { Break }
+import ../rules/service { Break, Service }
+import ../rules/timeline { Credit, stretches }
 import ../session
 import ../words
 
@@ -92,6 +93,7 @@ view Sum() {
   live count = tally(@service, in_force)
 
   <p class="total" role="status">{words.days(@count.days)}</p>
+  <Timeline service={@service}/>
   <dl class="sum">
     <div>
       <dt>"{spell(@service.hired)} to {spell(cut_day - 1)}"</dt>
@@ -108,6 +110,23 @@ view Sum() {
     }
     <div><dt>"Days of seniority"</dt><dd class="figure">{@count.days.with_commas()}</dd></div>
   </dl>
+}
+
+view Timeline(service: Service) {
+  <figure class="timeline" aria-hidden="true">
+    <div class="bar">
+      for at, stretch in stretches(service, in_force) key at {
+        <span
+          data-credit={stretch.credit}
+          style.flex-grow={stretch.days}
+          title="{stretch.credit.label}: {words.days(stretch.days)}"
+        ></span>
+      }
+    </div>
+    <figcaption>
+      for credit in Credit.all { <span><i data-credit={credit}></i>{credit.label}</span> }
+    </figcaption>
+  </figure>
 }
 
 // The people just above and below her, whom a few days either way could pass.

@@ -22,6 +22,22 @@ test "Dana's days are added up line by line, and the tiebreaker is explained" {
     == ["43 days ahead of you", "tied on days, and behind you by hire date"]
 }
 
+test "the timeline shows which days count" {
+  tab = open_tab("/?step=service")
+  titles = List.filled_by(tab.count(css(".bar span")), at => {
+    tab.attribute(css(".bar span:nth-child({at + 1})"), "title") else ""
+  })
+
+  expect titles == [
+    "At work: 966 days",
+    "Away, and counted: 180 days",
+    "At work: 1,556 days",
+    "Away, and counted: 30 days",
+    "Not counted: 120 days",
+    "At work: 2,069 days",
+  ]
+}
+
 test "one more day of leave drops her below Noor, and lasts through a reload" {
   tab = open_tab("/?step=service")
   tab.click("Change the break from Feb 1, 2021")
