@@ -1,6 +1,6 @@
 @import "stet/look";
 
-@palette { color: #b3321f; gray: warm; buttons: ink }
+@palette { color: #1c4a7e; gray: warm; buttons: ink }
 
 /* The colors mean the same on every screen: blue is you, green is a vacancy or a gain, amber is a
    colleague who has to move, and red is a loss. */
@@ -46,6 +46,12 @@ h2 { font-size: 1.35rem; }
   grid-template-columns: repeat(auto-fit, minmax(min(100%, 24rem), 1fr));
   gap: 1.25rem;
   align-items: start;
+}
+
+.beside-board { display: grid; grid-template-columns: minmax(0, 1fr); gap: 1.25rem; align-items: start; }
+
+@media (min-width: 900px) {
+  .beside-board { grid-template-columns: minmax(0, 5fr) minmax(0, 8fr); }
 }
 
 .bare-list { margin: 0; padding: 0; list-style: none; }

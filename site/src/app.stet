@@ -1,28 +1,40 @@
 // The frame round every screen.
+import icons { Icon }
+import router
 import site
 import widgets/toasts
+import ./screens/limits { LimitsScreen }
 import ./screens/service { ServiceScreen }
 import ./session
-import ./rules/roster { slot_of }
 import ./steps { Step, guide }
 import ./words
 
 const config = site.Config { base: "./" }
 
 view Page(step: Step = :service) at "/" {
+  // Each step is read from its top. A screen reader starts there too.
+  task start_at_top {
+    restart on step
+
+    if router.arrival == :pushed {
+      Window.focus("heading")
+      Window.scroll_to("top")
+    }
+  }
+
   <title>"{step.label} · If My Job Is Cut"</title>
   <Masthead current={step}/>
   <main>
     <hgroup>
-      <p class="kicker">
-        "{session.member.full_name} · {words.slot_name(slot_of(session.member))}"
-      </p>
-      <h1>{step.heading}</h1>
-      <p>{step.lead}</p>
+      <p class="kicker">"{session.member.full_name} · {words.slot_name(session.slot)}"</p>
+      <h1 id="heading" tabindex="-1">{step.heading}</h1>
+      <p>{step.lead()}</p>
     </hgroup>
     match step {
       :service => <ServiceScreen key={session.member}/>
+      :limits => <LimitsScreen key={session.member}/>
     }
+    <NextStep current={step}/>
   </main>
   <footer class="small-print">
     "The depot, its people and the agreement are made up. This isn't advice about any real contract."
@@ -31,7 +43,7 @@ view Page(step: Step = :service) at "/" {
 }
 
 view Masthead(current: Step) {
-  <header class="masthead screen-only">
+  <header id="top" class="masthead screen-only">
     <a class="name" href="?">
       <span class="seal" aria-hidden="true">"418"</span>"If My Job Is Cut"
     </a>
@@ -44,4 +56,15 @@ view Masthead(current: Step) {
       }
     </nav>
   </header>
+}
+
+view NextStep(current: Step) {
+  at = guide.find(current) else return
+  next = guide.get(at + 1) else return
+
+  <p class="next screen-only">
+    <a class="button primary" href="?step={next.name}">
+      "Next: {next.heading}"<Icon name={icons.arrow_right}/>
+    </a>
+  </p>
 }

@@ -2,10 +2,11 @@
 import json { Json }
 import storage
 import ./rules/agreement { in_force }
-import ./rules/answers { Answers, Case }
+import ./rules/answers { Answers, Case, set_ticked }
 import ./rules/calendar { Day }
+import ./rules/jobs { Cents, Shift, Skill }
 import ./rules/people { Member }
-import ./rules/roster { case_on_file, depot_for, post_of }
+import ./rules/roster { case_on_file, depot_for, post_of, slot_of }
 import ./rules/service { Break, Service }
 
 // Each member's answers are kept, so that trying someone else's case loses nothing.
@@ -16,11 +17,6 @@ fn Saved.case_of(self, member: Member) -> Case {
   @cases.first_where(it => it.member == member) else case_on_file(member)
 }
 
-fn Saved.keep(edit self, case: Case) {
-  @cases.retain(it => it.member != case.member)
-  @cases.push(case)
-}
-
 live store = storage.slot("if-my-job-is-cut", Saved {})
 
 pub live member = @store.value.member
@@ -28,22 +24,34 @@ pub live case = @store.value.case_of(@member)
 pub live answers = @case.answers
 pub live depot = depot_for(@case, in_force)
 pub live post = post_of(@member)
+pub live slot = slot_of(@member)
+
+// Edits the newest saved answers, so that what another tab has changed is kept.
+fn change<E>(who: Member, edit_answers: pure fn(edit Answers) fails E) fails E {
+  @store.change(saved => {
+    var changed = saved.case_of(who)
+    edit_answers(edit changed.answers)
+    saved.cases.retain(it => it.member != who)
+    saved.cases.push(changed)
+  })
+}
 
 // Fails with a `Mistake`, and changes nothing, if a break would come before the new date.
 pub fn set_hire_date(hired: Day) {
-  who = @member
-  @store.change(saved => {
-    var changed = saved.case_of(who)
-    changed.answers.service = Service(hired, changed.answers.service.breaks)
-    saved.keep(changed)
-  })
+  change(@member, it => it.service = Service(hired, it.service.breaks))
 }
 
 // Adds, corrects or removes one of a member's breaks. Fails with a `Mistake` if it doesn't fit.
 pub fn change_break(who: Member, removed: Break?, added: Break?) {
-  @store.change(saved => {
-    var changed = saved.case_of(who)
-    changed.answers.service = changed.answers.service.exchanging(removed, added)
-    saved.keep(changed)
-  })
+  change(who, it => it.service = it.service.exchanging(removed, added))
 }
+
+pub fn set_skill(skill: Skill, is_held: Bool) {
+  change(@member, it => set_ticked(edit it.skills, skill, is_held))
+}
+
+pub fn set_shift(shift: Shift, is_accepted: Bool) {
+  change(@member, it => set_ticked(edit it.limits.shifts, shift, is_accepted))
+}
+
+pub fn set_lowest_pay(pay: Cents) { change(@member, it => it.limits.lowest_pay = pay) }

@@ -1,8 +1,16 @@
 // The screens of the guide. They're named in the query string, so any static host can serve them.
 
-pub table Step | label: Str | heading: Str      | lead: Str {
-  service      | "Service"  | "Count your days" | "Seniority decides whose post you can take, and one day can settle it. Check what the union has on file, and correct anything that's wrong."
+pub table Step | label: Str | heading: Str {
+  service      | "Service"  | "Count your days"
+  limits       | "Limits"   | "Say what you'd take"
 }
 
 // The steps that a member goes through in order. The rest are for reference.
-pub const guide: List<Step> = [:service]
+pub const guide: List<Step> = [:service, :limits]
+
+pub fn Step.lead(self) -> Str {
+  match self {
+    :service => "Seniority decides whose post you can take, and one day can settle it. Check what the union has on file, and correct anything that's wrong."
+    :limits => "You can only take a post that you're qualified for, and nobody can make you take one that you don't want."
+  }
+}

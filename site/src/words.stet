@@ -1,8 +1,9 @@
 // Puts the rules' answers into plain words.
 import ./rules/agreement { Terms }
 import ./rules/calendar { cut_day, opening_day, spell }
-import ./rules/depot { Worker }
+import ./rules/depot { Depot, Post, Worker }
 import ./rules/jobs { Slot }
+import ./rules/rights { Barrier }
 import ./rules/seniority { days_kept, starts_over }
 import ./rules/service { Break, Mistake }
 
@@ -11,6 +12,12 @@ pub fn days(count: Int) -> Text {
 }
 
 pub fn slot_name(slot: Slot) -> Text { "{slot.job.label}, {slot.shift.name}" }
+
+pub fn post_name(post: Post) -> Text {
+  "{slot_name(post.slot)} ({post.holder?.name else "vacant"})"
+}
+
+pub fn money(cents: Int) -> Text { "${cents / 100}.{(cents % 100).zero_pad(2)}" }
 
 pub fn dates(away: Break) -> Text { "{spell(away.first)} to {spell(away.last)}" }
 
@@ -52,4 +59,27 @@ pub fn standing(colleague: Worker, you: Worker) -> Text {
 
   side = if colleague.outranks(you) { "ahead of" } else { "behind" }
   "tied on days, and {side} you by {if colleague.hired == you.hired { "lot" } else { "hire date" }}"
+}
+
+pub fn open_because(depot: Depot, cut: Size, post: Size) -> Text {
+  holder =
+    depot.posts[post].holder else return "It's open: you're qualified, and nobody has to move."
+  "It's open: you're qualified, and {holder.name} is {standing(holder, depot.holder(cut))}."
+}
+
+pub fn closed_because(found: Barrier, depot: Depot, cut: Size, post: Size) -> Text {
+  (you, lost, slot) = (depot.holder(cut), depot.posts[cut].slot.job, depot.posts[post].slot)
+  match found {
+    :own_post => "This is your own post, the one that's cut."
+    :unqualified(skill) =>
+      "You don't have the {skill.label.lower_ascii()} that it needs (article 4)."
+    :pays_more => "It pays {money(slot.job.rate - lost.rate)} more than your post, which is more than a bump may gain (article 4)."
+    :other_department => "It's in the {slot.job.department.name}, and you'd have to stay in the {lost.department.name}."
+    :senior_holder =>
+      "{depot.holder(post).name} is {standing(depot.holder(post), you)} (article 3)."
+    :not_most_junior => "Only the most junior person in a job and shift can be bumped, and only if it has no vacancy (article 4)."
+    :vacancy_first => "A vacancy is open to you, so you couldn't bump anyone."
+    :shift_refused => "The agreement allows it, but you've ruled out {slot.shift.name}."
+    :pay_too_low => "The agreement allows it, but {money(depot.terms.pay(lost, slot.job))} is below your lowest pay of {money(you.limits.lowest_pay)}."
+  }
 }

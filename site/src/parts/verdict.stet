@@ -1,0 +1,19 @@
+// Says whether one post is open to the member, and why.
+import ../rules/depot { Depot }
+import ../rules/rights { barrier }
+import ../words
+
+pub view Verdict(depot: Depot, cut: Size, picked: Size?) {
+  <p class="verdict" role="status">
+    if picked is some(post) {
+      <strong>"{words.post_name(depot.posts[post])}. "</strong>
+      if barrier(depot, cut, post) is some(found) {
+        {words.closed_because(found, depot, cut, post)}
+      } else {
+        {words.open_because(depot, cut, post)}
+      }
+    } else {
+      "Choose any post on the board to see why it's open or closed to you."
+    }
+  </p>
+}
