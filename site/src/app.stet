@@ -4,6 +4,7 @@ import router
 import site
 import widgets/toasts
 import ./screens/limits { LimitsScreen }
+import ./screens/options { OptionsScreen }
 import ./screens/service { ServiceScreen }
 import ./session
 import ./steps { Step, guide }
@@ -33,6 +34,7 @@ view Page(step: Step = :service) at "/" {
     match step {
       :service => <ServiceScreen key={session.member}/>
       :limits => <LimitsScreen key={session.member}/>
+      :options => <OptionsScreen key={session.member}/>
     }
     <NextStep current={step}/>
   </main>

@@ -4,7 +4,8 @@ import storage
 import ./rules/agreement { in_force }
 import ./rules/answers { Answers, Case, set_ticked }
 import ./rules/calendar { Day }
-import ./rules/jobs { Cents, Shift, Skill }
+import ./rules/choices { ranked, reranked }
+import ./rules/jobs { Cents, Shift, Skill, Slot }
 import ./rules/people { Member }
 import ./rules/roster { case_on_file, depot_for, post_of, slot_of }
 import ./rules/service { Break, Service }
@@ -25,6 +26,7 @@ pub live answers = @case.answers
 pub live depot = depot_for(@case, in_force)
 pub live post = post_of(@member)
 pub live slot = slot_of(@member)
+pub live choices = ranked(@depot, @post, @answers.ranking)
 
 // Edits the newest saved answers, so that what another tab has changed is kept.
 fn change<E>(who: Member, edit_answers: pure fn(edit Answers) fails E) fails E {
@@ -55,3 +57,9 @@ pub fn set_shift(shift: Shift, is_accepted: Bool) {
 }
 
 pub fn set_lowest_pay(pay: Cents) { change(@member, it => it.limits.lowest_pay = pay) }
+
+pub fn rank(order: [Slot]) {
+  change(@member, it => it.ranking = reranked(it.ranking, order))
+}
+
+pub fn forget_ranking() { change(@member, it => it.ranking = []) }

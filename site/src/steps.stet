@@ -3,14 +3,16 @@
 pub table Step | label: Str | heading: Str {
   service      | "Service"  | "Count your days"
   limits       | "Limits"   | "Say what you'd take"
+  options      | "Options"  | "Follow each option"
 }
 
 // The steps that a member goes through in order. The rest are for reference.
-pub const guide: List<Step> = [:service, :limits]
+pub const guide: List<Step> = [:service, :limits, :options]
 
 pub fn Step.lead(self) -> Str {
   match self {
     :service => "Seniority decides whose post you can take, and one day can settle it. Check what the union has on file, and correct anything that's wrong."
     :limits => "You can only take a post that you're qualified for, and nobody can make you take one that you don't want."
+    :options => "Pick an option to see who it displaces, and where they go. Drag the options into the order that you'd want them."
   }
 }

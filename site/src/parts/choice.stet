@@ -1,0 +1,16 @@
+// One line of a ranked list: the post, its pay, and what taking it does to others.
+import ../rules/chain { Chain }
+import ../story
+import ../words
+
+pub view Choice(rank: Int, chain: Chain) {
+  <span class="choice">
+    <span class="rank">{rank}</span>
+    <strong class="title">{words.slot_name(chain.slot())}</strong>
+    <span class="pay figure">{words.money(chain.pay())}</span>
+    <span class="trail">{story.trail(chain)}</span>
+    <span class="ending {if chain.laid_off() is none { "gain" } else { "loss" }}">
+      {story.ending(chain)}
+    </span>
+  </span>
+}

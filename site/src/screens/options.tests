@@ -1,0 +1,85 @@
+import test_tabs { BrowserTab, css, open_tab }
+
+with test_tabs
+
+fn follow(tab: BrowserTab, title: Str) { tab.click(css(".option .title", text: title)) }
+
+test "Dana's options are listed by pay, each with its chain" {
+  tab = open_tab("/?step=options")
+  expect tab.texts(css(".choice .title")) == [
+    "Storekeeper, days", "Tire fitter, days", "Tire fitter, evenings", "Yard driver, days",
+    "Yard driver, evenings", "Parts clerk, days", "Parts clerk, evenings",
+  ]
+  expect tab.texts(css(".choice .pay"))
+    == ["$29.80", "$27.90", "$27.90", "$27.10", "$27.10", "$25.60", "$25.60"]
+  expect tab.texts(css(".choice .trail")) == [
+    "Bumps Priya → Cal", "Bumps Cal", "Bumps Bea", "Bumps Noor → Theo → Zoe → Ravi",
+    "Bumps Theo → Zoe → Ravi", "Bumps Mei → Kit", "Bumps nobody",
+  ]
+  expect tab.texts(css(".choice .loss"))
+    == ["Ravi is laid off", "Ravi is laid off", "Kit is laid off"]
+}
+
+test "a chain is told down to its vacancy" {
+  expect open_tab("/?step=options").texts(css(".story li")) == [
+    "Your post is cut. Welder, days.",
+    "You bump Priya. Storekeeper, days, $34.10 → $29.80. Senior by 524 days.",
+    "Priya bumps Cal. Tire fitter, days, $29.80 → $27.90. Senior by 700 days.",
+    "Cal fills a vacancy. Tire fitter, nights, still $27.90.",
+    "Nobody is laid off. The chain ends in a vacancy.",
+  ]
+}
+
+test "a chain is told down to its layoff" {
+  tab = open_tab("/?step=options")
+  follow(tab, "Yard driver, days")
+  expect tab.texts(css(".story li"))[1..] == [
+    "You bump Noor. Yard driver, days, $34.10 → $27.10. Tied on days, and senior by hire date.",
+    "Noor bumps Theo. Yard driver, evenings, still $27.10. Senior by 2,163 days.",
+    "Theo bumps Zoe. Cleaner, evenings, $27.10 → $21.50. Senior by 1,315 days.",
+    "Zoe bumps Ravi. Cleaner, nights, still $21.50. Senior by 812 days.",
+    "Ravi is laid off. No post that Ravi would accept is open.",
+  ]
+  tab.click("Take the layoff")
+  expect tab.texts(css(".story strong")) == ["Your post is cut.", "You're laid off."]
+}
+
+test "with nothing open, the layoff is all that's left" {
+  tab = open_tab("/?step=limits")
+  tab.type("Lowest hourly pay", "3840")
+  tab.click("Next: Follow each option")
+  expect tab.is_visible("No post is open to you, so you'd be laid off.")
+  expect tab.is_visible("If you take the layoff") and tab.count(css(".choice")) == 0
+}
+
+fn top_three(tab: BrowserTab) -> List<Text> { tab.texts(css(".choice .title"))[..3] }
+
+test "dragging ranks the options, and the order is kept until she resets it" {
+  tab = open_tab("/?step=options")
+  tab.drag("Move Tire fitter, evenings", "Move Storekeeper, days")
+  tab.reload()
+  expect top_three(tab) == ["Tire fitter, evenings", "Storekeeper, days", "Tire fitter, days"]
+  expect tab.texts(css(".choice .rank")) == ["1", "2", "3", "4", "5", "6", "7"]
+  expect tab.is_visible("If you choose Tire fitter, evenings")
+  tab.click("Order by pay again")
+  expect top_three(tab) == ["Storekeeper, days", "Tire fitter, days", "Tire fitter, evenings"]
+}
+
+test "the keys rank too, and a move that's given up changes nothing" {
+  tab = open_tab("/?step=options")
+  tab.focus("Move Storekeeper, days")
+  for key in ["space", "down", "down", "escape"] { tab.press(key) }
+  expect top_three(tab) == ["Storekeeper, days", "Tire fitter, days", "Tire fitter, evenings"]
+  for key in ["space", "down", "space"] { tab.press(key) }
+  expect top_three(tab) == ["Tire fitter, days", "Storekeeper, days", "Tire fitter, evenings"]
+}
+
+test "a post that opens after she has ranked goes last, even if it pays best" {
+  tab = open_tab("/?step=options")
+  tab.drag("Move Tire fitter, evenings", "Move Storekeeper, days")
+  tab.click("Limits")
+  tab.click("Nights")
+  tab.click("Options")
+  expect tab.texts(css(".choice .title"))[7..]
+    == ["Welder, nights", "Tire fitter, nights", "Yard driver, nights"]
+}
