@@ -1,9 +1,11 @@
 // The depot as a board, with a seat for each post and a name tag for each person.
+import ../rules/chain { Chain }
 import ../rules/depot { Depot }
 import ../rules/jobs { Job, Shift }
 import ../rules/rights { barrier }
 import ../words
-import ./floor_plan { Spot, columns, spot, width }
+import ./floor_plan { columns, spot, width }
+import ./scene { Arrow, Figure, Role, arrows, figures, rows }
 
 // `cut` is the member's own post. Choosing any seat sends its position.
 pub view Board(depot: Depot, cut: Size, picked: Size?, on.pick: Size) {
@@ -27,25 +29,56 @@ pub view Board(depot: Depot, cut: Size, picked: Size?, on.pick: Size) {
       }
       for at, post in depot.posts key at {
         worker = post.holder else continue
-        role = if at == cut {
-          "you"
+        role: Role = if at == cut {
+          :you
         } else if barrier(depot, cut, at) is none {
-          "open"
+          :open
         } else {
-          "closed"
+          :other
         }
-        <Tag
-          name={if at == cut { "You" } else { worker.name }}
-          note={worker.days.with_commas()}
-          place={spot(at)}
-          role={role}
-        />
+        <Tag figure={Figure { worker, place: spot(at), role }} is_you={at == cut}/>
       }
     </div>
   </div>
 }
 
-view Headings() {
+// The story beside this says all that it shows, so screen readers pass over it.
+pub view ChainBoard(chain: Chain, stage: Size) {
+  cut = chain.path[0]
+
+  <div class="board" aria-hidden="true" style.--columns={columns} style.--rows={rows}>
+    <Headings><div><b class="loss">"Laid off"</b></div></Headings>
+    <div class="floor">
+      <div class="gate"></div>
+      for at, post in chain.depot.posts key at {
+        <div
+          class="seat"
+          class.cut={at == cut}
+          style.--row={spot(at).row}
+          style.--column={spot(at).column}
+        >
+          if at == cut { "Cut" } else if post.holder is none { "Vacant" }
+        </div>
+      }
+      for at, arrow in arrows(chain, stage) key at { <Pointer arrow={arrow}/> }
+      for figure in figures(chain, stage) key figure.worker.lot {
+        <Tag figure={figure} is_you={figure.worker == chain.depot.holder(cut)}/>
+      }
+    </div>
+  </div>
+}
+
+// The curve stretches with the board. Its head is apart from it, so that it keeps its shape.
+view Pointer(arrow: Arrow) {
+  <div class="arrow" data-role={arrow.role}>
+    <svg viewBox="0 0 {columns * 100} {rows * 100}" preserveAspectRatio="none">
+      <path d={arrow.curve()}/>
+    </svg>
+    <i class.upward={arrow.is_upward()} style.--x={arrow.tip().x} style.--y={arrow.tip().y}></i>
+  </div>
+}
+
+view Headings(children: view()) {
   <div class="shifts" aria-hidden="true">
     for shift in Shift.all {
       <span style.grid-column="span {width(shift)}">{shift.label}</span>
@@ -55,18 +88,21 @@ view Headings() {
     for job in Job.all {
       <div><b>{job.label}</b><span>{words.money(job.rate)}</span></div>
     }
+    children()
   </div>
 }
 
-view Tag(name: Str, note: Str, place: Spot, role: Str) {
+view Tag(figure: Figure, is_you: Bool) {
   <div
     class="tag"
     aria-hidden="true"
-    data-role={role}
-    style.--row={place.row}
-    style.--column={place.column}
+    data-role={figure.role}
+    style.--row={figure.place.row}
+    style.--column={figure.place.column}
   >
-    <b>{name}</b>
-    <span>{note}</span>
+    <b>
+      if is_you { "You" } else { {figure.worker.name} }
+    </b>
+    <span>{figure.worker.days.with_commas()}</span>
   </div>
 }

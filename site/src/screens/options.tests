@@ -1,4 +1,4 @@
-import test_tabs { BrowserTab, css, open_tab }
+import test_tabs { BrowserTab, css, open_tab, wait }
 
 with test_tabs
 
@@ -50,6 +50,59 @@ test "with nothing open, the layoff is all that's left" {
   tab.click("Next: Follow each option")
   expect tab.is_visible("No post is open to you, so you'd be laid off.")
   expect tab.is_visible("If you take the layoff") and tab.count(css(".choice")) == 0
+}
+
+// Reads where a name tag is drawn, by finding the headings that it lines up with.
+fn place_of(tab: BrowserTab, name: Str) -> Text {
+  tag = tab.bounding_box(css(".tag b", text: name))
+  row = tab.texts(css(".jobs b")).min_by(
+    job => (tab.bounding_box(css(".jobs b", text: job)).y - tag.y).abs().to_int_clamped(0, 9999)
+  )
+  shift = tab.texts(css(".shifts span")).first_where(shift => {
+    heading = tab.bounding_box(css(".shifts span", text: shift))
+    heading.x <= tag.x <= heading.x + heading.width
+  })
+
+  "{row else ""} {shift else ""}"
+}
+
+test "the board plays a chain, and ends with everyone where the story puts them" {
+  tab = open_tab("/?step=options")
+  follow(tab, "Yard driver, days")
+  expect tab.count(css(".arrow")) == 0
+  wait(1s)
+  expect tab.texts(css(".tag[data-role=displaced] b")) == ["Noor"] and tab.count(css(".arrow")) == 1
+  wait(5s)
+  expect ["You", "Noor", "Theo", "Zoe", "Ravi", "Priya"].map(name => place_of(tab, name)) == [
+    "Yard driver Days",
+    "Yard driver Evenings",
+    "Cleaner Evenings",
+    "Cleaner Nights",
+    "Laid off Nights",
+    "Storekeeper Days",
+  ]
+  expect tab.count(css(".tag")) == 24 and tab.count(css(".arrow")) == 5
+}
+
+test "a line of the story stops the play there, and Replay starts it over" {
+  tab = open_tab("/?step=options")
+  tab.click(css(".story strong", text: "Priya bumps Cal."))
+  wait(10s)
+  expect tab.texts(css(".tag[data-role=displaced] b")) == ["Cal"]
+  tab.click("Replay")
+  tab.click("Replay")
+  wait(1s)
+  expect tab.texts(css(".story [aria-current] strong")) == ["You bump Priya."]
+}
+
+test "picking a short chain in the middle of a long one starts it afresh" {
+  tab = open_tab("/?step=options")
+  follow(tab, "Yard driver, days")
+  wait(4s)
+  follow(tab, "Parts clerk, evenings")
+  wait(10s)
+  expect tab.texts(css(".story [aria-current] strong")) == ["Nobody is laid off."]
+  expect tab.texts(css(".tag:not([data-role=other]) b")) == ["You"]
 }
 
 fn top_three(tab: BrowserTab) -> List<Text> { tab.texts(css(".choice .title"))[..3] }
