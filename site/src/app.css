@@ -28,6 +28,8 @@ hgroup { display: grid; gap: 0.4rem; }
 hgroup p { max-width: 50rem; margin: 0; }
 hgroup .kicker { color: var(--you); font-size: 0.9rem; font-weight: 700; }
 
+.kicker a { margin-inline-start: 0.8rem; color: var(--muted-foreground); font-weight: 400; }
+
 .next { margin: 0; text-align: end; }
 .small-print { padding-block: 0.5rem 2rem; color: var(--muted-foreground); font-size: 0.85rem; }
 

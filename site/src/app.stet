@@ -2,17 +2,19 @@
 import icons { Icon }
 import router
 import site
+import widgets/dialog
 import widgets/toasts
 import ./screens/limits { LimitsScreen }
 import ./screens/options { OptionsScreen }
 import ./screens/service { ServiceScreen }
+import ./screens/welcome { WelcomeScreen }
 import ./session
 import ./steps { Step, guide }
 import ./words
 
 const config = site.Config { base: "./" }
 
-view Page(step: Step = :service) at "/" {
+view Page(step: Step = :welcome) at "/" {
   // Each step is read from its top. A screen reader starts there too.
   task start_at_top {
     restart on step
@@ -26,12 +28,9 @@ view Page(step: Step = :service) at "/" {
   <title>"{step.label} · If My Job Is Cut"</title>
   <Masthead current={step}/>
   <main>
-    <hgroup>
-      <p class="kicker">"{session.member.full_name} · {words.slot_name(session.slot)}"</p>
-      <h1 id="heading" tabindex="-1">{step.heading}</h1>
-      <p>{step.lead()}</p>
-    </hgroup>
+    if step != :welcome { <Heading step={step}/> }
     match step {
+      :welcome => <WelcomeScreen/>
       :service => <ServiceScreen key={session.member}/>
       :limits => <LimitsScreen key={session.member}/>
       :options => <OptionsScreen key={session.member}/>
@@ -42,6 +41,7 @@ view Page(step: Step = :service) at "/" {
     "The depot, its people and the agreement are made up. This isn't advice about any real contract."
   </footer>
   <toasts.ToastList/>
+  <dialog.ConfirmDialog/>
 }
 
 view Masthead(current: Step) {
@@ -58,6 +58,19 @@ view Masthead(current: Step) {
       }
     </nav>
   </header>
+}
+
+view Heading(step: Step) {
+  <hgroup>
+    if guide.has(step) {
+      <p class="kicker">
+        "{session.member.full_name} · {words.slot_name(session.slot)}"
+        <a href="?">"Someone else?"</a>
+      </p>
+    }
+    <h1 id="heading" tabindex="-1">{step.heading}</h1>
+    <p>{step.lead()}</p>
+  </hgroup>
 }
 
 view NextStep(current: Step) {

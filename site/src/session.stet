@@ -2,7 +2,7 @@
 import json { Json }
 import storage
 import ./rules/agreement { in_force }
-import ./rules/answers { Answers, Case, set_ticked }
+import ./rules/answers { Answers, Case, ticking }
 import ./rules/calendar { Day }
 import ./rules/choices { ranked, reranked }
 import ./rules/jobs { Cents, Shift, Skill, Slot }
@@ -27,6 +27,13 @@ pub live depot = depot_for(@case, in_force)
 pub live post = post_of(@member)
 pub live slot = slot_of(@member)
 pub live choices = ranked(@depot, @post, @answers.ranking)
+pub live has_changes = @case != case_on_file(@member)
+
+pub fn choose(who: Member) { @store.change(saved => saved.member = who) }
+
+pub fn forget(who: Member) {
+  @store.change(saved => saved.cases.retain(it => it.member != who))
+}
 
 // Edits the newest saved answers, so that what another tab has changed is kept.
 fn change<E>(who: Member, edit_answers: pure fn(edit Answers) fails E) fails E {
@@ -49,11 +56,11 @@ pub fn change_break(who: Member, removed: Break?, added: Break?) {
 }
 
 pub fn set_skill(skill: Skill, is_held: Bool) {
-  change(@member, it => set_ticked(edit it.skills, skill, is_held))
+  change(@member, it => it.skills = ticking(Skill.all, it.skills, skill, is_held))
 }
 
 pub fn set_shift(shift: Shift, is_accepted: Bool) {
-  change(@member, it => set_ticked(edit it.limits.shifts, shift, is_accepted))
+  change(@member, it => it.limits.shifts = ticking(Shift.all, it.limits.shifts, shift, is_accepted))
 }
 
 pub fn set_lowest_pay(pay: Cents) { change(@member, it => it.limits.lowest_pay = pay) }

@@ -1,6 +1,7 @@
 // The screens of the guide. They're named in the query string, so any static host can serve them.
 
 pub table Step | label: Str | heading: Str {
+  welcome      | "Welcome"  | ""
   service      | "Service"  | "Count your days"
   limits       | "Limits"   | "Say what you'd take"
   options      | "Options"  | "Follow each option"
@@ -11,6 +12,7 @@ pub const guide: List<Step> = [:service, :limits, :options]
 
 pub fn Step.lead(self) -> Str {
   match self {
+    :welcome => ""
     :service => "Seniority decides whose post you can take, and one day can settle it. Check what the union has on file, and correct anything that's wrong."
     :limits => "You can only take a post that you're qualified for, and nobody can make you take one that you don't want."
     :options => "Pick an option to see who it displaces, and where they go. Drag the options into the order that you'd want them."

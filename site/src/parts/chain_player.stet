@@ -37,6 +37,9 @@ pub view ChainPlayer(chain: Chain) {
     <button class="small" on.click={replay()}><Icon name={icons.rotate_ccw}/>"Replay"</button>
   </header>
   <ChainBoard chain={chain} stage={@stage}/>
+  <small class="muted">
+    "Under each name are that person's days of seniority. Choose a line to stop the chain there."
+  </small>
   <ol class="story bare-list">
     for at, beat in story.beats(chain) key at {
       <li>

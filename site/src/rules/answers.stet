@@ -14,8 +14,12 @@ pub Answers is Json
 pub data Case { member: Member, answers: Answers }
 pub Case is Json
 
-// Ticks or unticks one of a list of choices.
-pub fn set_ticked<T: Equal + Copy + Owned>(edit ticked: List<T>, choice: T, is_ticked: Bool) {
-  ticked.retain(other => other != choice)
-  if is_ticked { ticked.push(choice) }
+// Ticks or unticks one of `all`. The order is kept, so unticking and ticking again changes nothing.
+pub fn ticking<T: Equal + Copy + Owned>(
+  all: [T],
+  ticked: [T],
+  choice: T,
+  is_ticked: Bool,
+) -> List<T> {
+  all.filter(it => if it == choice { is_ticked } else { ticked.has(it) })
 }

@@ -3,7 +3,7 @@ import ./agreement { Terms }
 import ./answers { Answers, Case }
 import ./calendar { day }
 import ./depot { Depot, Post, Worker }
-import ./jobs { Slot }
+import ./jobs { Skill, Slot }
 import ./people { Member, breaks_on_file, limits_on_file, staffing }
 import ./seniority { tally }
 import ./service { Service }
@@ -15,7 +15,8 @@ fn read_file(member: Member) -> Answers {
     panic("a record on file has a mistake")
   }
 
-  Answers { service, skills: member.skills, limits: limits_on_file(member) }
+  skills = Skill.all.filter(skill => member.skills.has(skill))
+  Answers { service, skills, limits: limits_on_file(member) }
 }
 
 pub fn case_on_file(member: Member) -> Case { Case { member, answers: files[Int(member)] } }

@@ -1,0 +1,53 @@
+import test_tabs { css, open_tab }
+
+with test_tabs
+
+const who = "Whose post is cut on Mar 1, 2027?"
+
+test "the first screen shows Dana's longest chain" {
+  tab = open_tab("/")
+  expect tab.is_visible("If you choose Yard driver, days")
+  tab.click("Start as Dana")
+  expect tab.is_visible("Count your days") and tab.is_focused(css("h1"))
+}
+
+test "the most junior member loses a tie by lot, and has nowhere to go" {
+  tab = open_tab("/")
+  tab.type(who, "ravi")
+  expect tab.is_visible("If you take the layoff")
+  tab.click("Start as Ravi")
+  expect tab.texts(css(".total")) == ["511 days"]
+  expect tab.is_visible("tied on days, and ahead of you by lot")
+}
+
+test "each member's answers are kept apart, until they're forgotten" {
+  tab = open_tab("/?step=limits")
+  tab.click("Nights")
+  tab.click("If My Job Is Cut")
+  tab.type(who, "noor")
+  tab.click("Limits")
+  expect not tab.is_checked("Nights")
+  tab.back()
+  expect not tab.is_visible("Go back to the record on file")
+  tab.type(who, "dana")
+  tab.click("Go back to the record on file")
+  tab.press("escape")
+  tab.click("Go back to the record on file")
+  tab.click("Forget them")
+  tab.click("Limits")
+  expect not tab.is_checked("Nights")
+}
+
+test "an answer that's changed and changed back leaves nothing to forget" {
+  tab = open_tab("/?step=limits")
+  for label in ["Days", "Days", "Welding ticket", "Welding ticket"] { tab.click(label) }
+  tab.click("Someone else?")
+  expect not tab.is_visible("Go back to the record on file")
+}
+
+test "saved answers that can't be read give way to the record on file" {
+  tab = open_tab("/")
+  tab.store(:local, "if-my-job-is-cut", `{"member":"nobody"}`)
+  tab.reload()
+  expect tab.is_visible("Start as Dana")
+}
