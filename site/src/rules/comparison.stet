@@ -1,0 +1,63 @@
+// How other terms would change a member's ranked choices, and everyone else's prospects.
+import ./agreement { Terms, in_force }
+import ./answers { Case }
+import ./chain { Chain }
+import ./choices { choices_for, ranked }
+import ./depot { Depot }
+import ./people { Member }
+import ./rights { Barrier, barrier }
+import ./roster { depot_for, post_of }
+
+pub data Ranked { rank: Int, chain: Chain }
+
+// A choice under the new terms, with the same job and shift as it is today, if it's open today.
+pub data Row { now: Ranked, was: Ranked? }
+pub data Closed { was: Chain, barrier: Barrier }
+pub data Comparison { rows: List<Row>, closed: List<Closed>, depot: Depot }
+
+pub fn compare(case: Case, terms: Terms) -> Comparison {
+  (before, after) = (choices_for(case, in_force), choices_for(case, terms))
+  depot = depot_for(case, terms)
+  rows = List.filled_by(after.size, at => {
+    earlier = before.find_where(it => it.slot() == after[at].slot())
+    Row { now: at_rank(after, at), was: earlier.map(it => at_rank(before, it)) }
+  })
+
+  gone = before.filter(was => not after.any(it => it.slot() == was.slot()))
+  closed = gone.map(was => {
+    found = barrier(depot, was.path[0], was.path[1]) else panic("an open post is always a choice")
+    Closed { was, barrier: found }
+  })
+
+  Comparison { rows, closed, depot }
+}
+
+fn at_rank(chains: [Chain], at: Size) -> Ranked { Ranked { rank: at + 1, chain: chains[at] } }
+
+pub fn Row.is_new(self) -> Bool { @was is none }
+pub fn Row.has_new_pay(self) -> Bool { @was is some(was) and was.chain.pay() != @now.chain.pay() }
+pub fn Row.has_new_chain(self) -> Bool { @was is some(was) and was.chain.path != @now.chain.path }
+
+// What a member could do if theirs were the one post cut. With no option, the best pay is 0.
+pub data Prospect { best_pay: Int, options: Int }
+pub data Shifted { member: Member, before: Prospect, after: Prospect }
+
+// Pay matters first. At the same pay, it's better to have more to choose from.
+pub fn Shifted.is_gain(self) -> Bool {
+  (@after.best_pay, @after.options) > (@before.best_pay, @before.options)
+}
+
+// The members whose own prospects would change.
+pub fn across_the_depot(case: Case, terms: Terms) -> List<Shifted> {
+  (today, proposed) = (depot_for(case, in_force), depot_for(case, terms))
+  everyone = Member.all.map(member => {
+    Shifted { member, before: prospect(today, member), after: prospect(proposed, member) }
+  })
+
+  everyone.filter(it => it.before != it.after)
+}
+
+fn prospect(depot: Depot, member: Member) -> Prospect {
+  chains = ranked(depot, post_of(member), [])
+  Prospect { best_pay: chains.map(it => it.pay()).max() else 0, options: chains.size }
+}

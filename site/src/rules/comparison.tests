@@ -1,0 +1,41 @@
+import ./roster { case_on_file }
+
+fn for_dana(terms: Terms) -> Comparison { compare(case_on_file(:dana), terms) }
+
+fn opened(found: Comparison) -> List<Text> {
+  found.rows.filter(it => it.is_new()).map(it => it.now.chain.post(1).holder?.name else "vacancy")
+}
+
+test "the terms in force change nothing for anyone" {
+  case = case_on_file(each(Member.all))
+  found = compare(case, in_force)
+  expect found.closed.is_empty() and found.rows.all(row => row.was == row.now)
+}
+
+// Marek is 43 days ahead, and was hired later, so 43 more days are enough.
+test "Dana passes Marek when 73 days of leave count, and not at 72" {
+  expect opened(for_dana(Terms { personal_leave_days: 72 })).is_empty()
+  found = for_dana(Terms { personal_leave_days: 73 })
+  expect opened(found) == ["Marek"]
+  expect found.rows[1].was?.rank == 1 and found.rows[1].now.rank == 2
+}
+
+test "a union clause can close a post, by making its holder senior" {
+  found = for_dana(Terms { return_days: 365 })
+  expect found.closed.map(it => (it.was.post(1).holder?.name else "", it.barrier))
+    == [("Cal", Barrier.senior_holder)]
+  expect found.rows[0].has_new_chain() and not found.rows[0].has_new_pay()
+}
+
+test "counting layoffs puts Theo ahead of Sam, which helps one and hurts the other" {
+  shifted = across_the_depot(case_on_file(:dana), Terms { layoff_days: 365 })
+  expect shifted.filter(it => it.is_gain()).map(it => it.member) == [:theo]
+  expect shifted.filter(it => not it.is_gain()).map(it => it.member) == [:tomas, :sam]
+}
+
+test "each of today's choices is either kept or closed" (member: Member, terms: Terms) {
+  case = case_on_file(member)
+  found = compare(case, terms)
+  expect found.rows.count(it => not it.is_new()) + found.closed.size
+    == choices_for(case, in_force).size
+}
