@@ -4,6 +4,7 @@ import router
 import site
 import widgets/dialog
 import widgets/toasts
+import ./screens/committee { CommitteeScreen }
 import ./screens/limits { LimitsScreen }
 import ./screens/options { OptionsScreen }
 import ./screens/service { ServiceScreen }
@@ -34,6 +35,7 @@ view Page(step: Step = :welcome) at "/" {
       :service => <ServiceScreen key={session.member}/>
       :limits => <LimitsScreen key={session.member}/>
       :options => <OptionsScreen key={session.member}/>
+      :committee => <CommitteeScreen case={session.case}/>
     }
     <NextStep current={step}/>
   </main>

@@ -1,14 +1,15 @@
 // The screens of the guide. They're named in the query string, so any static host can serve them.
 
-pub table Step | label: Str | heading: Str {
-  welcome      | "Welcome"  | ""
-  service      | "Service"  | "Count your days"
-  limits       | "Limits"   | "Say what you'd take"
-  options      | "Options"  | "Follow each option"
+pub table Step | label: Str  | heading: Str {
+  welcome      | "Welcome"   | ""
+  service      | "Service"   | "Count your days"
+  limits       | "Limits"    | "Say what you'd take"
+  options      | "Options"   | "Follow each option"
+  committee    | "Committee" | "Take it to the committee"
 }
 
 // The steps that a member goes through in order. The rest are for reference.
-pub const guide: List<Step> = [:service, :limits, :options]
+pub const guide: List<Step> = [:service, :limits, :options, :committee]
 
 pub fn Step.lead(self) -> Str {
   match self {
@@ -16,5 +17,6 @@ pub fn Step.lead(self) -> Str {
     :service => "Seniority decides whose post you can take, and one day can settle it. Check what the union has on file, and correct anything that's wrong."
     :limits => "You can only take a post that you're qualified for, and nobody can make you take one that you don't want."
     :options => "Pick an option to see who it displaces, and where they go. Drag the options into the order that you'd want them."
+    :committee => "This is the sheet that the bargaining committee gets. It can try the clauses on the table, and see what each would change."
   }
 }

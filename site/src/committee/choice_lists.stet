@@ -1,0 +1,95 @@
+// A member's ranked choices as they are today, beside what the clauses would make of them.
+import ../parts/choice { Choice }
+import ../rules/agreement { in_force }
+import ../rules/answers { Case }
+import ../rules/choices { choices_for }
+import ../rules/comparison { Comparison, Row, compare }
+import ../rules/roster { depot_for }
+import ../story
+import ../words
+import ./bargaining
+import ./wording
+
+pub view ChoiceLists(case: Case) {
+  live found = compare(case, bargaining.terms)
+
+  <section class="panel">
+    <h2>"{case.member.first_name()}'s ranked choices"</h2>
+    <div class="summary" role="status">
+      if bargaining.proposals.is_empty() {
+        <p class="screen-only">"Switch on a clause to see how it would change this list."</p>
+      } else {
+        for proposal in bargaining.proposals key proposal.clause {
+          <p>"“{wording.clause_text(proposal)}”"</p>
+        }
+        <p><strong>"{wording.effect(@found)}."</strong></p>
+      }
+    </div>
+    <div class="lists">
+      <Today case={case}/>
+      if not bargaining.proposals.is_empty() { <Proposed case={case} found={@found}/> }
+    </div>
+  </section>
+}
+
+view Today(case: Case) {
+  live choices = choices_for(case, in_force)
+
+  <div class="today">
+    <h3>"Under today's agreement"</h3>
+    <p class="standing">{wording.seniority(case, depot_for(case, in_force))}</p>
+    <ol class="bare-list">
+      for at, chain in @choices key chain.slot() { <li><Choice rank={at + 1} chain={chain}/></li> }
+    </ol>
+    if @choices.is_empty() { <NothingOpen case={case}/> }
+  </div>
+}
+
+view Proposed(case: Case, found: Comparison) {
+  <div class="proposed">
+    <h3>"With the {if bargaining.proposals.size == 1 { "clause" } else { "clauses" }}"</h3>
+    <p class="standing">{wording.seniority(case, found.depot)}</p>
+    <ol class="bare-list">
+      for row in found.rows key row.now.chain.slot() {
+        <li class.new={row.is_new()} class.changed={row.has_new_pay() or row.has_new_chain()}>
+          <Choice rank={row.now.rank} chain={row.now.chain}/>
+          if note(row, case) is some(text) { <p class="note">{text}</p> }
+        </li>
+      }
+    </ol>
+    if found.rows.is_empty() { <NothingOpen case={case}/> }
+    <ul class="bare-list">
+      for closed in found.closed key closed.was.slot() {
+        <li class="closed">
+          <del>{words.slot_name(closed.was.slot())}</del>
+          <p class="note">"Closed. {wording.why_closed(closed, found.depot)}"</p>
+        </li>
+      }
+    </ul>
+  </div>
+}
+
+view NothingOpen(case: Case) {
+  <p class="alert warning">"No post is open, so {case.member.first_name()} would be laid off."</p>
+}
+
+// Says how a row differs from today's, if it does.
+fn note(row: Row, case: Case) -> Text? {
+  ranking = case.answers.ranking
+  was = row.was else {
+    return if ranking.is_empty() or ranking.has(row.now.chain.slot()) {
+      "New."
+    } else {
+      "New, and not ranked yet."
+    }
+  }
+
+  var parts = List<Text>()
+  if was.rank != row.now.rank { parts.push("Was number {was.rank}.") }
+  if row.has_new_pay() { parts.push("Paid {words.money(was.chain.pay())}.") }
+  if row.has_new_chain() {
+    parts.push("Before: {story.trail(was.chain)}. {story.ending(was.chain)}.")
+  }
+
+  if parts.is_empty() { none } else { parts.join(" ") }
+}

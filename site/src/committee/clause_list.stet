@@ -1,0 +1,49 @@
+// The switches for the proposed clauses. Each says what it would do by itself.
+import ../rules/answers { Case }
+import ../rules/clauses { Proposal, Side, amended, dial }
+import ../rules/comparison { compare }
+import ./bargaining
+import ./wording
+
+pub view ClauseList(case: Case) {
+  <section class="panel screen-only">
+    <h2>"Try a clause"</h2>
+    for side in Side.all {
+      <h3>"The {side.name} proposes"</h3>
+      for draft in bargaining.drafts if draft.clause.side == side key draft.clause {
+        <ClauseSwitch draft={draft} case={case}/>
+      }
+    }
+  </section>
+}
+
+view ClauseSwitch(draft: Proposal, case: Case) {
+  live is_on = bargaining.proposals.has(draft)
+  live effect = wording.effect(compare(case, amended([draft])))
+
+  <div class="clause" class.on={@is_on}>
+    <label>
+      <input
+        type="checkbox"
+        role="switch"
+        checked={@is_on}
+        on.change={bargaining.switch(draft.clause, checked)}
+      />
+      <strong>{draft.clause.title}</strong>
+    </label>
+    <p>{wording.clause_text(draft)}</p>
+    if @is_on and dial(draft.clause) is some(range) {
+      <input
+        type="range"
+        aria-label="Figure for {draft.clause.title}"
+        aria-valuetext={wording.clause_text(draft)}
+        min={range.least}
+        max={range.most}
+        step={range.step}
+        value={draft.figure}
+        on.input={bargaining.set_figure(draft.clause, value)}
+      />
+    }
+    <p class="effect">{@effect}</p>
+  </div>
+}

@@ -1,0 +1,76 @@
+// The committee's words. They speak of the member by name, since others will read them.
+import ../rules/answers { Case }
+import ../rules/clauses { Proposal }
+import ../rules/comparison { Closed, Comparison, Shifted }
+import ../rules/depot { Depot, Limits }
+import ../rules/roster { post_of }
+import ../words { days, money }
+
+pub fn clause_text(proposal: Proposal) -> Text {
+  figure = proposal.figure
+  match proposal.clause {
+    :personal_leave => "The first {days(figure)} of a personal leave count as service."
+    :layoff => "The first {days(figure)} of a layoff count as service."
+    :bridge => "Someone rehired after no more than {days(figure)} away keeps their earlier service."
+    :bump_up => "A displaced member may take a post that pays up to {money(figure)} more."
+    :protect_pay => "A displaced member keeps at least {figure}% of their old rate."
+    :vacancy_first => "Nobody may bump while a vacancy that they would accept is open to them."
+    :own_department => "A displaced member may only move within the garage, the stores or the yard."
+  }
+}
+
+// Sums up a comparison in a few words.
+pub fn effect(found: Comparison) -> Text {
+  counts = [
+    ("opens", found.rows.count(it => it.is_new()), "option"),
+    ("closes", found.closed.size, "option"),
+    ("raises the pay of", found.rows.count(it => it.has_new_pay()), "option"),
+    ("reroutes", found.rows.count(it => it.has_new_chain()), "chain"),
+  ]
+  parts = counts
+    .filter(it => it.1 > 0)
+    .map(((verb, count, noun)) => "{verb} {count.with_noun(noun, "{noun}s")}")
+  if parts.is_empty() { return "No change" }
+  sentence = parts.join(", ")
+  sentence[..1].upper_ascii() + sentence[1..]
+}
+
+pub fn why_closed(closed: Closed, depot: Depot) -> Text {
+  match closed.barrier {
+    :senior_holder => "{depot.holder(closed.was.path[1]).name} would be senior."
+    :other_department => "It's in another department."
+    :vacancy_first => "A vacancy would have to come first."
+    // No clause on the table can close a post for any other reason.
+    else => "The new terms would close it."
+  }
+}
+
+pub fn seniority(case: Case, depot: Depot) -> Text {
+  (worker, list) = (depot.holder(post_of(case.member)), depot.seniority_list())
+  place = list.find(worker) else panic("a member is always on the list")
+  "{days(worker.days)}, number {place + 1} of {list.size}"
+}
+
+pub fn qualifications(case: Case) -> Text {
+  if case.answers.skills.is_empty() {
+    "None"
+  } else {
+    case.answers.skills.map(it => it.label).join(", ")
+  }
+}
+
+pub fn accepts(limits: Limits) -> Text {
+  if limits.shifts.is_empty() { return "No shift" }
+  pay = if limits.lowest_pay == 0 { "any pay" } else { "{money(limits.lowest_pay)} or more" }
+  "{limits.shifts.map(it => it.label).join(", ")}, at {pay}"
+}
+
+pub fn shift_in_prospects(shifted: Shifted) -> Text {
+  (before, after) = (shifted.before, shifted.after)
+  if before.best_pay == after.best_pay { return "options {before.options} → {after.options}" }
+  "best offer {offer(before.best_pay)} → {offer(after.best_pay)}"
+}
+
+fn offer(pay: Int) -> Text {
+  if pay == 0 { "layoff" } else { money(pay) }
+}

@@ -1,0 +1,39 @@
+// The sheet that the committee gets, and the clauses that it can try against it.
+import ../committee/bargaining
+import ../committee/choice_lists { ChoiceLists }
+import ../committee/clause_list { ClauseList }
+import ../committee/ripples { Ripples }
+import ../committee/wording
+import ../rules/answers { Case }
+import ../rules/calendar { cut_day, spell }
+import ../rules/roster { slot_of }
+import ../words
+
+pub view CommitteeScreen(case: Case) {
+  <section class="panel">
+    <Particulars case={case}/>
+  </section>
+  <div class="bargaining">
+    <ClauseList case={case}/>
+    <div class="results">
+      <ChoiceLists case={case}/>
+      if not bargaining.proposals.is_empty() { <Ripples case={case}/> }
+    </div>
+  </div>
+}
+
+view Particulars(case: Case) {
+  slot = slot_of(case.member)
+
+  <dl class="particulars">
+    <div>
+      <dt>"Member"</dt><dd>"{case.member.full_name}, hired {spell(case.answers.service.hired)}"</dd>
+    </div>
+    <div>
+      <dt>"Post cut on {spell(cut_day)}"</dt>
+      <dd>"{words.slot_name(slot)}, at {words.money(slot.job.rate)}"</dd>
+    </div>
+    <div><dt>"Qualifications"</dt><dd>{wording.qualifications(case)}</dd></div>
+    <div><dt>"Would accept"</dt><dd>{wording.accepts(case.answers.limits)}</dd></div>
+  </dl>
+}

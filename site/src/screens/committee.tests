@@ -1,0 +1,80 @@
+import test_tabs { css, open_tab }
+
+with test_tabs
+
+test "the committee gets her particulars, and her choices in her own order" {
+  tab = open_tab("/?step=options")
+  tab.drag("Move Tire fitter, evenings", "Move Storekeeper, days")
+  tab.click("Committee")
+  expect tab.texts(css(".particulars dd")) == [
+    "Dana Okafor, hired Sep 9, 2013",
+    "Welder, days, at $34.10",
+    "Diesel certificate, Welding ticket, Bus license, Forklift permit, Inventory training",
+    "Days, Evenings, at $25.00 or more",
+  ]
+  expect tab.texts(css(".today .title"))[..2] == ["Tire fitter, evenings", "Storekeeper, days"]
+  tab.click("Count more personal leave")
+  expect tab.texts(css(".proposed .title"))[7] == "Welder, evenings"
+  expect tab.texts(css(".note")) == ["New, and not ranked yet."]
+}
+
+test "counting more leave opens Marek's post, from 73 days on" {
+  tab = open_tab("/?step=committee")
+  tab.click("Count more personal leave")
+  expect tab.texts(css(".standing")) == ["4,801 days, number 9 of 24", "4,921 days, number 8 of 24"]
+  expect tab.texts(css(".new .title")) == ["Welder, evenings"]
+  expect tab.texts(css(".new .trail")) == ["Bumps Marek → Lena → Sam → Theo → Zoe → Ravi"]
+  expect tab.texts(css(".note"))[..2] == ["New.", "Was number 1."]
+  tab.type("Figure for Count more personal leave", "72")
+  expect tab.texts(css(".summary p"))
+    == ["“The first 72 days of a personal leave count as service.”", "No change."]
+  tab.click("Count more personal leave")
+  expect tab.count(css(".proposed")) == 0
+}
+
+test "each clause says what it would do by itself" {
+  expect open_tab("/?step=committee").texts(css(".effect")) == [
+    "Opens 1 option",
+    "Reroutes 2 chains",
+    "Closes 1 option, reroutes 1 chain",
+    "Opens 1 option, reroutes 2 chains",
+    "Opens 2 options, raises the pay of 6 options",
+    "Closes 6 options",
+    "Closes 5 options",
+  ]
+}
+
+test "protected pay is shown beside the old rate" {
+  tab = open_tab("/?step=committee")
+  tab.click("Protect pay")
+  expect tab.texts(css(".proposed .pay"))[..3] == ["$29.80", "$28.99", "$28.99"]
+  expect tab.texts(css(".note"))[0] == "Paid $27.90."
+}
+
+test "clauses combine, and a closed option says why" {
+  tab = open_tab("/?step=committee")
+  tab.click("Bridge a resignation")
+  expect tab.texts(css(".note"))[0] == "Before: Bumps Priya → Cal. Ends in a vacancy."
+  expect tab.texts(css(".closed .note")) == ["Closed. Cal would be senior."]
+  expect tab.texts(css("[data-tone=gain] li")) == ["Cal options 7 → 8"]
+  tab.click("Stay in the department")
+  expect tab.texts(css(".proposed .title")) == ["Tire fitter, evenings"]
+  expect tab.texts(css(".closed .note"))[0] == "Closed. It's in another department."
+}
+
+test "the whole depot's gains and losses are listed" {
+  tab = open_tab("/?step=committee")
+  tab.click("Count more of a layoff")
+  expect tab.texts(css(".sides h3")) == ["1 better off", "2 worse off"]
+  expect tab.texts(css("[data-tone=gain] li")) == ["Theo best offer $21.50 → $27.10"]
+  expect tab.texts(css("[data-tone=loss] li"))
+    == ["Tomas best offer $27.10 → $21.50", "Sam best offer $27.10 → $21.50"]
+}
+
+test "with nothing open, the sheet says so" {
+  tab = open_tab("/")
+  tab.type("Whose post is cut on Mar 1, 2027?", "ravi")
+  tab.click("Committee")
+  tab.click("Protect pay")
+  expect tab.count(css(".alert", text: "No post is open, so Ravi would be laid off.")) == 2
+}
