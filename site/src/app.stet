@@ -4,9 +4,11 @@ import router
 import site
 import widgets/dialog
 import widgets/toasts
+import ./committee/send { Send }
 import ./screens/committee { CommitteeScreen }
 import ./screens/limits { LimitsScreen }
 import ./screens/options { OptionsScreen }
+import ./screens/received { ReceivedScreen }
 import ./screens/service { ServiceScreen }
 import ./screens/welcome { WelcomeScreen }
 import ./session
@@ -35,7 +37,10 @@ view Page(step: Step = :welcome) at "/" {
       :service => <ServiceScreen key={session.member}/>
       :limits => <LimitsScreen key={session.member}/>
       :options => <OptionsScreen key={session.member}/>
-      :committee => <CommitteeScreen case={session.case}/>
+      :committee => <CommitteeScreen case={session.case}>
+        <Send case={session.case}/>
+      </CommitteeScreen>
+      :received => <ReceivedScreen/>
     }
     <NextStep current={step}/>
   </main>

@@ -1,11 +1,12 @@
 // The screens of the guide. They're named in the query string, so any static host can serve them.
 
-pub table Step | label: Str  | heading: Str {
-  welcome      | "Welcome"   | ""
-  service      | "Service"   | "Count your days"
-  limits       | "Limits"    | "Say what you'd take"
-  options      | "Options"   | "Follow each option"
-  committee    | "Committee" | "Take it to the committee"
+pub table Step | label: Str         | heading: Str {
+  welcome      | "Welcome"          | ""
+  service      | "Service"          | "Count your days"
+  limits       | "Limits"           | "Say what you'd take"
+  options      | "Options"          | "Follow each option"
+  committee    | "Committee"        | "Take it to the committee"
+  received     | "A member's sheet" | "A member's sheet"
 }
 
 // The steps that a member goes through in order. The rest are for reference.
@@ -18,5 +19,6 @@ pub fn Step.lead(self) -> Str {
     :limits => "You can only take a post that you're qualified for, and nobody can make you take one that you don't want."
     :options => "Pick an option to see who it displaces, and where they go. Drag the options into the order that you'd want them."
     :committee => "This is the sheet that the bargaining committee gets. It can try the clauses on the table, and see what each would change."
+    :received => "These are the answers that a member sent, as they were when the link was made. Reading them doesn't change your own."
   }
 }

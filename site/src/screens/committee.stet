@@ -9,9 +9,11 @@ import ../rules/calendar { cut_day, spell }
 import ../rules/roster { slot_of }
 import ../words
 
-pub view CommitteeScreen(case: Case) {
+// `children` go below the member's particulars.
+pub view CommitteeScreen(case: Case, children: view()) {
   <section class="panel">
     <Particulars case={case}/>
+    children()
   </section>
   <div class="bargaining">
     <ClauseList case={case}/>
