@@ -20,6 +20,7 @@
 .step-number { width: 1.35rem; height: 1.35rem; border: 1px solid; }
 
 nav { display: flex; gap: 0.2rem; }
+.reference { margin-inline-start: auto; }
 nav a { padding: 0.4rem 0.7rem; border-radius: 2rem; }
 .masthead nav a[aria-current] { background: #faf6ee; color: #16293f; }
 
@@ -33,10 +34,14 @@ hgroup .kicker { color: var(--you); font-size: 0.9rem; font-weight: 700; }
 .next { margin: 0; text-align: end; }
 .small-print { padding-block: 0.5rem 2rem; color: var(--muted-foreground); font-size: 0.85rem; }
 
-@media (max-width: 640px) {
+@media (max-width: 900px) {
+  .masthead { column-gap: 0.3rem; }
   .steps { order: 1; width: 100%; justify-content: space-between; }
-  nav a { padding: 0.4rem 0.5rem; font-size: 0.85rem; }
-  .masthead .steps a { gap: 0.3rem; }
-  .masthead { column-gap: 0.5rem; }
+}
+
+@media (max-width: 640px) {
+  nav { gap: 0; }
+  .masthead nav a { gap: 0.25rem; padding: 0.45rem; font-size: 0.8rem; }
   .masthead .name { font-size: 1.05rem; }
+  .step-number { width: 1.1rem; height: 1.1rem; font-size: 0.65rem; }
 }

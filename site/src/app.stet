@@ -5,10 +5,12 @@ import site
 import widgets/dialog
 import widgets/toasts
 import ./committee/send { Send }
+import ./screens/agreement { AgreementScreen }
 import ./screens/committee { CommitteeScreen }
 import ./screens/limits { LimitsScreen }
 import ./screens/options { OptionsScreen }
 import ./screens/received { ReceivedScreen }
+import ./screens/roster { RosterScreen }
 import ./screens/service { ServiceScreen }
 import ./screens/welcome { WelcomeScreen }
 import ./session
@@ -40,6 +42,8 @@ view Page(step: Step = :welcome) at "/" {
       :committee => <CommitteeScreen case={session.case}>
         <Send case={session.case}/>
       </CommitteeScreen>
+      :roster => <RosterScreen/>
+      :agreement => <AgreementScreen/>
       :received => <ReceivedScreen/>
     }
     <NextStep current={step}/>
@@ -60,6 +64,13 @@ view Masthead(current: Step) {
       for at, step in guide key step {
         <a href="?step={step.name}" aria-current={if step == current { "page" }}>
           <span class="step-number" aria-hidden="true">{at + 1}</span>
+          {step.label}
+        </a>
+      }
+    </nav>
+    <nav class="reference" aria-label="Reference">
+      for step in [Step.roster, Step.agreement] key step {
+        <a href="?step={step.name}" aria-current={if step == current { "page" }}>
           {step.label}
         </a>
       }

@@ -6,6 +6,8 @@ pub table Step | label: Str         | heading: Str {
   limits       | "Limits"           | "Say what you'd take"
   options      | "Options"          | "Follow each option"
   committee    | "Committee"        | "Take it to the committee"
+  roster       | "Roster"           | "The seniority list"
+  agreement    | "Agreement"        | "The agreement"
   received     | "A member's sheet" | "A member's sheet"
 }
 
@@ -19,6 +21,8 @@ pub fn Step.lead(self) -> Str {
     :limits => "You can only take a post that you're qualified for, and nobody can make you take one that you don't want."
     :options => "Pick an option to see who it displaces, and where they go. Drag the options into the order that you'd want them."
     :committee => "This is the sheet that the bargaining committee gets. It can try the clauses on the table, and see what each would change."
+    :roster => "Everyone at the depot, with their days of seniority at the cut. Your own line follows your answers."
+    :agreement => "Between Tern Bay Transit and Local 418. Every figure and chain in this guide follows these five articles."
     :received => "These are the answers that a member sent, as they were when the link was made. Reading them doesn't change your own."
   }
 }

@@ -1,8 +1,8 @@
 // Puts the rules' answers into plain words.
 import ./rules/agreement { Terms }
 import ./rules/calendar { cut_day, opening_day, spell }
-import ./rules/depot { Depot, Post, Worker }
-import ./rules/jobs { Slot }
+import ./rules/depot { Depot, Limits, Post, Worker }
+import ./rules/jobs { Shift, Skill, Slot }
 import ./rules/rights { Barrier }
 import ./rules/seniority { days_kept, starts_over }
 import ./rules/service { Break, Mistake }
@@ -18,6 +18,18 @@ pub fn post_name(post: Post) -> Text {
 }
 
 pub fn money(cents: Int) -> Text { "${cents / 100}.{(cents % 100).zero_pad(2)}" }
+
+pub fn qualifications(skills: [Skill]) -> Text {
+  if skills.is_empty() { "None" } else { skills.map(it => it.label).join(", ") }
+}
+
+pub fn accepts(limits: Limits) -> Text {
+  if limits.shifts.is_empty() { return "No shift" }
+  pay = if limits.lowest_pay == 0 { "any pay" } else { "{money(limits.lowest_pay)} or more" }
+  is_any_shift = Shift.all.all(shift => limits.shifts.has(shift))
+  shifts = if is_any_shift { "Any shift" } else { limits.shifts.map(it => it.label).join(" or ") }
+  "{shifts}, at {pay}"
+}
 
 pub fn dates(away: Break) -> Text { "{spell(away.first)} to {spell(away.last)}" }
 

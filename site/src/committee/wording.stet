@@ -2,7 +2,7 @@
 import ../rules/answers { Case }
 import ../rules/clauses { Proposal }
 import ../rules/comparison { Closed, Comparison, Shifted }
-import ../rules/depot { Depot, Limits }
+import ../rules/depot { Depot }
 import ../rules/roster { post_of }
 import ../words { days, money }
 
@@ -49,20 +49,6 @@ pub fn seniority(case: Case, depot: Depot) -> Text {
   (worker, list) = (depot.holder(post_of(case.member)), depot.seniority_list())
   place = list.find(worker) else panic("a member is always on the list")
   "{days(worker.days)}, number {place + 1} of {list.size}"
-}
-
-pub fn qualifications(case: Case) -> Text {
-  if case.answers.skills.is_empty() {
-    "None"
-  } else {
-    case.answers.skills.map(it => it.label).join(", ")
-  }
-}
-
-pub fn accepts(limits: Limits) -> Text {
-  if limits.shifts.is_empty() { return "No shift" }
-  pay = if limits.lowest_pay == 0 { "any pay" } else { "{money(limits.lowest_pay)} or more" }
-  "{limits.shifts.map(it => it.label).join(", ")}, at {pay}"
 }
 
 pub fn shift_in_prospects(shifted: Shifted) -> Text {

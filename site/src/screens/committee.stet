@@ -3,7 +3,6 @@ import ../committee/bargaining
 import ../committee/choice_lists { ChoiceLists }
 import ../committee/clause_list { ClauseList }
 import ../committee/ripples { Ripples }
-import ../committee/wording
 import ../rules/answers { Case }
 import ../rules/calendar { cut_day, spell }
 import ../rules/roster { slot_of }
@@ -35,7 +34,7 @@ view Particulars(case: Case) {
       <dt>"Post cut on {spell(cut_day)}"</dt>
       <dd>"{words.slot_name(slot)}, at {words.money(slot.job.rate)}"</dd>
     </div>
-    <div><dt>"Qualifications"</dt><dd>{wording.qualifications(case)}</dd></div>
-    <div><dt>"Would accept"</dt><dd>{wording.accepts(case.answers.limits)}</dd></div>
+    <div><dt>"Qualifications"</dt><dd>{words.qualifications(case.answers.skills)}</dd></div>
+    <div><dt>"Would accept"</dt><dd>{words.accepts(case.answers.limits)}</dd></div>
   </dl>
 }

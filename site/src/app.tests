@@ -1,0 +1,44 @@
+import test_tabs { css, open_blank_tab, open_tab }
+
+with test_tabs
+
+test "the Next buttons lead through every step" {
+  tab = open_tab("/")
+  tab.click("Start as Dana")
+  for heading in ["Say what you'd take", "Follow each option", "Take it to the committee"] {
+    tab.click("Next: {heading}")
+    expect tab.texts(css("h1")) == [heading]
+  }
+
+  tab.click("Agreement")
+  expect tab.is_visible("The first 30 days of each personal leave count, and the rest are lost.")
+}
+
+test "every screen fits a phone" {
+  tab = open_tab("/")
+  tab.resize(360, 740)
+  for step in Step.all {
+    tab.visit("/?step={step.name}")
+    if step == :committee { tab.click("Protect pay") }
+    expect not tab.overflows_horizontally(css("html"))
+  }
+}
+
+test "someone who asks for less motion sees the end of the chain at once" {
+  tab = open_blank_tab()
+  tab.set_reduced_motion(true)
+  tab.visit("/")
+  expect tab.texts(css(".tag[data-role=laid_off] b")) == ["Ravi"]
+}
+
+test "the count is the same in every time zone" {
+  tab = open_blank_tab()
+  tab.set_time_zone(each("Pacific/Kiritimati", "America/Los_Angeles"))
+  tab.visit("/?step=service")
+  expect tab.is_visible("Sep 9, 2013") and tab.is_visible("4,801 days")
+}
+
+test "no run of clicks and typing breaks the page" {
+  set_time_limit(120s)
+  open_tab("/?step={each(guide).name}").run_random_steps(40)
+}
