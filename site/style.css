@@ -38,7 +38,7 @@ h2 { font-size: 1.35rem; }
   background: var(--sheet);
 }
 
-.panel > * { margin-block: 0; }
+.panel > :where(:not(dialog)) { margin-block: 0; }
 .panel > figure { margin-inline: 0; }
 
 .pair {
@@ -61,5 +61,5 @@ h2 { font-size: 1.35rem; }
 
 @media print {
   body { background: none; }
-  .screen-only { display: none; }
+  .screen-only { display: none !important; }
 }

@@ -26,7 +26,7 @@ nav a { padding: 0.4rem 0.7rem; border-radius: 2rem; }
 
 main { display: grid; grid-template-columns: minmax(0, 1fr); gap: 1.25rem; padding-block: 1.6rem; }
 hgroup { display: grid; gap: 0.4rem; }
-hgroup p { max-width: 58rem; margin: 0; }
+hgroup p { margin: 0; }
 hgroup .kicker { color: var(--you); font-size: 0.9rem; font-weight: 700; }
 
 .kicker a { margin-inline-start: 0.8rem; color: var(--muted-foreground); font-weight: 400; }

@@ -83,11 +83,11 @@ view Heading(step: Step) {
     if guide.has(step) {
       <p class="kicker">
         "{session.member.full_name} · {words.slot_name(session.slot)}"
-        <a href="?">"Someone else?"</a>
+        <a class="screen-only" href="?">"Someone else?"</a>
       </p>
     }
     <h1 id="heading" tabindex="-1">{step.heading}</h1>
-    <p>{step.lead()}</p>
+    <p class="screen-only">{step.lead()}</p>
   </hgroup>
 }
 

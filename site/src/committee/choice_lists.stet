@@ -86,9 +86,10 @@ fn note(row: Row, case: Case) -> Text? {
 
   var parts = List<Text>()
   if was.rank != row.now.rank { parts.push("Was number {was.rank}.") }
-  if row.has_new_pay() { parts.push("Paid {words.money(was.chain.pay())}.") }
+  if row.has_new_pay() { parts.push("Today it pays {words.money(was.chain.pay())}.") }
   if row.has_new_chain() {
-    parts.push("Before: {story.trail(was.chain)}. {story.ending(was.chain)}.")
+    ending = if was.chain.laid_off() is none { "a vacancy" } else { "a layoff" }
+    parts.push("Today it bumps {story.displaced(was.chain).join(" → ")}, and ends in {ending}.")
   }
 
   if parts.is_empty() { none } else { parts.join(" ") }

@@ -9,7 +9,7 @@
 }
 
 .shifts { display: grid; grid-column: 2; grid-template-columns: repeat(var(--columns), minmax(0, 1fr)); }
-.shifts span { margin-inline: var(--gap-x); padding-bottom: 0.3rem; border-bottom: 2px solid var(--rule); font-weight: 700; text-align: center; }
+.shifts span { display: flex; justify-content: center; margin-inline: var(--gap-x); padding-bottom: 0.3rem; border-bottom: 2px solid var(--rule); font-weight: 700; }
 
 .jobs { grid-column: 1; padding-right: 0.5rem; }
 .jobs div { display: grid; align-content: center; height: var(--row-height); white-space: nowrap; }
@@ -80,6 +80,6 @@ button.seat:hover { outline: 2px solid var(--rule); outline-offset: 1px; }
 }
 
 @container (max-width: 440px) {
-  .shifts, .jobs, .floor { font-size: 0.75rem; }
+  .shifts, .jobs, .floor { font-size: 0.7rem; }
   .jobs { padding-right: 0.15rem; }
 }

@@ -6,11 +6,15 @@ import ../words
 pub view Choice(rank: Int, chain: Chain) {
   <span class="choice">
     <span class="rank">{rank}</span>
-    <strong class="title">{words.slot_name(chain.slot())}</strong>
-    <span class="pay figure">{words.money(chain.pay())}</span>
-    <span class="trail">{story.trail(chain)}</span>
-    <span class="ending {if chain.laid_off() is none { "gain" } else { "loss" }}">
-      {story.ending(chain)}
+    <span class="line">
+      <strong class="title">{words.slot_name(chain.slot())}</strong>
+      <span class="pay figure">{words.money(chain.pay())}</span>
+    </span>
+    <span class="line consequences">
+      <span class="trail">{story.trail(chain)}</span>
+      <span class="ending {if chain.laid_off() is none { "gain" } else { "loss" }}">
+        {story.ending(chain)}
+      </span>
     </span>
   </span>
 }

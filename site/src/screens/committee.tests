@@ -48,13 +48,13 @@ test "protected pay is shown beside the old rate" {
   tab = open_tab("/?step=committee")
   tab.click("Protect pay")
   expect tab.texts(css(".proposed .pay"))[..3] == ["$29.80", "$28.99", "$28.99"]
-  expect tab.texts(css(".note"))[0] == "Paid $27.90."
+  expect tab.texts(css(".note"))[0] == "Today it pays $27.90."
 }
 
 test "clauses combine, and a closed option says why" {
   tab = open_tab("/?step=committee")
   tab.click("Bridge a resignation")
-  expect tab.texts(css(".note"))[0] == "Before: Bumps Priya → Cal. Ends in a vacancy."
+  expect tab.texts(css(".note"))[0] == "Today it bumps Priya → Cal, and ends in a vacancy."
   expect tab.texts(css(".closed .note")) == ["Closed. Cal would be senior."]
   expect tab.texts(css("[data-tone=gain] li")) == ["Cal options 7 → 8"]
   tab.click("Stay in the department")
@@ -77,4 +77,13 @@ test "with nothing open, the sheet says so" {
   tab.click("Committee")
   tab.click("Protect pay")
   expect tab.count(css(".alert", text: "No post is open, so Ravi would be laid off.")) == 2
+}
+
+test "a printout has the sheet and the clause's wording, and no controls" {
+  tab = open_tab("/?step=committee")
+  tab.click("Protect pay")
+  tab.set_printing(true)
+  expect tab.is_visible("Dana's ranked choices")
+  expect tab.is_visible("“A displaced member keeps at least 85% of their old rate.”")
+  expect ["Try a clause", "Print", "If My Job Is Cut"].all(it => not tab.is_visible(it))
 }
