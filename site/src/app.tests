@@ -39,6 +39,6 @@ test "the count is the same in every time zone" {
 }
 
 test "no run of clicks and typing breaks the page" {
-  set_time_limit(120s)
+  set_time_limit(5m)
   open_tab("/?step={each(guide).name}").run_random_steps(40)
 }

@@ -1,6 +1,7 @@
 // What the clauses would do for everyone else, since a committee bargains for the whole depot.
+import ../rules/agreement { in_force }
 import ../rules/answers { Case }
-import ../rules/comparison { Shifted, across_the_depot }
+import ../rules/comparison { Shifted, across_the_depot, layoffs }
 import ../rules/people { Member }
 import ./bargaining
 import ./wording
@@ -10,13 +11,15 @@ pub view Ripples(case: Case) {
 
   <section class="panel">
     <h2>"Across the depot"</h2>
-    <p class="muted">
-      "This takes each of the {Member.all.size} members in turn, as if theirs were the one post cut. It compares the best pay that's open to them, and then how many options they have."
+    <p>
+      "Take each of the {Member.all.size} members in turn, as if theirs were the one post cut. If each chose the best-paid option, "
+      <strong class="layoffs">"{layoffs(case, bargaining.terms)} of those cuts would end in a layoff, against {layoffs(case, in_force)} today."</strong>
     </p>
     <div class="sides">
       <Side heading="better off" tone="gain" members={@shifted.filter(it => it.is_gain())}/>
       <Side heading="worse off" tone="loss" members={@shifted.filter(it => not it.is_gain())}/>
     </div>
+    <small class="muted">"Better and worse go by the best pay that's open to a member, and then by the number of options. They leave out the risk of being bumped by someone else."</small>
   </section>
 }
 

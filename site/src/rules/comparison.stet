@@ -57,6 +57,14 @@ pub fn across_the_depot(case: Case, terms: Terms) -> List<Shifted> {
   everyone.filter(it => it.before != it.after)
 }
 
+// How many members' cuts would end in someone's layoff, if each took the best-paid option.
+pub fn layoffs(case: Case, terms: Terms) -> Int {
+  depot = depot_for(case, terms)
+  Member.all.count(member => {
+    ranked(depot, post_of(member), []).first().map(it => it.laid_off() is not none) else true
+  })
+}
+
 fn prospect(depot: Depot, member: Member) -> Prospect {
   chains = ranked(depot, post_of(member), [])
   Prospect { best_pay: chains.map(it => it.pay()).max() else 0, options: chains.size }

@@ -33,6 +33,17 @@ test "counting layoffs puts Theo ahead of Sam, which helps one and hurts the oth
   expect shifted.filter(it => not it.is_gain()).map(it => it.member) == [:tomas, :sam]
 }
 
+// These figures came from a separate program, which moved people from post to post.
+test "layoffs are counted across the depot" {
+  all_terms = [
+    in_force,
+    Terms { is_vacancy_first: true },
+    Terms { largest_raise: 250 },
+    Terms { is_own_department_only: true },
+  ]
+  expect all_terms.map(terms => layoffs(case_on_file(:dana), terms)) == [16, 11, 6, 18]
+}
+
 test "each of today's choices is either kept or closed" (member: Member, terms: Terms) {
   case = case_on_file(member)
   found = compare(case, terms)

@@ -71,6 +71,14 @@ test "the whole depot's gains and losses are listed" {
     == ["Tomas best offer $27.10 → $21.50", "Sam best offer $27.10 → $21.50"]
 }
 
+test "filling vacancies first leaves nobody better off, but ends in fewer layoffs" {
+  tab = open_tab("/?step=committee")
+  tab.click("Fill vacancies first")
+  expect tab.texts(css(".layoffs")) == ["11 of those cuts would end in a layoff, against 16 today."]
+  expect tab.texts(css("[data-tone=gain] h3")) == ["0 better off"]
+  expect tab.texts(css(".closed .note"))[0] == "Closed. A vacancy would have to come first."
+}
+
 test "with nothing open, the sheet says so" {
   tab = open_tab("/")
   tab.type("Whose post is cut on Mar 1, 2027?", "ravi")
