@@ -1,9 +1,12 @@
 // The committee's words. They speak of the member by name, since others will read them.
+import ../rules/agreement { in_force }
 import ../rules/answers { Case }
+import ../rules/calendar { spell }
 import ../rules/clauses { Proposal }
 import ../rules/comparison { Closed, Comparison, Shifted }
 import ../rules/depot { Depot }
-import ../rules/roster { post_of }
+import ../rules/roster { case_on_file, post_of }
+import ../rules/seniority { tally }
 import ../words { days, money }
 
 pub fn clause_text(proposal: Proposal) -> Text {
@@ -49,6 +52,20 @@ pub fn seniority(case: Case, depot: Depot) -> Text {
   (worker, list) = (depot.holder(post_of(case.member)), depot.seniority_list())
   place = list.find(worker) else panic("a member is always on the list")
   "{days(worker.days)}, number {place + 1} of {list.size}"
+}
+
+// The answers that bear on other people's rights and that the union's file doesn't back up.
+pub fn corrections(case: Case) -> List<Text> {
+  (given, on_file) = (case.answers, case_on_file(case.member).answers)
+  (given_days, filed_days) = (tally(given.service, in_force).days, tally(on_file.service, in_force).days)
+  var found = List<Text>()
+  if given.service.hired != on_file.service.hired { found.push("a hire date of {spell(on_file.service.hired)}") }
+  if given_days != filed_days { found.push("{days(filed_days)} of seniority") }
+  for skill in given.skills {
+    if not on_file.skills.has(skill) { found.push("no {skill.label.lower_ascii()}") }
+  }
+
+  found
 }
 
 pub fn shift_in_prospects(shifted: Shifted) -> Text {

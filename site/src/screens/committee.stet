@@ -3,6 +3,7 @@ import ../committee/bargaining
 import ../committee/choice_lists { ChoiceLists }
 import ../committee/clause_list { ClauseList }
 import ../committee/ripples { Ripples }
+import ../committee/wording
 import ../rules/answers { Case }
 import ../rules/calendar { cut_day, spell }
 import ../rules/roster { slot_of }
@@ -37,4 +38,12 @@ view Particulars(case: Case) {
     <div><dt>"Qualifications"</dt><dd>{words.qualifications(case.answers.skills)}</dd></div>
     <div><dt>"Would accept"</dt><dd>{words.accepts(case.answers.limits)}</dd></div>
   </dl>
+
+  corrections = wording.corrections(case)
+
+  if not corrections.is_empty() {
+    <p class="alert warning">
+      "For the committee to check: the union's file shows {corrections.join("; ")}."
+    </p>
+  }
 }

@@ -95,3 +95,18 @@ test "a printout has the sheet and the clause's wording, and no controls" {
   expect tab.is_visible("“A displaced member keeps at least 85% of their old rate.”")
   expect ["Try a clause", "Print", "If My Job Is Cut"].all(it => not tab.is_visible(it))
 }
+
+test "the sheet points out what the union's file doesn't back up" {
+  tab = open_tab("/?step=committee")
+  expect tab.count(css(".alert")) == 0
+  tab.click("Service")
+  tab.click("Change your hire date")
+  tab.type("First hired on", "2013-09-01")
+  tab.click("Save")
+  tab.click("Limits")
+  tab.click("High-voltage license")
+  tab.click("Committee")
+  expect tab.texts(css(".alert")) == [
+    "For the committee to check: the union's file shows a hire date of Sep 9, 2013; 4,801 days of seniority; no high-voltage license.",
+  ]
+}
