@@ -48,7 +48,12 @@ h2 { font-size: 1.35rem; }
   align-items: start;
 }
 
-.beside-board { display: grid; grid-template-columns: minmax(0, 1fr); gap: 1.25rem; align-items: start; }
+.beside-board {
+  display: grid;
+  grid-template-columns: minmax(0, 1fr);
+  gap: 1.25rem;
+  align-items: start;
+}
 
 @media (min-width: 900px) {
   .beside-board { grid-template-columns: minmax(0, 5fr) minmax(0, 8fr); }

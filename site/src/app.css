@@ -10,13 +10,32 @@
   border-bottom: 4px solid #c63b26;
 }
 
-.masthead a { display: flex; align-items: center; gap: 0.5rem; color: #d5deea; text-decoration: none; }
+.masthead a {
+  display: flex;
+  align-items: center;
+  gap: 0.5rem;
+  color: #d5deea;
+  text-decoration: none;
+}
+
 .masthead a:hover { color: white; }
 .masthead a:focus-visible { outline-color: white; }
 .masthead .name { color: white; font: 700 1.25rem var(--font-heading); }
 
-.seal, .step-number { display: grid; place-items: center; border-radius: 50%; font: 700 0.75rem var(--font-sans); }
-.seal { width: 2.2rem; height: 2.2rem; background: #c63b26; box-shadow: inset 0 0 0 2px #c63b26, inset 0 0 0 3px white; }
+.seal, .step-number {
+  display: grid;
+  place-items: center;
+  border-radius: 50%;
+  font: 700 0.75rem var(--font-sans);
+}
+
+.seal {
+  width: 2.2rem;
+  height: 2.2rem;
+  background: #c63b26;
+  box-shadow: inset 0 0 0 2px #c63b26, inset 0 0 0 3px white;
+}
+
 .step-number { width: 1.35rem; height: 1.35rem; border: 1px solid; }
 
 nav { display: flex; gap: 0.2rem; }

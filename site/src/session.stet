@@ -47,7 +47,7 @@ fn change<E>(who: Member, edit_answers: pure fn(edit Answers) fails E) fails E {
 
 // Fails with a `Mistake`, and changes nothing, if a break would come before the new date.
 pub fn set_hire_date(hired: Day) {
-  change(@member, it => it.service = Service(hired, it.service.breaks))
+  change(@member, it => it.service = Service(hired, copy it.service.breaks))
 }
 
 // Adds, corrects or removes one of a member's breaks. Fails with a `Mistake` if it doesn't fit.

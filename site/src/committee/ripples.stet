@@ -13,13 +13,17 @@ pub view Ripples(case: Case) {
     <h2>"Across the depot"</h2>
     <p>
       "Take each of the {Member.all.size} members in turn, as if theirs were the one post cut. If each chose the best-paid option, "
-      <strong class="layoffs">"{layoffs(case, bargaining.terms)} of those cuts would end in a layoff, against {layoffs(case, in_force)} today."</strong>
+      <strong class="layoffs">
+        "{layoffs(case, bargaining.terms)} of those cuts would end in a layoff, against {layoffs(case, in_force)} today."
+      </strong>
     </p>
     <div class="sides">
       <Side heading="better off" tone="gain" members={@shifted.filter(it => it.is_gain())}/>
       <Side heading="worse off" tone="loss" members={@shifted.filter(it => not it.is_gain())}/>
     </div>
-    <small class="muted">"Better and worse go by the best pay that's open to a member, and then by the number of options. They leave out the risk of being bumped by someone else."</small>
+    <small class="muted">
+      "Better and worse go by the best pay that's open to a member, and then by the number of options. They leave out the risk of being bumped by someone else."
+    </small>
   </section>
 }
 

@@ -57,9 +57,13 @@ pub fn seniority(case: Case, depot: Depot) -> Text {
 // The answers that bear on other people's rights and that the union's file doesn't back up.
 pub fn corrections(case: Case) -> List<Text> {
   (given, on_file) = (case.answers, case_on_file(case.member).answers)
-  (given_days, filed_days) = (tally(given.service, in_force).days, tally(on_file.service, in_force).days)
+  (given_days, filed_days) =
+    (tally(given.service, in_force).days, tally(on_file.service, in_force).days)
   var found = List<Text>()
-  if given.service.hired != on_file.service.hired { found.push("a hire date of {spell(on_file.service.hired)}") }
+  if given.service.hired != on_file.service.hired {
+    found.push("a hire date of {spell(on_file.service.hired)}")
+  }
+
   if given_days != filed_days { found.push("{days(filed_days)} of seniority") }
   for skill in given.skills {
     if not on_file.skills.has(skill) { found.push("no {skill.label.lower_ascii()}") }

@@ -1,5 +1,21 @@
-.choice { display: grid; grid-template-columns: auto minmax(0, 1fr); gap: 0.1rem 0.6rem; width: 100%; text-align: start; white-space: normal; }
-.rank { grid-row: span 2; align-self: center; min-width: 1.1rem; color: var(--you); font: 700 1.5rem var(--font-heading); font-variant-numeric: lining-nums; }
+.choice {
+  display: grid;
+  grid-template-columns: auto minmax(0, 1fr);
+  gap: 0.1rem 0.6rem;
+  width: 100%;
+  text-align: start;
+  white-space: normal;
+}
+
+.rank {
+  grid-row: span 2;
+  align-self: center;
+  min-width: 1.1rem;
+  color: var(--you);
+  font: 700 1.5rem var(--font-heading);
+  font-variant-numeric: lining-nums;
+}
+
 .line { display: flex; justify-content: space-between; column-gap: 0.6rem; }
 .consequences { flex-wrap: wrap; font-size: 0.85rem; }
 .trail { color: var(--muted-foreground); }

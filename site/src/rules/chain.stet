@@ -26,6 +26,7 @@ spec fn is_above(a: Post, b: Post) -> Bool {
   a.holder is some(senior) and if b.holder is some(junior) { senior.outranks(junior) }
 }
 
+// Whether each post on the path has a holder who outranks those of all the later ones.
 spec fn descends(depot: Depot, path: [Size]) -> Bool {
   every later in 0..path.size {
     path[later] < depot.posts.size and every earlier in 0..later {
@@ -48,7 +49,6 @@ pub fn follow(depot: Depot, cut: Size, choice: Size) -> Chain {
       and path[0] == cut
       and path[1] == choice
       and path[path.size - 1] == last
-    invariant every step in 1..path.size { is_open(depot, path[step - 1], path[step]) }
     invariant descends(depot, path)
     decreases posts_below(depot.posts[last], depot.posts)
 

@@ -15,13 +15,37 @@ small { color: var(--muted-foreground); }
 .sum dd { margin: 0; }
 .sum div:last-child { padding-top: 0.4rem; border-top: 3px double var(--rule); font-weight: 700; }
 
-.neighbors li { display: grid; grid-template-columns: 2rem 1fr auto; gap: 0.3rem; padding: 0.35rem 0.6rem; }
+.neighbors li {
+  display: grid;
+  grid-template-columns: 2rem 1fr auto;
+  gap: 0.3rem;
+  padding: 0.35rem 0.6rem;
+}
+
 .neighbors .you { border-radius: var(--radius); background: var(--you-tint); color: var(--you); }
 
 .timeline .bar { display: flex; height: 1.6rem; overflow: hidden; border-radius: 4px; }
 .timeline .bar span { flex-basis: 0; min-width: 2px; }
-.timeline figcaption { display: flex; flex-wrap: wrap; gap: 0 1rem; margin-top: 0.4rem; font-size: 0.85rem; }
-.timeline i { display: inline-block; width: 0.7rem; height: 0.7rem; margin-right: 0.3rem; border-radius: 2px; }
+
+.timeline figcaption {
+  display: flex;
+  flex-wrap: wrap;
+  gap: 0 1rem;
+  margin-top: 0.4rem;
+  font-size: 0.85rem;
+}
+
+.timeline i {
+  display: inline-block;
+  width: 0.7rem;
+  height: 0.7rem;
+  margin-right: 0.3rem;
+  border-radius: 2px;
+}
+
 [data-credit="worked"] { background: var(--you); }
 [data-credit="kept"] { background: light-dark(#9dbfe6, #47688f); }
-[data-credit="lost"] { background: repeating-linear-gradient(135deg, var(--loss) 0 3px, var(--loss-tint) 3px 5px); }
+
+[data-credit="lost"] {
+  background: repeating-linear-gradient(135deg, var(--loss) 0 3px, var(--loss-tint) 3px 5px);
+}
