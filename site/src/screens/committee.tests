@@ -110,3 +110,14 @@ test "the sheet points out what the union's file doesn't back up" {
     "For the committee to check: the union's file shows a hire date of Sep 9, 2013; 4,801 days of seniority; no high-voltage license.",
   ]
 }
+
+test "each clause keeps a figure of its own" {
+  tab = open_tab("/?step=committee")
+  for clause in ["Count more personal leave", "Protect pay"] { tab.click(clause) }
+  tab.type("Figure for Protect pay", "100")
+  expect tab.texts(css(".summary p"))[..2] == [
+    "“The first 180 days of a personal leave count as service.”",
+    "“A displaced member keeps at least 100% of their old rate.”",
+  ]
+  expect Set.of(tab.texts(css(".proposed .pay"))) == Set.of(["$34.10"])
+}

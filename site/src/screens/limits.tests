@@ -58,3 +58,12 @@ test "choosing a post says why it's open or closed" {
   tab.click(post)
   expect tab.texts(css(".verdict")) == ["{post}. {reason}"]
 }
+
+test "the board gives each job's rate and each person's days" {
+  tab = open_tab("/?step=limits")
+  expect tab.texts(css(".jobs span"))
+    == ["$38.40", "$36.20", "$34.10", "$29.80", "$27.90", "$27.10", "$25.60", "$21.50"]
+  expect tab.texts(css(".tag[data-role=open] span"))
+    == ["4,277", "3,577", "2,037", "4,801", "2,638", "1,757"]
+  expect tab.is_visible("You earn $34.10 now. Below your limit, you'd take the layoff.")
+}

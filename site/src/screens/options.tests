@@ -136,3 +136,23 @@ test "a post that opens after she has ranked goes last, even if it pays best" {
   expect tab.texts(css(".choice .title"))[7..]
     == ["Welder, nights", "Tire fitter, nights", "Yard driver, nights"]
 }
+
+test "a tie between two people hired on one day is told as going by lot" {
+  tab = open_tab("/")
+  tab.type("Whose post is cut on Mar 1, 2027?", "eli")
+  tab.click("Options")
+  expect tab.texts(css(".story li"))[1]
+    == "You bump Ravi. Cleaner, nights, still $21.50. Tied on days, and senior by lot."
+}
+
+test "her arrow is drawn from the post that's cut down to the one she takes" {
+  tab = open_tab("/?step=options")
+  follow(tab, "Yard driver, days")
+  wait(2s)
+  arrow = tab.bounding_box(css(".arrow[data-role=you] path"))
+  (cut, you) = (tab.bounding_box(css(".seat.cut")), tab.bounding_box(css(".tag[data-role=you]")))
+  expect (arrow.y - (cut.y + cut.height)).abs() < 4.0 and cut.x < arrow.x < cut.x + cut.width
+
+  // The arrow's head, which is 8 pixels high, covers the rest.
+  expect 0.0 < you.y - (arrow.y + arrow.height) < 8.0
+}

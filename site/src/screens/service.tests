@@ -38,6 +38,13 @@ test "the timeline shows which days count" {
   ]
 }
 
+test "the timeline is drawn to scale" {
+  tab = open_tab("/?step=service")
+  share =
+    tab.bounding_box(css(".bar [data-credit=lost]")).width / tab.bounding_box(css(".bar")).width
+  expect (share * 4921.0).round() == 120.0
+}
+
 test "one more day of leave drops her below Noor, and lasts through a reload" {
   tab = open_tab("/?step=service")
   tab.click("Change the break from Feb 1, 2021")
