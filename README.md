@@ -9,7 +9,7 @@ It's written in Stet and runs in the browser, with no server. Stet's pages are e
 one has only been tried in Chromium.
 
     stet run --watch    # serves it at http://127.0.0.1:8080 (needs Node 22.15 or later)
-    stet release        # writes the site to site/dist, for any static host
+    stet release        # writes the site to site/dist, to serve at the top of a static site
 
 ## Using it
 

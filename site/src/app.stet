@@ -1,7 +1,6 @@
 // The frame round every screen.
 import icons { Icon }
 import router
-import site
 import widgets/dialog
 import widgets/toasts
 import ./committee/send { Send }
@@ -16,8 +15,6 @@ import ./screens/welcome { WelcomeScreen }
 import ./session
 import ./steps { Step, guide }
 import ./words
-
-const config = site.Config { base: "./" }
 
 view Page(step: Step = :welcome) at "/" {
   // Each step is read from its top. A screen reader starts there too.
