@@ -35,7 +35,12 @@ pub fn ranked(depot: Depot, cut: Size, ranking: [Slot]) -> List<Chain> {
   chains
 }
 
-fn place_in(ranking: [Slot], slot: Slot) -> Size { ranking.find(slot) else ranking.size }
+fn place_in(ranking: [Slot], slot: Slot) -> Size {
+  claim result <= ranking.size and not ranking[..result].has(slot)
+  claim result == ranking.size or ranking[result] == slot
+
+  ranking.find(slot) else ranking.size
+}
 
 // Puts the choices that are showing in a new order. Any others that were ranked stay, after those.
 pub fn reranked(ranking: [Slot], showing: [Slot]) -> List<Slot> {

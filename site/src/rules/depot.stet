@@ -27,6 +27,8 @@ pub data Post { slot: Slot, holder: Worker? }
 
 // Whether one person holds both posts.
 pub fn share_a_holder(a: Post, b: Post) -> Bool {
+  claim result == (a.holder is not none and a.holder?.lot == b.holder?.lot)
+
   a.holder is some(one) and b.holder is some(other) and one.lot == other.lot
 }
 
