@@ -3,7 +3,8 @@ import icons { Icon }
 import router
 import widgets/dialog
 import widgets/toasts
-import ./committee/send { Send }
+import ./committee/send { BrowserCopier, Copier, Send }
+import ./rules/sheet
 import ./screens/agreement { AgreementScreen }
 import ./screens/committee { CommitteeScreen }
 import ./screens/limits { LimitsScreen }
@@ -15,6 +16,15 @@ import ./screens/welcome { WelcomeScreen }
 import ./session
 import ./steps { Step, guide }
 import ./words
+
+with Copier = BrowserCopier {}
+
+// Whatever any screen copies is a link, and the answers in it come from `pack`.
+claim before Copier.write(link) {
+  any sheet.pack(_) returned packed { link.ends_with("?step=received#{packed}") }
+}
+
+claim never uses Clipboard except [Copier]
 
 view Page(step: Step = :welcome) at "/" {
   // Each step is read from its top. A screen reader starts there too.

@@ -5,6 +5,19 @@ import widgets/toasts
 import ../rules/answers { Case }
 import ../rules/sheet { pack }
 
+// The clipboard is behind a port, so that a test can play a browser that refuses to copy.
+pub port Copier {
+  write(link: Str) within 10m -> copied | refused
+}
+
+pub data BrowserCopier {}
+
+pub BrowserCopier is Copier {
+  fn write(self, link: Str) -> Copier.write {
+    if await Clipboard.write(link) { :copied } else { :refused }
+  }
+}
+
 pub view Send(case: Case) {
   var uncopied: Text? = none
 
@@ -13,7 +26,7 @@ pub view Send(case: Case) {
     skip if running
 
     link = "{window.origin}{window.location.pathname}?step=received#{pack(case)}"
-    if await Clipboard.write(link) {
+    if await Copier.write(link) is :copied {
       toasts.show("Link copied. It holds these answers as they are now.", kind: :success)
     } else {
       @uncopied = link

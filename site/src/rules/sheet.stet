@@ -2,10 +2,26 @@
 import codec
 import json
 import ./answers { Case }
-import ./service { Service }
+import ./service { Break, Service }
+
+// The page's promise names these three, so this does too, and doesn't ask `is_protected`.
+spec fn is_private(away: Break) -> Bool { away.reason is :parental | :medical | :military }
+
+// Whether `sent` is all of `case` but her private leave.
+spec fn is_public_part(sent: Case, case: Case) -> Bool {
+  (told, known) = (sent.answers, case.answers)
+  sent.member == case.member
+    and told.service.hired == known.service.hired
+    and told.service.breaks == known.service.breaks.filter(away => not is_private(away))
+    and told.skills == known.skills
+    and told.limits == known.limits
+    and told.ranking == known.ranking
+}
 
 // Parental, medical and military leave never cost a day, so the committee needn't hear of them.
 fn without_private_leave(case: Case) -> Case {
+  claim is_public_part(result, case)
+
   service = case.answers.service
   var sent = copy case
   sent.answers.service = Service(
@@ -18,7 +34,17 @@ fn without_private_leave(case: Case) -> Case {
   sent
 }
 
-pub fn pack(case: Case) -> Text { codec.base64_url(json.encode(without_private_leave(case))) }
+pub fn pack(case: Case) -> Text {
+  claim unpack(result) is some(received) and is_public_part(received, case)
+
+  codec.base64_url(json.encode(without_private_leave(case)))
+}
+
+// Her link is, letter for letter, the one that she'd send if she had never taken private leave.
+pub proof fn link_hides_private_leave(case: Case, never_away: Case) {
+  require is_public_part(never_away, case)
+  claim pack(case) == pack(never_away)
+}
 
 // Returns none for a link that's cut short, or whose record breaks the rules.
 pub fn unpack(packed: Str) -> Case? {

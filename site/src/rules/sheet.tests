@@ -1,12 +1,27 @@
 import ./agreement { Terms }
+import ./calendar { day }
 import ./people { Member }
 import ./roster { case_on_file, depot_for }
+import ./service { Reason }
 
 test "a link leaves out protected leave, and keeps everything else" {
   case = case_on_file(:dana)
   received = unpack(pack(case)) else never
   expect received.answers.service.breaks == case.answers.service.breaks[1..]
   expect received.answers.limits == case.answers.limits
+}
+
+fn link_with(reason: Reason) -> Text {
+  var case = case_on_file(:noor)
+  away = Break { reason, first: day("2020-01-01"), last: day("2020-01-10") }
+  case.answers.service = case.answers.service.exchanging(none, away)
+  pack(case)
+}
+
+test "parental, medical and military leave don't change a link, and any other break does" {
+  never_away = pack(case_on_file(:noor))
+  for reason in [Reason.parental, :medical, :military] { expect link_with(reason) == never_away }
+  for reason in [Reason.personal, :layoff, :resigned] { expect link_with(reason) != never_away }
 }
 
 test "the committee sees the same depot as the member" (member: Member, terms: Terms) {

@@ -1,4 +1,7 @@
 import test_tabs { BrowserTab, css, open_tab }
+import ../committee/send { Copier }
+import ../rules/roster { case_on_file }
+import ../rules/sheet { pack }
 
 with test_tabs
 
@@ -28,4 +31,37 @@ test "a damaged link says so, and shows nobody's sheet" {
   tab = open_tab(each(address[..address.size - 9], "/?step=received"))
   expect tab.is_visible("This link is damaged or cut short. Ask the member to send it again.")
   expect tab.count(css(".choice")) == 0
+}
+
+fn add_leave(tab: BrowserTab, reason: Str) {
+  tab.click("Service")
+  tab.click("Add a break")
+  tab.type("Reason", reason)
+  tab.type("First day away", "2023-01-01")
+  tab.type("Last day away", "2023-12-31")
+  tab.click("Save")
+  expect tab.is_visible("Jan 1, 2023 to Dec 31, 2023")
+}
+
+test "private leave changes neither the link that's copied nor the sheet that's printed" {
+  tab = open_tab("/")
+  (link, sheet) = (copied_address(tab), tab.texts(css("main")))
+  add_leave(tab, each("Parental leave", "Medical leave", "Military leave"))
+  expect copied_address(tab) == link
+  expect tab.texts(css("main")) == sheet
+}
+
+type Refusing {}
+
+Refusing is Copier {
+  fn write(self, _link: Str) -> Copier.write { :refused }
+}
+
+test "a browser that won't copy shows the link, without private leave" with Copier = Refusing {} {
+  tab = open_tab("/")
+  add_leave(tab, "Medical leave")
+  tab.click("Committee")
+  tab.click("Copy a link for the committee")
+  link = tab.value("This browser wouldn't copy the link, so copy it from here")
+  expect link.cut('?').1 == "step=received#{pack(case_on_file(:dana))}"
 }
