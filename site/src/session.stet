@@ -4,7 +4,7 @@ import storage
 import ./rules/agreement { in_force }
 import ./rules/answers { Answers, Case, ticking }
 import ./rules/calendar { Day }
-import ./rules/choices { ranked, reranked }
+import ./rules/choices { choices_for, reranked }
 import ./rules/jobs { Cents, Shift, Skill, Slot }
 import ./rules/people { Member }
 import ./rules/roster { case_on_file, depot_for, post_of, slot_of }
@@ -26,7 +26,7 @@ pub live answers = @case.answers
 pub live depot = depot_for(@case, in_force)
 pub live post = post_of(@member)
 pub live slot = slot_of(@member)
-pub live choices = ranked(@depot, @post, @answers.ranking)
+pub live choices = choices_for(@case, in_force)
 pub live has_changes = @case != case_on_file(@member)
 
 pub fn choose(who: Member) { @store.change(saved => saved.member = who) }

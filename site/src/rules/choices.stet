@@ -4,10 +4,36 @@ import ./answers { Case }
 import ./chain { Chain, follow }
 import ./depot { Depot }
 import ./jobs { Slot }
+import ./people { Member, staffing }
 import ./rights { is_open, open_posts }
-import ./roster { depot_for, post_of }
+import ./roster { days_of, depot_for, is_depot_for, post_of, record_of }
+
+// Article 3, on two people's own records.
+spec fn is_senior(one: Member, other: Member, case: Case, terms: Terms) -> Bool {
+  (-days_of(one, case, terms), record_of(one, case).service.hired, one.lot)
+    < (-days_of(other, case, terms), record_of(other, case).service.hired, other.lot)
+}
+
+// Whether a move wrongs nobody, going by the roster and the records, and not by any depot.
+spec fn is_fair_on_record(from: Int, to: Int, case: Case, terms: Terms) -> Bool {
+  mover = staffing[from].1 else return false
+  (slot, holder) = staffing[to]
+  is_qualified = every skill in slot.job.needs { record_of(mover, case).skills.has(skill) }
+  is_qualified and if holder is some(displaced) { is_senior(mover, displaced, case, terms) }
+}
 
 pub fn choices_for(case: Case, terms: Terms) -> List<Chain> {
+  claim every chain in result {
+    is_depot_for(chain.depot, case, terms) and staffing[chain.path[0]].1 == case.member
+  }
+
+  // Nobody loses a post to someone who has fewer exact days, or who isn't qualified for it.
+  claim every chain in result {
+    every step in 1..chain.path.size {
+      is_fair_on_record(chain.path[step - 1], chain.path[step], case, terms)
+    }
+  }
+
   ranked(depot_for(case, terms), post_of(case.member), case.answers.ranking)
 }
 

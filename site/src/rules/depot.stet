@@ -41,6 +41,13 @@ pub type Depot { pub readonly posts: List<Post>, pub readonly terms: Terms }
 
 // Returns none if someone is in two of the posts.
 pub fn Depot.of(take posts: List<Post>, terms: Terms) -> Depot? {
+  claim if result is some(depot) { depot.posts == old posts and depot.terms == terms }
+  claim if result is none {
+    any later in 0..(old posts).size {
+      any earlier in 0..later { share_a_holder((old posts)[later], (old posts)[earlier]) }
+    }
+  }
+
   for at, post in posts {
     if posts[..at].any(other => share_a_holder(post, other)) { return none }
   }

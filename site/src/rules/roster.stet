@@ -1,11 +1,11 @@
 // Turns the records on file, and one member's answers, into the depot that the rules work on.
 import ./agreement { Terms }
 import ./answers { Answers, Case }
-import ./calendar { day }
+import ./calendar { cut_day, day }
 import ./depot { Depot, Post, Worker }
 import ./jobs { Skill, Slot }
 import ./people { Member, breaks_on_file, limits_on_file, staffing }
-import ./seniority { tally }
+import ./seniority { days_counted, tally }
 import ./service { Service }
 
 const files: List<Answers> = Member.all.map(read_file)
@@ -27,13 +27,49 @@ pub fn member_of(worker: Worker) -> Member {
 
 // The position of a member's post in a depot.
 pub fn post_of(member: Member) -> Size {
+  claim result < staffing.size and staffing[result].1 == member
+
   staffing.find_where(((_, holder)) => holder == member) else panic("every member has a post")
 }
 
 pub fn slot_of(member: Member) -> Slot { staffing[post_of(member)].0 }
 
+// The member whose post is cut speaks for herself, and the file speaks for everyone else.
+pub spec fn record_of(member: Member, case: Case) -> Answers {
+  if member == case.member { case.answers } else { case_on_file(member).answers }
+}
+
+// A member's seniority, counted a day at a time from their own record.
+pub spec fn days_of(member: Member, case: Case, terms: Terms) -> Int {
+  service = record_of(member, case).service
+  days_counted(service.hired, cut_day, service.breaks, terms)
+}
+
+spec fn stands_for(worker: Worker, member: Member, case: Case, terms: Terms) -> Bool {
+  record = record_of(member, case)
+  worker.lot == member.lot
+    and worker.hired == record.service.hired
+    and worker.days == days_of(member, case, terms)
+    and worker.skills == record.skills
+    and worker.limits == record.limits
+}
+
+// Whether the depot has these terms and the roster's posts, and each person has their own record.
+pub spec fn is_depot_for(depot: Depot, case: Case, terms: Terms) -> Bool {
+  depot.terms == terms and depot.posts.size == staffing.size and every at in 0..staffing.size {
+    depot.posts[at].slot == staffing[at].0
+      and if staffing[at].1 is some(member) {
+        depot.posts[at].holder is some(worker) and stands_for(worker, member, case, terms)
+      } else {
+        depot.posts[at].holder is none
+      }
+  }
+}
+
 // Everyone's seniority is counted under the same terms, so a clause applies to colleagues too.
 pub fn depot_for(case: Case, terms: Terms) -> Depot {
+  claim is_depot_for(result, case, terms)
+
   posts = staffing.map(((slot, member)) => {
     Post { slot, holder: member.map(it => as_worker(it, case, terms)) }
   })
@@ -42,6 +78,8 @@ pub fn depot_for(case: Case, terms: Terms) -> Depot {
 }
 
 fn as_worker(member: Member, case: Case, terms: Terms) -> Worker {
+  claim stands_for(result, member, case, terms)
+
   answers = if member == case.member { case.answers } else { files[Int(member)] }
   Worker {
     name: member.first_name(),

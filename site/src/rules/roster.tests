@@ -20,3 +20,14 @@ test "Dana and Noor have the same days, and Dana was hired first" {
   list = depot_for(case_on_file(:dana), in_force).seniority_list()
   expect list[8..11].map(it => "{it.name} {it.days}") == ["Dana 4801", "Noor 4801", "Priya 4277"]
 }
+
+test "each member has one post, a lot of their own, and their own record on file" {
+  for member in Member.all {
+    expect staffing.count(((_, holder)) => holder == member) == 1
+    expect Member.all.count(other => other.lot == member.lot) == 1
+    on_file = case_on_file(member).answers
+    expect on_file.service == Service(day(member.hired), breaks_on_file(member))
+    expect Set.of(on_file.skills) == Set.of(member.skills)
+    expect on_file.limits == limits_on_file(member)
+  }
+}

@@ -33,7 +33,7 @@ spec fn forfeits(away: Break, day: Int, terms: Terms) -> Bool {
 }
 
 // Goes through the calendar a day at a time, and counts the days that no break forfeits.
-spec fn days_counted(from: Int, until: Int, breaks: [Break], terms: Terms) -> Int {
+pub spec fn days_counted(from: Int, until: Int, breaks: [Break], terms: Terms) -> Int {
   claim 0 <= result <= max(0, until - from)
   decreases max(0, until - from)
 
