@@ -1,7 +1,7 @@
 // Follows a cut through each displaced colleague (article 5).
 import ./depot { Depot, Post, Worker, share_a_holder }
 import ./jobs { Slot }
-import ./rights { is_fair, is_open, open_posts }
+import ./rights { is_fair, is_open, open_posts, prefers }
 
 // `path` begins with the post that's cut, and the holder of each post on it moves to the next.
 //
@@ -17,9 +17,17 @@ pub type Chain { pub readonly depot: Depot, pub readonly path: List<Size> }
     @depot.posts[@path[step - 1]].holder is some(mover)
       and is_fair(mover, @depot.posts[@path[step]])
   }
+  // Each colleague takes the open post that article 5 puts first.
+  claim every step in 2..@path.size { is_first_choice(@depot, @path[step - 1], @path[step]) }
   // A colleague is laid off only when no post is open to them.
   claim @path.size == 1
     or every to in 0..@depot.posts.size { not is_open(@depot, @path[@path.size - 1], to) }
+
+spec fn is_first_choice(depot: Depot, from: Int, taken: Int) -> Bool {
+  every other in 0..depot.posts.size {
+    if other != taken and is_open(depot, from, other) { prefers(depot, from, taken, other) }
+  }
+}
 
 // Whether the first post is held by someone who outranks whoever is in the second.
 spec fn is_above(a: Post, b: Post) -> Bool {
@@ -83,7 +91,11 @@ pub fn Chain.moves(self) -> Size { @path.size - 1 }
 pub fn Chain.post(self, step: Size) -> Post { @depot.posts[@path[step]] }
 
 // The job and shift that the member takes, in a chain where she moves.
-pub fn Chain.slot(self) -> Slot { @post(1).slot }
+pub fn Chain.slot(self) -> Slot {
+  claim result == @depot.posts[@path[1]].slot
+
+  @post(1).slot
+}
 
 // What she's paid there.
 pub fn Chain.pay(self) -> Int { @pay_at(1) }

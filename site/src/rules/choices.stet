@@ -5,7 +5,7 @@ import ./chain { Chain, follow }
 import ./depot { Depot }
 import ./jobs { Slot }
 import ./people { Member, staffing }
-import ./rights { is_open, open_posts }
+import ./rights { is_open, open_posts, prefers }
 import ./roster { days_of, depot_for, is_depot_for, post_of, record_of }
 
 // Article 3, on two people's own records.
@@ -23,6 +23,7 @@ spec fn is_fair_on_record(from: Int, to: Int, case: Case, terms: Terms) -> Bool 
 }
 
 pub fn choices_for(case: Case, terms: Terms) -> List<Chain> {
+  claim is_her_list(result, depot_for(case, terms), post_of(case.member), case.answers.ranking)
   claim every chain in result {
     is_depot_for(chain.depot, case, terms) and staffing[chain.path[0]].1 == case.member
   }
@@ -37,22 +38,35 @@ pub fn choices_for(case: Case, terms: Terms) -> List<Chain> {
   ranked(depot_for(case, terms), post_of(case.member), case.answers.ranking)
 }
 
-// A chain for each open post. Those that `ranking` leaves out come last, with the best paid first.
-pub fn ranked(depot: Depot, cut: Size, ranking: [Slot]) -> List<Chain> {
-  claim every chain in result {
+// Whether she wants one post more than another: by her ranking, and where that's silent, article 5.
+spec fn wants_more(depot: Depot, cut: Int, ranking: [Slot], one: Int, other: Int) -> Bool {
+  (a, b) = (place_in(ranking, depot.posts[one].slot), place_in(ranking, depot.posts[other].slot))
+  a < b or (a == b and prefers(depot, cut, one, other))
+}
+
+// Whether there's one chain for each post that's open to the holder of `cut`, in her order.
+pub spec fn is_her_list(chains: [Chain], depot: Depot, cut: Int, ranking: [Slot]) -> Bool {
+  are_hers = every chain in chains {
     identical(chain.depot, depot) and chain.path.size >= 2 and chain.path[0] == cut
   }
 
-  // No real option is left off the list.
-  claim every to in 0..depot.posts.size {
+  has_every_option = every to in 0..depot.posts.size {
     if is_open(depot, cut, to) {
-      any chain in result { chain.path[1] == to }
+      any chain in chains { chain.path[1] == to }
     }
   }
 
-  claim every at in 1..result.size {
-    place_in(ranking, result[at - 1].slot()) <= place_in(ranking, result[at].slot())
+  are_hers and has_every_option and every later in 0..chains.size {
+    every earlier in 0..later {
+      (one, other) = (chains[earlier].path[1], chains[later].path[1])
+      one != other and wants_more(depot, cut, ranking, one, other)
+    }
   }
+}
+
+// A chain for each open post. Those that `ranking` leaves out come last, with the best paid first.
+pub fn ranked(depot: Depot, cut: Size, ranking: [Slot]) -> List<Chain> {
+  claim is_her_list(result, depot, cut, ranking)
 
   var chains = List<Chain>()
   for to in open_posts(depot, cut) { chains.push(follow(depot, cut, to)) }

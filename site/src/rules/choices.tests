@@ -39,3 +39,10 @@ test "a choice that's hidden for now isn't dropped from the ranking" {
     [jobs.Shift.days, :evenings, :nights].map(shift => Slot { job: :welder, shift }) else never
   expect reranked([a, b, c], [c, a]) == [c, a, b]
 }
+
+test "the options that she hasn't ranked follow in order of pay" {
+  var case = case_on_file(:dana)
+  case.answers.ranking = [Slot { job: :yard_driver, shift: :evenings }]
+  expect choices_for(case, in_force).map(chain => chain.pay())
+    == [2710, 2980, 2790, 2790, 2710, 2560, 2560]
+}

@@ -7,7 +7,14 @@ import ./jobs { Cents, Shift, Skill, Slot }
 pub data Limits { shifts: List<Shift>, lowest_pay: Cents = 0 }
 
 // Everyone draws a different `lot` on being hired, so it also says who they are.
-pub data Worker { name: Text, lot: Int, hired: Day, days: Int, skills: List<Skill>, limits: Limits }
+pub data Worker {
+  name: Text,
+  lot: Int,
+  hired: Day,
+  days: Size,
+  skills: List<Skill>,
+  limits: Limits,
+}
 
 // More days come first, then the earlier hire date, and then the lower lot.
 pub fn Worker.outranks(self, other: Worker) -> Bool {

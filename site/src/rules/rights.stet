@@ -99,8 +99,17 @@ fn has_vacancy(worker: Worker, lost: Job, depot: Depot) -> Bool {
   })
 }
 
-// Every post that's open to the holder of `from`, with the one that article 5 expects them to want
-// first: the best rate, then their own shift, then a vacancy, and then the most junior holder.
+// Article 5 as it's worded: whether the holder of `from` is taken to want `one` more than `other`.
+// Where it has no answer, as between two vacancies on other shifts, the roster's order decides.
+pub spec fn prefers(depot: Depot, from: Int, one: Int, other: Int) -> Bool {
+  (a, b, own_shift) = (depot.posts[one], depot.posts[other], depot.posts[from].slot.shift)
+  if a.slot.job.rate != b.slot.job.rate { return a.slot.job.rate > b.slot.job.rate }
+  if (a.slot.shift == own_shift) != (b.slot.shift == own_shift) { return a.slot.shift == own_shift }
+  holder = a.holder else return b.holder is not none or one < other
+  b.holder is some(colleague) and colleague.outranks(holder)
+}
+
+// Every post that's open to the holder of `from`, in the order that they're taken to want them.
 pub fn open_posts(depot: Depot, from: Size) -> List<Size> {
   claim every to in result { is_open(depot, from, to) }
   claim every to in 0..depot.posts.size {
@@ -111,17 +120,30 @@ pub fn open_posts(depot: Depot, from: Size) -> List<Size> {
     depot.posts[result[at - 1]].slot.job.rate >= depot.posts[result[at]].slot.job.rate
   }
 
+  claim every later in 0..result.size {
+    every earlier in 0..later { prefers(depot, from, result[earlier], result[later]) }
+  }
+
   var found = List<Size>()
   for to in 0..depot.posts.size {
+    invariant every later in 0..found.size {
+      found[later] < to and every earlier in 0..later { found[earlier] < found[later] }
+    }
+
     if barrier(depot, from, to) is none { found.push(to) }
   }
 
-  found.sort_by(to => preference(depot.posts[to], depot.posts[from]))
+  found.sort_by(to => preference(depot, from, to))
+  prove every later in 0..found.size {
+    every earlier in 0..later { found[earlier] != found[later] }
+  }
+
   found
 }
 
-fn preference(post: Post, lost: Post) -> (Int, Bool, Int, Int, Int) {
+fn preference(depot: Depot, from: Size, to: Size) -> (Int, Bool, Int, Int, Int) {
+  (post, lost) = (depot.posts[to], depot.posts[from])
   (rate, is_other_shift) = (post.slot.job.rate, post.slot.shift != lost.slot.shift)
-  holder = post.holder else return (-rate, is_other_shift, -1, 0, 0)
+  holder = post.holder else return (-rate, is_other_shift, -1, 0, to)
   (-rate, is_other_shift, holder.days, -holder.hired, -holder.lot)
 }

@@ -67,3 +67,16 @@ test "the best rate comes first, then the same shift, a vacancy and the most jun
   ])
   expect open_posts(depot, 0) == [5, 4, 3, 2, 1]
 }
+
+test "between holders with equal days the junior is bumped, and between vacancies the first taken" {
+  depot = depot_of([
+    post(:welder, :days, worker(9)),
+    post(:yard_driver, :evenings, worker(2, lot: 1)),
+    post(:yard_driver, :nights, worker(2, lot: 2)),
+    post(:parts_clerk, :evenings, worker(2, lot: 4)),
+    post(:parts_clerk, :nights, Worker { ..worker(2, lot: 3), hired: 1 }),
+    post(:cleaner, :evenings),
+    post(:cleaner, :nights),
+  ])
+  expect open_posts(depot, 0) == [2, 1, 4, 3, 5, 6]
+}
