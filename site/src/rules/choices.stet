@@ -6,7 +6,7 @@ import ./depot { Depot }
 import ./jobs { Slot }
 import ./people { Member, staffing }
 import ./rights { is_open, open_posts, prefers }
-import ./roster { days_of, depot_for, is_depot_for, post_of, record_of }
+import ./roster { days_of, depot_for, is_depot_for, post_of, record_of, vacancies_are_apart }
 
 // Article 3, on two people's own records.
 spec fn is_senior(one: Member, other: Member, case: Case, terms: Terms) -> Bool {
@@ -28,6 +28,11 @@ pub fn choices_for(case: Case, terms: Terms) -> List<Chain> {
     is_depot_for(chain.depot, case, terms) and staffing[chain.path[0]].1 == case.member
   }
 
+  // No job and shift is offered twice. Her ranking and the comparison both rely on that.
+  claim every later in 0..result.size {
+    every earlier in 0..later { result[earlier].slot() != result[later].slot() }
+  }
+
   // Nobody loses a post to someone who has fewer exact days, or who isn't qualified for it.
   claim every chain in result {
     every step in 1..chain.path.size {
@@ -35,6 +40,7 @@ pub fn choices_for(case: Case, terms: Terms) -> List<Chain> {
     }
   }
 
+  proof vacancies_are_apart()
   ranked(depot_for(case, terms), post_of(case.member), case.answers.ranking)
 }
 
@@ -84,5 +90,8 @@ fn place_in(ranking: [Slot], slot: Slot) -> Size {
 
 // Puts the choices that are showing in a new order. Any others that were ranked stay, after those.
 pub fn reranked(ranking: [Slot], showing: [Slot]) -> List<Slot> {
+  claim showing.is_prefix_of(result)
+  claim every slot: Slot { result.has(slot) == (showing.has(slot) or ranking.has(slot)) }
+
   showing + ranking.filter(slot => not showing.has(slot))
 }

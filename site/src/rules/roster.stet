@@ -34,6 +34,15 @@ pub fn post_of(member: Member) -> Size {
 
 pub fn slot_of(member: Member) -> Slot { staffing[post_of(member)].0 }
 
+// Two vacancies in one job and shift would both be open, and would show as the same option twice.
+pub proof fn vacancies_are_apart() {
+  claim every later in 0..staffing.size {
+    every earlier in 0..later {
+      staffing[later].1 is not none or staffing[earlier] != staffing[later]
+    }
+  }
+}
+
 // The member whose post is cut speaks for herself, and the file speaks for everyone else.
 pub spec fn record_of(member: Member, case: Case) -> Answers {
   if member == case.member { case.answers } else { case_on_file(member).answers }
