@@ -1,7 +1,7 @@
 // Follows a cut through each displaced colleague (article 5).
 import ./depot { Depot, Post, Worker, share_a_holder }
 import ./jobs { Slot }
-import ./rights { is_fair, is_open, open_posts, prefers }
+import ./rights { goes_first, is_fair, is_in_reach, is_open, open_posts, prefers }
 
 // `path` begins with the post that's cut, and the holder of each post on it moves to the next.
 //
@@ -78,9 +78,51 @@ proof fn fewer_below(upper: Post, lower: Post, posts: [Post]) {
     <= posts_below(upper, posts)
 }
 
+// The rules on which post goes first never close them all.
+proof fn open_if_in_reach(depot: Depot, from: Int) {
+  require 0 <= from < depot.posts.size
+
+  spec lost = depot.posts[from].slot.job
+
+  claim if depot.posts[from].holder is some(worker) {
+    depot.posts.any(post => is_in_reach(worker, lost, post, depot.terms))
+      == any open in 0..depot.posts.size { is_open(depot, from, open) }
+  }
+
+  if depot.posts[from].holder is some(worker) {
+    if depot.posts.find_where(post => is_in_reach(worker, lost, post, depot.terms)) is some(to) {
+      something_is_open(depot, from, to, worker)
+    }
+  }
+}
+
+// Whatever goes before a post in reach is in reach too, and is lower down, so the search ends.
+proof fn something_is_open(depot: Depot, from: Int, to: Int, worker: Worker) {
+  require 0 <= from < depot.posts.size and 0 <= to < depot.posts.size
+  require depot.posts[from].holder == worker
+
+  spec lost = depot.posts[from].slot.job
+  spec post = depot.posts[to]
+
+  require is_in_reach(worker, lost, post, depot.terms)
+
+  claim any open in 0..depot.posts.size { is_open(depot, from, open) }
+
+  decreases posts_below(depot.posts[to], depot.posts)
+
+  if depot.posts.find_where(other => goes_first(other, post, worker, lost, depot.terms))
+      is some(next) {
+    fewer_below(post, depot.posts[next], depot.posts)
+    something_is_open(depot, from, next, worker)
+  } else {
+    prove is_open(depot, from, to)
+  }
+}
+
 // The holder of `cut` is laid off, and nobody moves.
 pub fn step_aside(depot: Depot, cut: Size) -> Chain {
   require cut < depot.posts.size and depot.posts[cut].holder is not none
+  claim identical(result.depot, depot) and result.path == [cut]
 
   Chain { depot, path: [cut] }
 }
@@ -106,7 +148,30 @@ pub fn Chain.pay_at(self, step: Size) -> Int {
 }
 
 // Returns none if the chain ends in a vacancy.
-pub fn Chain.laid_off(self) -> Worker? { @post(@moves()).holder }
+pub fn Chain.laid_off(self) -> Worker? {
+  spec at_the_end = @posts_after(@moves())
+  spec last = @depot.posts[@path[@path.size - 1]]
+
+  claim result == last.holder
+
+  // That's the one person who is left without a post.
+  claim every post in @depot.posts {
+    if post.holder is some(worker) {
+      (result == worker) == every now in at_the_end { now.holder != worker }
+    }
+  }
+
+  // Once everyone has moved, no vacancy and no junior's post is left that a laid-off colleague may
+  // have and would accept.
+  claim if result is some(colleague) and @path.size > 1 {
+    every at in 0..at_the_end.size {
+      at == @path[0] or not is_in_reach(colleague, last.slot.job, at_the_end[at], @depot.terms)
+    }
+  }
+
+  proof open_if_in_reach(@depot, @path[@path.size - 1])
+  @post(@moves()).holder
+}
 
 // The posts once this many moves have been made.
 pub fn Chain.posts_after(self, moves: Size) -> List<Post> {

@@ -27,11 +27,22 @@ pub spec fn is_acceptable(worker: Worker, lost: Job, post: Post, terms: Terms) -
     and terms.pay(lost, post.slot.job) >= worker.limits.lowest_pay
 }
 
-spec fn is_in_reach(worker: Worker, lost: Job, post: Post, terms: Terms) -> Bool {
+// Whether someone may have a post like this one, and would accept it.
+pub spec fn is_in_reach(worker: Worker, lost: Job, post: Post, terms: Terms) -> Bool {
   is_fair(worker, post)
     and post.slot.job.rate - lost.rate <= terms.largest_raise
     and (not terms.is_own_department_only or post.slot.job.department == lost.department)
     and is_acceptable(worker, lost, post, terms)
+}
+
+// Whether `other` has to be taken before the holder of `post` can be bumped.
+pub spec fn goes_first(other: Post, post: Post, worker: Worker, lost: Job, terms: Terms) -> Bool {
+  holder = post.holder else return false
+  if other.holder is some(colleague) {
+    other.slot == post.slot and holder.outranks(colleague)
+  } else {
+    other.slot == post.slot or (terms.is_vacancy_first and is_in_reach(worker, lost, other, terms))
+  }
 }
 
 // Article 4 as it's worded: whether the holder of `from` may take `to`, and would.
@@ -40,15 +51,7 @@ pub spec fn is_open(depot: Depot, from: Int, to: Int) -> Bool {
   worker = depot.posts[from].holder else return false
   (lost, post) = (depot.posts[from].slot.job, depot.posts[to])
   if not is_in_reach(worker, lost, post, depot.terms) { return false }
-  holder = post.holder else return true
-  every other in depot.posts {
-    if other.holder is some(colleague) {
-      other.slot != post.slot or not holder.outranks(colleague)
-    } else {
-      other.slot != post.slot
-        and not (depot.terms.is_vacancy_first and is_in_reach(worker, lost, other, depot.terms))
-    }
-  }
+  every other in depot.posts { not goes_first(other, post, worker, lost, depot.terms) }
 }
 
 // What stops the holder of `from` from taking `to`, if anything does.
