@@ -7,6 +7,7 @@ import ./rights { goes_first, is_fair, is_in_reach, is_open, open_posts, prefers
 //
 // Every move is judged on the depot as it stood before the cut. That's enough, because a post that
 // was taken earlier in the chain had a holder who outranks everyone displaced later.
+// `earlier_moves_change_no_rights` proves it.
 pub type Chain { pub readonly depot: Depot, pub readonly path: List<Size> }
   claim @path.size > 0 and every post in @path { post < @depot.posts.size }
   claim @depot.posts[@path[0]].holder is not none
@@ -206,4 +207,31 @@ pub fn Chain.posts_after(self, moves: Size) -> List<Post> {
   }
 
   posts
+}
+
+// Judging a move on the depot as it was gives the same answer as judging it when its turn comes,
+// with the cut post gone and the earlier movers in their new posts.
+pub proof fn earlier_moves_change_no_rights(chain: Chain, moves: Size, to: Size) {
+  require moves < chain.path.size and to < chain.depot.posts.size
+
+  spec now = chain.posts_after(moves)
+  spec left = chain.depot.posts[chain.path[moves]]
+  spec terms = chain.depot.terms
+  spec cut = chain.path[0]
+
+  claim if left.holder is some(worker) {
+    is_first = every other in 0..now.size {
+      other == cut or not goes_first(now[other], now[to], worker, left.slot.job, terms)
+    }
+
+    is_open(chain.depot, chain.path[moves], to)
+      == (to != cut and is_in_reach(worker, left.slot.job, now[to], terms) and is_first)
+  }
+
+  // A post that has changed hands was out of this person's reach before, and still is.
+  prove every at in 0..now.size {
+    if at != cut and now[at] != chain.depot.posts[at] {
+      is_above(now[at], left) and (at == chain.path[moves] or is_above(chain.depot.posts[at], left))
+    }
+  }
 }
