@@ -4,9 +4,10 @@ import ./answers { Case }
 import ./chain { Chain }
 import ./choices { choices_for, ranked }
 import ./depot { Depot }
+import ./jobs { Slot }
 import ./people { Member }
 import ./rights { Barrier, barrier }
-import ./roster { depot_for, post_of }
+import ./roster { depot_for, is_depot_for, post_of }
 
 pub data Ranked { rank: Int, chain: Chain }
 
@@ -15,7 +16,41 @@ pub data Row { now: Ranked, was: Ranked? }
 pub data Closed { was: Chain, barrier: Barrier }
 pub data Comparison { rows: List<Row>, closed: List<Closed>, depot: Depot }
 
+spec fn offers(chains: [Chain], slot: Slot) -> Bool {
+  any chain in chains { chain.slot() == slot }
+}
+
 pub fn compare(case: Case, terms: Terms) -> Comparison {
+  spec today = choices_for(case, in_force)
+  spec proposed = choices_for(case, terms)
+
+  // The rows are her list under the new terms, numbered from 1.
+  claim is_depot_for(result.depot, case, terms) and result.rows.size == proposed.size
+  claim every at, row in result.rows { row.now.rank == at + 1 and row.now.chain == proposed[at] }
+
+  // "New" marks exactly what isn't open today. Any other row has today's rank and chain beside it.
+  claim every row in result.rows { row.is_new() == not offers(today, row.now.chain.slot()) }
+  claim every row in result.rows {
+    if row.was is some(was) {
+      today.get(was.rank - 1) == was.chain and was.chain.slot() == row.now.chain.slot()
+    }
+  }
+
+  // Each of today's choices is either kept or closed, and never both.
+  claim every chain in today {
+    is_kept = any row in result.rows { row.was?.chain == chain }
+    is_kept != any lost in result.closed { lost.was == chain }
+  }
+
+  // Nothing else is shown as closed, and each has the reason that the new terms give.
+  claim every lost in result.closed {
+    today.has(lost.was) and not offers(proposed, lost.was.slot())
+  }
+
+  claim every lost in result.closed {
+    barrier(result.depot, lost.was.path[0], lost.was.path[1]) == lost.barrier
+  }
+
   (before, after) = (choices_for(case, in_force), choices_for(case, terms))
   depot = depot_for(case, terms)
   rows = List.filled_by(after.size, at => {
@@ -28,6 +63,15 @@ pub fn compare(case: Case, terms: Terms) -> Comparison {
     found = barrier(depot, was.path[0], was.path[1]) else panic("an open post is always a choice")
     Closed { was, barrier: found }
   })
+
+  prove closed.size == gone.size and every at in 0..gone.size { closed[at].was == gone[at] }
+  prove every chain in before {
+    offers(after, chain.slot()) == any row in rows { row.was?.chain == chain }
+  }
+
+  prove every chain in before {
+    offers(after, chain.slot()) != any lost in closed { lost.was == chain }
+  }
 
   Comparison { rows, closed, depot }
 }

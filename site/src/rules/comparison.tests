@@ -1,3 +1,4 @@
+import ./clauses { Clause, amended, as_proposed }
 import ./roster { case_on_file }
 
 fn for_dana(terms: Terms) -> Comparison { compare(case_on_file(:dana), terms) }
@@ -49,4 +50,22 @@ test "each of today's choices is either kept or closed" (member: Member, terms: 
   found = compare(case, terms)
   expect found.rows.count(it => not it.is_new()) + found.closed.size
     == choices_for(case, in_force).size
+}
+
+// The committee's wording has a sentence for these three reasons, and calls any new pay a raise.
+test "no mix of the clauses lowers anyone's pay, or closes a post for a reason that isn't told" {
+  for mix in 0..1 << Clause.all.size {
+    terms = amended(Clause.all.filter(it => ((mix >> Int(it)) & 1) == 1).map(as_proposed))
+    for member in Member.all {
+      found = compare(case_on_file(member), terms)
+      for row in found.rows {
+        was = row.was else continue
+        expect row.has_new_pay() == (row.now.chain.pay() > was.chain.pay())
+      }
+
+      for lost in found.closed {
+        expect lost.barrier is :senior_holder | :other_department | :vacancy_first
+      }
+    }
+  }
 }
