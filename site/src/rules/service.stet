@@ -41,8 +41,22 @@ pub type Mistake =
   | ends_after_cut
   | overlaps(Break, Break)
 
+// Whether two breaks share a day, or are really one because they touch and have the same reason.
+spec fn clash(a: Break, b: Break) -> Bool {
+  days_between = max(a.first, b.first) - min(a.last, b.last) - 1
+  days_between < 0 or (days_between == 0 and a.reason == b.reason)
+}
+
+spec fn is_sound(hired: Int, breaks: [Break]) -> Bool {
+  are_in_service = every away in breaks { hired < away.first <= away.last < cut_day }
+  opening_day <= hired < cut_day and are_in_service and every later in 0..breaks.size {
+    every earlier in 0..later { not clash(breaks[earlier], breaks[later]) }
+  }
+}
+
 // The breaks may be in any order.
 pub fn Service.new(hired: Day, take breaks: List<Break>) -> Service {
+  claim succeeds == is_sound(hired, old breaks)
   claim if succeeds {
     result.hired == hired and is_permutation(result.breaks, old breaks)
   }
@@ -67,6 +81,12 @@ pub fn Service.new(hired: Day, take breaks: List<Break>) -> Service {
 
 // The same record with one break taken out, another put in, or both.
 pub fn Service.exchanging(self, removed: Break?, added: Break?) -> Service {
+  claim if succeeds {
+    result.hired == @hired and every away: Break {
+      result.breaks.has(away) == (away == added or (@breaks.has(away) and away != removed))
+    }
+  }
+
   var breaks = @breaks.filter(away => away != removed)
   if added is some(away) { breaks.push(away) }
   Service(@hired, breaks)

@@ -122,3 +122,17 @@ test "two tabs that each change the record keep both changes" {
   one.click("Save")
   expect one.texts(css(".total")) == ["4,929 days"] and other.texts(css(".total")) == ["4,929 days"]
 }
+
+test "a hire date outside the depot's life is explained, and isn't counted" {
+  (date, message) = each(
+    ("1974-12-31", "The depot only opened on Jan 1, 1975."),
+    ("2027-03-01", "You have to have been hired before the cut, on Mar 1, 2027."),
+    ("9999-12-31", "You have to have been hired before the cut, on Mar 1, 2027."),
+  )
+  tab = open_tab("/?step=service")
+  tab.click("Change your hire date")
+  tab.type("First hired on", date)
+  tab.click("Save")
+  expect tab.texts(css("dialog .alert")) == [message]
+  expect tab.texts(css(".total")) == ["4,801 days"]
+}
