@@ -54,9 +54,32 @@ pub spec fn is_open(depot: Depot, from: Int, to: Int) -> Bool {
   every other in depot.posts { not goes_first(other, post, worker, lost, depot.terms) }
 }
 
+// Whether it's true to give this as the reason why the holder of `from` can't take `to`.
+spec fn is_true_reason(reason: Barrier, depot: Depot, from: Int, to: Int) -> Bool {
+  worker = depot.posts[from].holder else return false
+  (lost, post, terms) = (depot.posts[from].slot.job, depot.posts[to], depot.terms)
+  job = post.slot.job
+  match reason {
+    :own_post => from == to
+    :unqualified(skill) => job.needs.has(skill) and not worker.skills.has(skill)
+    :pays_more => job.rate - lost.rate > terms.largest_raise
+    :other_department => terms.is_own_department_only and job.department != lost.department
+    :senior_holder => post.holder is some(holder) and holder.outranks(worker)
+    :not_most_junior => any other in depot.posts {
+      other.slot == post.slot and goes_first(other, post, worker, lost, terms)
+    }
+    :vacancy_first => terms.is_vacancy_first and any other in depot.posts {
+      other.holder is none and is_in_reach(worker, lost, other, terms)
+    }
+    :shift_refused => is_fair(worker, post) and not worker.limits.shifts.has(post.slot.shift)
+    :pay_too_low => is_fair(worker, post) and terms.pay(lost, job) < worker.limits.lowest_pay
+  }
+}
+
 // What stops the holder of `from` from taking `to`, if anything does.
 pub fn barrier(depot: Depot, from: Size, to: Size) -> Barrier? {
   claim (result is none) == is_open(depot, from, to)
+  claim if result is some(reason) { is_true_reason(reason, depot, from, to) }
 
   (worker, lost) = (depot.holder(from), depot.posts[from].slot.job)
   post = depot.posts[to]

@@ -80,3 +80,15 @@ test "between holders with equal days the junior is bumped, and between vacancie
   ])
   expect open_posts(depot, 0) == [2, 1, 4, 3, 5, 6]
 }
+
+// The page says "The agreement allows it" when it blames her own limits.
+test "her own limits are blamed only for a post that the agreement allows" {
+  others: List<Post> = [
+    post(:mechanic, :nights),
+    post(:welder, :nights, worker(10)),
+    post(:tire_fitter, :nights, worker(2)),
+    post(:tire_fitter, :nights, worker(1)),
+  ]
+  expect barriers(worker(9, limits: Limits { shifts: [:days] }), others)
+    == [:pays_more, :senior_holder, :not_most_junior, :shift_refused]
+}
