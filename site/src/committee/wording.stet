@@ -1,5 +1,5 @@
 // The committee's words. They speak of the member by name, since others will read them.
-import ../rules/agreement { in_force }
+import ../rules/agreement { Terms, in_force }
 import ../rules/answers { Case }
 import ../rules/calendar { spell }
 import ../rules/clauses { Proposal }
@@ -55,7 +55,7 @@ pub fn seniority(case: Case, depot: Depot) -> Text {
 }
 
 // The answers that bear on other people's rights and that the union's file doesn't back up.
-pub fn corrections(case: Case) -> List<Text> {
+pub fn corrections(case: Case, proposed: Terms) -> List<Text> {
   (given, on_file) = (case.answers, case_on_file(case.member).answers)
   (given_days, filed_days) =
     (tally(given.service, in_force).days, tally(on_file.service, in_force).days)
@@ -64,7 +64,14 @@ pub fn corrections(case: Case) -> List<Text> {
     found.push("a hire date of {spell(on_file.service.hired)}")
   }
 
-  if given_days != filed_days { found.push("{days(filed_days)} of seniority") }
+  // Two records can have the same count today, and differ once a clause counts more of a break.
+  filed_if_proposed = tally(on_file.service, proposed).days
+  if given_days != filed_days {
+    found.push("{days(filed_days)} of seniority")
+  } else if tally(given.service, proposed).days != filed_if_proposed {
+    found.push("{days(filed_if_proposed)} of seniority under the proposed terms")
+  }
+
   for skill in given.skills {
     if not on_file.skills.has(skill) { found.push("no {skill.label.lower_ascii()}") }
   }

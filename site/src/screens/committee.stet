@@ -39,7 +39,7 @@ view Particulars(case: Case) {
     <div><dt>"Would accept"</dt><dd>{words.accepts(case.answers.limits)}</dd></div>
   </dl>
 
-  corrections = wording.corrections(case)
+  corrections = wording.corrections(case, bargaining.terms)
 
   if not corrections.is_empty() {
     <p class="alert warning">

@@ -121,3 +121,20 @@ test "each clause keeps a figure of its own" {
   ]
   expect Set.of(tab.texts(css(".proposed .pay"))) == Set.of(["$34.10"])
 }
+
+// Today a resignation wipes out all that came before it, so its first day changes no count.
+test "the sheet points out days that the file doesn't back up, even if only a clause counts them" {
+  tab = open_tab("/")
+  tab.type("Whose post is cut on Mar 1, 2027?", "cal")
+  tab.click("Service")
+  tab.click("Change the break from Sep 1, 2016")
+  tab.type("First day away", "2017-05-14")
+  tab.click("Save")
+  tab.click("Committee")
+  expect tab.count(css(".alert")) == 0
+  tab.click("Bridge a resignation")
+  expect tab.texts(css(".proposed .standing")) == ["6,355 days, number 7 of 24"]
+  expect tab.texts(css(".alert")) == [
+    "For the committee to check: the union's file shows 6,100 days of seniority under the proposed terms.",
+  ]
+}
