@@ -25,3 +25,16 @@ pub fn spell(number: Day) -> Text {
 expect day("2024-03-01") - day("2024-02-28") == 2
 expect day("2100-03-01") - day("2100-02-28") == 1
 expect spell(cut_day) == "Mar 1, 2027"
+
+test "every date from the opening to the cut is one day after the last" {
+  var expected = 5 * 365 + 1
+  for year in 1975..=2027 {
+    lengths = [31, if year % 4 == 0 { 29 } else { 28 }, 31, 30, 31, 30, 31, 31, 30, 31, 30, 31]
+    for month, length in lengths {
+      for date in 1..=length {
+        expect day("{year}-{(month + 1).zero_pad(2)}-{date.zero_pad(2)}") == expected
+        expected += 1
+      }
+    }
+  }
+}

@@ -51,6 +51,20 @@ pub fn amended(proposals: [Proposal]) -> Terms {
 
 expect amended([]) == in_force
 
+test "a clause changes its own term and no other, at both ends of its dial" {
+  clause = each(Clause.all)
+  figure = dial(clause).map(it => each(it.least, it.most)) else 0
+  expect amended([Proposal { clause, figure }]) == match clause {
+    :personal_leave => Terms { personal_leave_days: figure }
+    :layoff => Terms { layoff_days: figure }
+    :bridge => Terms { return_days: figure }
+    :bump_up => Terms { largest_raise: figure }
+    :protect_pay => Terms { protected_pay: figure }
+    :vacancy_first => Terms { is_vacancy_first: true }
+    :own_department => Terms { is_own_department_only: true }
+  }
+}
+
 expect amended(Clause.all.map(as_proposed)) == Terms {
   personal_leave_days: 180,
   layoff_days: 365,
