@@ -145,6 +145,10 @@ pub fn Chain.pay(self) -> Int { @pay_at(1) }
 
 // What the person who makes this move is paid afterward.
 pub fn Chain.pay_at(self, step: Size) -> Int {
+  // Nobody gets less than the job's rate, or than the protected share of their own old rate.
+  claim result >= @depot.posts[@path[step]].slot.job.rate
+  claim result * 100 >= @depot.posts[@path[step - 1]].slot.job.rate * @depot.terms.protected_pay
+
   @depot.terms.pay(@post(step - 1).slot.job, @post(step).slot.job)
 }
 

@@ -27,6 +27,11 @@ test "a chain ends when someone has nowhere to go" {
   expect follow(ladder(worker(25)), 0, 1).laid_off() == worker(20)
 }
 
+test "protected pay is a share of each mover's own old rate" {
+  chain = follow(depot_of(ladder(none).posts, Terms { protected_pay: 100 }), 0, 1)
+  expect [chain.pay(), chain.pay_at(2), chain.pay_at(3)] == [3410, 2980, 2710]
+}
+
 test "stepping aside moves nobody" {
   chain = step_aside(ladder(none), 0)
   expect chain.laid_off() == worker(40)

@@ -1,4 +1,7 @@
+import ./chain { follow }
 import ./clauses { Clause, amended, as_proposed }
+import ./jobs { Skill }
+import ./rights { open_posts }
 import ./roster { case_on_file }
 
 fn for_dana(terms: Terms) -> Comparison { compare(case_on_file(:dana), terms) }
@@ -68,4 +71,43 @@ test "no mix of the clauses lowers anyone's pay, or closes a post for a reason t
       }
     }
   }
+}
+
+fn plain_prospect(depot: Depot, cut: Size) -> Prospect {
+  var found = Prospect { best_pay: 0, options: 0 }
+  for to, post in depot.posts {
+    if barrier(depot, cut, to) is not none { continue }
+    found.options += 1
+    found.best_pay = max(found.best_pay, depot.terms.pay(depot.posts[cut].slot.job, post.slot.job))
+  }
+
+  found
+}
+
+test "the whole depot's figures agree with a plain count, and follow her answers" (
+  who: Member,
+  skills: List<Skill>,
+  terms: Terms,
+) {
+  var case = case_on_file(who)
+  case.answers.skills = skills
+  (today, proposed) = (depot_for(case, in_force), depot_for(case, terms))
+  var shifted = List<Shifted>(), laid_off = 0
+  for member in Member.all {
+    cut = post_of(member)
+    (before, after) = (plain_prospect(today, cut), plain_prospect(proposed, cut))
+    if before != after { shifted.push(Shifted { member, before, after }) }
+    is_absorbed = open_posts(proposed, cut).first() is some(best)
+      and follow(proposed, cut, best).laid_off() is none
+    if not is_absorbed { laid_off += 1 }
+  }
+
+  expect across_the_depot(case, terms) == shifted
+  expect layoffs(case, terms) == laid_off
+}
+
+test "better pay with fewer options is a gain, and the reverse is a loss" {
+  (few, many) = (Prospect { best_pay: 2980, options: 1 }, Prospect { best_pay: 2710, options: 5 })
+  expect Shifted { member: :dana, before: many, after: few }.is_gain()
+  expect not Shifted { member: :dana, before: few, after: many }.is_gain()
 }

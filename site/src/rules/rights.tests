@@ -92,3 +92,18 @@ test "her own limits are blamed only for a post that the agreement allows" {
   expect barriers(worker(9, limits: Limits { shifts: [:days] }), others)
     == [:pays_more, :senior_holder, :not_most_junior, :shift_refused]
 }
+
+fn closed_without(missing: Skill) -> List<Job> {
+  welder = worker(9, skills: Skill.all.filter(it => it != missing))
+  Job.all.filter(job => barriers(welder, [post(job, :nights)]) == [:unqualified(missing)])
+}
+
+// The proofs take the table of jobs as given, so they'd miss a qualification that fell out of it.
+test closed_without {
+  :high_voltage => [:electrician]
+  :diesel       => [:mechanic]
+  :welding      => [:welder]
+  :bus_license  => [:mechanic, :yard_driver]
+  :forklift     => [:storekeeper, :tire_fitter]
+  :inventory    => [:storekeeper, :parts_clerk]
+}
