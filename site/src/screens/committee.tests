@@ -138,3 +138,39 @@ test "the sheet points out days that the file doesn't back up, even if only a cl
     "For the committee to check: the union's file shows 6,100 days of seniority under the proposed terms.",
   ]
 }
+
+test "fewer days than the file shows are pointed out too" {
+  tab = open_tab("/?step=service")
+  tab.click("Change the break from Feb 1, 2021")
+  tab.type("Last day away", "2021-07-01")
+  tab.click("Save")
+  tab.click("Committee")
+  expect tab.texts(css(".alert"))
+    == ["For the committee to check: the union's file shows 4,801 days of seniority."]
+}
+
+// Theo may now take Bea's post, which pays 80 cents more, and Bea has a vacancy to go to.
+test "a clause that spares someone shows the new ending beside today's" {
+  tab = open_tab("/?step=committee")
+  tab.click("Allow bumping up")
+  expect tab.texts(css(".changed .ending")) == ["Ends in a vacancy", "Ends in a vacancy"]
+  expect tab.texts(css(".changed .note")) == [
+    "Was number 4. Today it bumps Noor → Theo → Zoe → Ravi, and ends in a layoff.",
+    "Was number 5. Today it bumps Theo → Zoe → Ravi, and ends in a layoff.",
+  ]
+}
+
+test "a closed option stays ranked through a reordering, and a clause can bring it back" {
+  tab = open_tab("/?step=options")
+  tab.drag("Move Tire fitter, evenings", "Move Storekeeper, days")
+  tab.click("Limits")
+  tab.type("Lowest hourly pay", "2710")
+  tab.click("Options")
+  tab.drag("Move Tire fitter, days", "Move Tire fitter, evenings")
+  tab.click("Committee")
+  tab.click("Protect pay")
+  expect tab.texts(css(".new .title"))
+    == ["Parts clerk, days", "Parts clerk, evenings", "Cleaner, days", "Cleaner, evenings"]
+  expect tab.texts(css(".new .note"))
+    == ["New.", "New.", "New, and not ranked yet.", "New, and not ranked yet."]
+}

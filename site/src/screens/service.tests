@@ -136,3 +136,17 @@ test "a hire date outside the depot's life is explained, and isn't counted" {
   expect tab.texts(css("dialog .alert")) == [message]
   expect tab.texts(css(".total")) == ["4,801 days"]
 }
+
+test "Undo gives a break back to the member who had it, though someone else is showing" {
+  tab = open_tab("/?step=service")
+  tab.click("Remove the break from Feb 1, 2021")
+  tab.click("Someone else?")
+  tab.type("Whose post is cut on Mar 1, 2027?", "noor")
+  tab.click("Undo")
+  for (member, breaks) in [("noor", 0), ("dana", 2)] {
+    tab.type("Whose post is cut on Mar 1, 2027?", member)
+    tab.click("Service")
+    expect tab.count(css(".breaks li")) == breaks
+    tab.click("Someone else?")
+  }
+}

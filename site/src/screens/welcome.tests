@@ -51,3 +51,17 @@ test "saved answers that can't be read give way to the record on file" {
   tab.reload()
   expect tab.is_visible("Start as Dana")
 }
+
+test "forgetting one member's answers keeps another's" {
+  tab = open_tab("/")
+  for member in ["noor", "dana"] {
+    tab.type(who, member)
+    for label in ["Limits", "Nights", "Someone else?"] { tab.click(label) }
+  }
+
+  tab.click("Go back to the record on file")
+  tab.click("Forget them")
+  tab.type(who, "noor")
+  tab.click("Limits")
+  expect tab.is_checked("Nights")
+}
