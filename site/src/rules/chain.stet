@@ -116,6 +116,7 @@ proof fn something_is_open(depot: Depot, from: Int, to: Int, worker: Worker) {
     fewer_below(post, depot.posts[next], depot.posts)
     something_is_open(depot, from, next, worker)
   } else {
+    // Nothing goes before this post, so it's the one.
     prove is_open(depot, from, to)
   }
 }

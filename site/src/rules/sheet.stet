@@ -6,7 +6,6 @@ import ./answers { Case }
 import ./calendar { cut_day }
 import ./people { Member }
 import ./roster { days_of }
-import ./seniority { days_counted }
 import ./service { Break, Service }
 
 // The page's promise names these three, so this does too, and doesn't ask `is_protected`.
@@ -55,16 +54,6 @@ pub proof fn link_hides_private_leave(case: Case, never_away: Case) {
 pub proof fn link_keeps_every_day(received: Case, case: Case, member: Member, terms: Terms) {
   require is_public_part(received, case)
   claim days_of(member, received, terms) == days_of(member, case, terms)
-
-  private_leave_is_free(case.answers.service.hired, cut_day, case.answers.service.breaks, terms)
-}
-
-proof fn private_leave_is_free(hired: Int, until: Int, breaks: [Break], terms: Terms) {
-  claim days_counted(hired, until, breaks.filter(away => not is_private(away)), terms)
-    == days_counted(hired, until, breaks, terms)
-  decreases max(0, until - hired)
-
-  if until > hired { private_leave_is_free(hired, until - 1, breaks, terms) }
 }
 
 // Returns none for a link that's cut short, or whose record breaks the rules.
