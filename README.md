@@ -26,44 +26,71 @@ Choose whose post is cut, and go through four steps.
 
 ## The rules it keeps
 
-These are proved, for any roster and any setting of the clauses. The claims are in site/src/rules/.
+The claims are in site/src/rules/. These are **proved for any roster** and any setting of the clauses.
 
 - **Nobody displaces a person with greater seniority, or takes a post they aren't qualified for.**
-  This holds for every move of every chain (chain.stet).
+  This holds for every move of every chain. A move is judged on the depot as it was before the cut,
+  and that gives the same answer as judging it after the earlier moves (chain.stet).
 - **Seniority is counted in exact days.** The count equals going through the calendar a day at a time
   under article 2. It's never negative, and nothing is taken off for parental, medical or military
-  leave (seniority.stet). Turning dates into day numbers is only tested.
+  leave (seniority.stet). A record is accepted exactly when its dates fit together (service.stet).
 - **Ties go to the earlier hire date, and then to the lower lot,** so of two people with different
   lots exactly one is senior (depot.stet).
-- **Every chain ends, in a vacancy or a layoff.** A colleague is laid off only if no post that they
-  would accept is open to them (chain.stet).
+- **Every chain ends, in a vacancy or a layoff.** Each colleague takes the open post that article 5
+  puts first. Whoever is laid off is the only person left without a post, and a chain that ends in a
+  vacancy leaves nobody without one. A colleague is laid off only if, once everyone has moved, no
+  vacancy or junior's post is left that they may have and would accept (chain.stet).
 - **Nobody holds two posts** after any move of a chain. The cut post stays empty, and nobody off the
-  chain moves (chain.stet). That the roster starts with nobody in two posts is checked on every call.
-- **Her list has every post that's open to her, and no other,** and follows her ranking
-  (rights.stet, choices.stet).
+  chain moves (chain.stet).
+- **Her list has every post that's open to her, once, and no other.** It follows her ranking, and
+  the rest come in article 5's order, best rate first (choices.stet). The reason found for a closed
+  post is a true one (rights.stet).
 
-These are only tested:
+These are **proved for this roster,** with any member, any answers and any setting of the clauses.
 
-- Building the depot from the roster and her answers, which gives each person their count of days.
-- Which of several open posts a colleague takes, and that no option is listed twice.
-- That judging each move on the depot as it was before the cut gives the same chain as moving people
-  one at a time.
-- Which reason is given for a closed post, and that a sound record of service is accepted.
-- What each clause does to the terms, the comparison with today, and the figures for the whole depot.
-- Links, saved answers, and all that the page draws and says.
+- **Every move is fair by the two people's own records.** Each person's days are their own exact
+  count, under the same terms as everyone else's. Hers come from her answers, and the others' from
+  the file (roster.stet, choices.stet).
+- **No job and shift is offered twice** (choices.stet). Two vacancies in one job and shift would break
+  that, so the proof fails if the roster is given such a pair.
+- **Each of today's choices is either kept or closed by the clauses, and never both.** The proposed
+  list is her list under the new terms. An option in it is new exactly when its job and shift isn't
+  open today, and any other comes with today's rank and chain (comparison.stet).
+- **A link leaves out parental, medical and military leave.** Its answers are, letter for letter,
+  those she'd send if she had never taken any. All the others read back unchanged, and the committee
+  counts the same days (sheet.stet). Whatever the page copies ends in such answers (app.stet).
+
+The proofs are about calls that return, and don't rule out a panic. These are **checked at run time:**
+
+- That the roster starts with nobody in two posts, on every call.
+- That the dates in a link or a saved record fit together, when it's read.
+
+These are **only tested:**
+
+- Turning dates into day numbers, reading each member's file, and which qualifications a job needs.
+  The proofs take those as given.
+- Which reason is given when a post is closed for several.
+- What each clause does to the terms, which options are marked as having new pay or a new chain, that
+  a closed one is listed just once, and the figures for the whole depot.
+- The warning about answers that the union's file doesn't back up.
+- That the link she copies is for her own answers, that the printed sheet and the link shown for
+  copying by hand leave out private leave too, and that a link that's cut short is refused.
+- Saved answers, and all that the page draws and says, including people's names.
 
 ## What the brief left open
 
 - The agreement is the page's own, and is printed on its Agreement screen. The cut is always on
   March 1, 2027, and one post is cut at a time.
 - Colleagues are taken to want the best-paid job that they would accept. Real people may choose
-  otherwise, so a chain is a forecast past its first move.
+  otherwise, so a chain is a forecast past its first move. Between two vacancies that article 5
+  doesn't tell apart, they take the one that comes first in the roster.
 - Options start in order of pay. Once she has ranked them, one that opens later goes last. If she
   reorders while a ranked option is closed, it comes back after those she could see.
 - Breaks can't overlap, and must end before the cut. Two that touch and have the same reason have to
   be entered as one, so that a leave can't earn its allowance twice.
 - A member can say anything, so the committee's sheet points out a hire date, a count of days or a
-  qualification that the union's file doesn't back up.
+  qualification that the union's file doesn't back up. It checks the days under the clauses being
+  tried, as well as today's.
 - Answers are saved in the browser, for each member apart. The clauses being tried aren't saved.
 - A link holds her answers as they were when it was made, less parental, medical and military leave.
   Anyone who has it can read them, and nothing shows who made it.

@@ -19,7 +19,7 @@ import ./words
 
 with Copier = BrowserCopier {}
 
-// Whatever any screen copies is a link, and the answers in it come from `pack`.
+// Whatever any screen copies ends in answers from `pack`, which leaves out private leave.
 claim before Copier.write(link) {
   any sheet.pack(_) returned packed { link.ends_with("?step=received#{packed}") }
 }
