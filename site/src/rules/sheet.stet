@@ -3,7 +3,6 @@ import codec
 import json
 import ./agreement { Terms }
 import ./answers { Case }
-import ./calendar { cut_day }
 import ./people { Member }
 import ./roster { days_of }
 import ./service { Break, Service }
