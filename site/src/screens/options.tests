@@ -156,3 +156,15 @@ test "her arrow is drawn from the post that's cut down to the one she takes" {
   // The arrow's head, which is 8 pixels high, covers the rest.
   expect 0.0 < you.y - (arrow.y + arrow.height) < 8.0
 }
+
+test "a first choice that's closed while she moves another is still first when it reopens" {
+  tab = open_tab("/?step=options")
+  tab.drag("Move Tire fitter, evenings", "Move Storekeeper, days")
+  for label in ["Limits", "Evenings", "Options"] { tab.click(label) }
+  tab.drag("Move Parts clerk, days", "Move Yard driver, days")
+  for label in ["Limits", "Evenings", "Committee"] { tab.click(label) }
+  expect tab.texts(css(".today .title")) == [
+    "Tire fitter, evenings", "Storekeeper, days", "Tire fitter, days", "Parts clerk, days",
+    "Yard driver, days", "Yard driver, evenings", "Parts clerk, evenings",
+  ]
+}
