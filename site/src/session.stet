@@ -65,8 +65,8 @@ pub fn set_shift(shift: Shift, is_accepted: Bool) {
 
 pub fn set_lowest_pay(pay: Cents) { change(@member, it => it.limits.lowest_pay = pay) }
 
-pub fn rank(order: [Slot]) {
-  change(@member, it => it.ranking = reranked(it.ranking, order))
+pub fn rank(showing: [Slot], moved: Slot, onto: Slot) {
+  change(@member, it => it.ranking = reranked(it.ranking, showing, moved, onto))
 }
 
 pub fn forget_ranking() { change(@member, it => it.ranking = []) }

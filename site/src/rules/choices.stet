@@ -88,10 +88,21 @@ fn place_in(ranking: [Slot], slot: Slot) -> Size {
   ranking.find(slot) else ranking.size
 }
 
-// Puts the choices that are showing in a new order. Any others that were ranked stay, after those.
-pub fn reranked(ranking: [Slot], showing: [Slot]) -> List<Slot> {
-  claim showing.is_prefix_of(result)
-  claim every slot: Slot { result.has(slot) == (showing.has(slot) or ranking.has(slot)) }
+// Moves one of the options that are showing to the place of another.
+pub fn reranked(ranking: [Slot], showing: [Slot], moved: Slot, onto: Slot) -> List<Slot> {
+  require showing.has(moved) and showing.has(onto)
 
-  showing + ranking.filter(slot => not showing.has(slot))
+  // Her whole order: all that she has ranked, open or closed, and then the rest as she sees them.
+  spec whole = ranking + showing.filter(slot => not ranking.has(slot))
+
+  claim every slot: Slot { result.has(slot) == (showing.has(slot) or ranking.has(slot)) }
+  claim result[place_in(whole, onto)] == moved
+
+  // No other option gains or loses on any other, even if it's closed for now.
+  claim result.filter(slot => slot != moved) == whole.filter(slot => slot != moved)
+
+  var order: List<Slot> = showing
+  _ = order.remove(place_in(showing, moved))
+  order.insert(place_in(showing, onto), moved)
+  order + ranking.filter(slot => not showing.has(slot))
 }

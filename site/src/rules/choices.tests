@@ -37,7 +37,32 @@ test "no job and shift is offered twice, under any terms" (terms: Terms, member:
 test "a choice that's hidden for now isn't dropped from the ranking" {
   [a, b, c] =
     [jobs.Shift.days, :evenings, :nights].map(shift => Slot { job: :welder, shift }) else never
-  expect reranked([a, b, c], [c, a]) == [c, a, b]
+  expect reranked([a, b, c], [a, c], c, a) == [c, a, b]
+}
+
+test "a move gives the order that she saw, and changes no other two options, open or closed" (
+  ranking: List<Slot>,
+  member: Member,
+  from: u8,
+  to: u8,
+) {
+  var case = case_on_file(member)
+  case.answers.ranking = ranking
+  var showing = choices_for(case, in_force).map(chain => chain.slot())
+  if showing.is_empty() { return }
+  (moved, onto) = (showing[from % showing.size], showing[to % showing.size])
+  after = reranked(ranking, showing, moved, onto)
+  for one in ranking {
+    for other in ranking {
+      if one == moved or other == moved { continue }
+      expect (place_in(ranking, one) < place_in(ranking, other))
+        == (place_in(after, one) < place_in(after, other))
+    }
+  }
+
+  showing.insert(to % showing.size, showing.remove(from % showing.size))
+  case.answers.ranking = after
+  expect choices_for(case, in_force).map(chain => chain.slot()) == showing
 }
 
 test "the options that she hasn't ranked follow in order of pay" {

@@ -58,19 +58,13 @@ fn picked_chain(pick: Pick, choices: [Chain]) -> Chain? {
 view Ranking(following: Chain, on.follow: Slot) {
   live slots = session.choices.map(it => it.slot())
 
-  fn move(made: sortable.Move<Slot>) {
-    var order = copy @slots
-    made.apply(edit order, slot => slot)
-    session.rank(order)
-  }
-
   <Sortable
     class="ranking"
     items={session.choices}
     id={it => it.slot()}
     name={it => words.slot_name(it.slot())}
     label="Your choices"
-    on.move={move(value)}
+    on.move={session.rank(@slots, value.id, @slots[value.to.index])}
   >
     view row(chain) {
       <button
