@@ -45,6 +45,8 @@ The claims are in site/src/rules/. These are **proved for any roster** and any s
 - **Her list has every post that's open to her, once, and no other.** It follows her ranking, and
   the rest come in article 5's order, best rate first (choices.stet). The reason found for a closed
   post is a true one (rights.stet).
+- **Moving one option changes the order of no other two,** open or closed, and drops none
+  (choices.stet).
 
 These are **proved for this roster,** with any member, any answers and any setting of the clauses.
 
@@ -84,8 +86,8 @@ These are **only tested:**
 - Colleagues are taken to want the best-paid job that they would accept. Real people may choose
   otherwise, so a chain is a forecast past its first move. Between two vacancies that article 5
   doesn't tell apart, they take the one that comes first in the roster.
-- Options start in order of pay. Once she has ranked them, one that opens later goes last. If she
-  reorders while a ranked option is closed, it comes back after those she could see.
+- Options start in order of pay. Once she has ranked them, one that opens later goes last. A ranked
+  option keeps its place while it's closed.
 - Breaks can't overlap, and must end before the cut. Two that touch and have the same reason have to
   be entered as one, so that a leave can't earn its allowance twice.
 - A member can say anything, so the committee's sheet points out a hire date, a count of days or a

@@ -96,13 +96,22 @@ pub fn reranked(ranking: [Slot], showing: [Slot], moved: Slot, onto: Slot) -> Li
   spec whole = ranking + showing.filter(slot => not ranking.has(slot))
 
   claim every slot: Slot { result.has(slot) == (showing.has(slot) or ranking.has(slot)) }
-  claim result[place_in(whole, onto)] == moved
+
+  // It lands just past `onto`, whichever way it was going.
+  spec step = if place_in(whole, moved) < place_in(whole, onto) { 1 } else { -1 }
+  claim moved == onto or place_in(result, moved) == place_in(result, onto) + step
 
   // No other option gains or loses on any other, even if it's closed for now.
   claim result.filter(slot => slot != moved) == whole.filter(slot => slot != moved)
 
-  var order: List<Slot> = showing
-  _ = order.remove(place_in(showing, moved))
-  order.insert(place_in(showing, onto), moved)
-  order + ranking.filter(slot => not showing.has(slot))
+  order = ranking + showing.filter(slot => not ranking.has(slot))
+  if moved == onto { return order }
+  others = order.filter(slot => slot != moved)
+  is_downward = place_in(order, moved) < place_in(order, onto)
+  at = place_in(others, onto) + if is_downward { 1 } else { 0 }
+  proof filter_join(others[..at] + [moved], others[at..], slot => slot != moved)
+  proof filter_join(others[..at], [moved], slot => slot != moved)
+  proof filter_all(others[..at], slot => slot != moved)
+  proof filter_all(others[at..], slot => slot != moved)
+  others[..at] + [moved] + others[at..]
 }

@@ -38,6 +38,10 @@ test "a choice that's hidden for now isn't dropped from the ranking" {
   [a, b, c] =
     [jobs.Shift.days, :evenings, :nights].map(shift => Slot { job: :welder, shift }) else never
   expect reranked([a, b, c], [a, c], c, a) == [c, a, b]
+  expect reranked([a, b, c], [b, c], c, b) == [a, c, b]
+
+  // A ranking that was saved by hand may name an option twice.
+  expect reranked([a, a, b], [a, b], a, b) == [b, a]
 }
 
 test "a move gives the order that she saw, and changes no other two options, open or closed" (
