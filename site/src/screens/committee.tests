@@ -1,4 +1,4 @@
-import test_tabs { css, open_tab }
+import test_tabs { BrowserTab, css, open_tab }
 
 with test_tabs
 
@@ -173,4 +173,35 @@ test "a closed option stays ranked through a reordering, and a clause can bring 
     == ["Parts clerk, days", "Parts clerk, evenings", "Cleaner, days", "Cleaner, evenings"]
   expect tab.texts(css(".new .note"))
     == ["New.", "New.", "New, and not ranked yet.", "New, and not ranked yet."]
+}
+
+fn correct_break(tab: BrowserTab, from: Str, reason: Str, first: Str, last: Str) {
+  tab.click("Service")
+  tab.click("Change the break from {from}")
+  tab.type("Reason", reason)
+  tab.type("First day away", first)
+  tab.type("Last day away", last)
+  tab.click("Save")
+  tab.click("Committee")
+}
+
+test "a day's difference today doesn't hide 255 under a clause" {
+  tab = open_tab("/")
+  tab.type("Whose post is cut on Mar 1, 2027?", "cal")
+  correct_break(tab, "Sep 1, 2016", "Resigned and rehired", "2017-05-13", "2017-05-13")
+  tab.click("Bridge a resignation")
+  expect tab.texts(css(".standing"))
+    == ["3,578 days, number 14 of 24", "6,355 days, number 7 of 24"]
+  expect tab.has_text(css(".alert"), "3,577 days") and tab.has_text(css(".alert"), "6,100 days")
+}
+
+// On file, it's the layoff clause that helps Theo, and the leave clause does nothing for him.
+test "a break that the file doesn't back up is pointed out before any clause is switched on" {
+  tab = open_tab("/")
+  tab.type("Whose post is cut on Mar 1, 2027?", "theo")
+  correct_break(tab, "Apr 6, 2020", "Personal leave", "2020-06-05", "2021-01-10")
+  expect tab.texts(css(".standing")) == ["2,638 days, number 18 of 24"]
+  expect tab.texts(css(".effect"))[..2] == ["Opens 1 option", "No change"]
+  expect tab.texts(css(".alert"))
+    == ["For the committee to check: the union's file shows different breaks in service."]
 }
