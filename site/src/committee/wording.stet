@@ -1,12 +1,11 @@
 // The committee's words. They speak of the member by name, since others will read them.
-import ../rules/agreement { Terms, in_force }
 import ../rules/answers { Case }
 import ../rules/calendar { spell }
 import ../rules/clauses { Proposal }
 import ../rules/comparison { Closed, Comparison, Shifted }
 import ../rules/depot { Depot }
-import ../rules/roster { case_on_file, post_of }
-import ../rules/seniority { tally }
+import ../rules/discrepancies { Discrepancy }
+import ../rules/roster { post_of }
 import ../words { days, money }
 
 pub fn clause_text(proposal: Proposal) -> Text {
@@ -54,29 +53,14 @@ pub fn seniority(case: Case, depot: Depot) -> Text {
   "{days(worker.days)}, number {place + 1} of {list.size}"
 }
 
-// The answers that bear on other people's rights and that the union's file doesn't back up.
-pub fn corrections(case: Case, proposed: Terms) -> List<Text> {
-  (given, on_file) = (case.answers, case_on_file(case.member).answers)
-  (given_days, filed_days) =
-    (tally(given.service, in_force).days, tally(on_file.service, in_force).days)
-  var found = List<Text>()
-  if given.service.hired != on_file.service.hired {
-    found.push("a hire date of {spell(on_file.service.hired)}")
+// Finishes the sentence "The union's file shows…".
+pub fn on_file(found: Discrepancy) -> Text {
+  match found {
+    :hired(date) => "a hire date of {spell(date)}"
+    :days(count) => "{days(count)} of seniority"
+    :proposed_days(count) => "{days(count)} of seniority under the proposed terms"
+    :lacks(skill) => "no {skill.label.lower_ascii()}"
   }
-
-  // Two records can have the same count today, and differ once a clause counts more of a break.
-  filed_if_proposed = tally(on_file.service, proposed).days
-  if given_days != filed_days {
-    found.push("{days(filed_days)} of seniority")
-  } else if tally(given.service, proposed).days != filed_if_proposed {
-    found.push("{days(filed_if_proposed)} of seniority under the proposed terms")
-  }
-
-  for skill in given.skills {
-    if not on_file.skills.has(skill) { found.push("no {skill.label.lower_ascii()}") }
-  }
-
-  found
 }
 
 pub fn shift_in_prospects(shifted: Shifted) -> Text {

@@ -6,6 +6,7 @@ import ../committee/ripples { Ripples }
 import ../committee/wording
 import ../rules/answers { Case }
 import ../rules/calendar { cut_day, spell }
+import ../rules/discrepancies { discrepancies }
 import ../rules/roster { slot_of }
 import ../words
 
@@ -39,7 +40,7 @@ view Particulars(case: Case) {
     <div><dt>"Would accept"</dt><dd>{words.accepts(case.answers.limits)}</dd></div>
   </dl>
 
-  corrections = wording.corrections(case, bargaining.terms)
+  corrections = discrepancies(case, bargaining.terms).map(wording.on_file)
 
   if not corrections.is_empty() {
     <p class="alert warning">

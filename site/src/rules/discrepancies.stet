@@ -1,0 +1,59 @@
+// The answers that bear on other people's rights, and that the union's file doesn't back up.
+import ./agreement { Terms, in_force }
+import ./answers { Case }
+import ./calendar { Day }
+import ./jobs { Skill }
+import ./roster { case_on_file, days_of }
+import ./seniority { tally }
+
+// Each holds what the file shows.
+pub type Discrepancy =
+  | hired(Day)
+  | days(Int)
+  | proposed_days(Int)
+  | lacks(Skill)
+
+// Whether the committee is told the file's count under these terms, if hers isn't the same.
+spec fn tells_count(found: [Discrepancy], case: Case, terms: Terms) -> Bool {
+  filed = days_of(case.member, case_on_file(case.member), terms)
+  days_of(case.member, case, terms) == filed
+    or found.has(:days(filed))
+    or found.has(:proposed_days(filed))
+}
+
+pub fn discrepancies(case: Case, proposed: Terms) -> List<Discrepancy> {
+  spec filed = case_on_file(case.member)
+
+  claim tells_count(result, case, in_force) and tells_count(result, case, proposed)
+  claim result.has(:hired(filed.answers.service.hired))
+    == (case.answers.service.hired != filed.answers.service.hired)
+  claim every skill: Skill {
+    result.has(:lacks(skill))
+      == (case.answers.skills.has(skill) and not filed.answers.skills.has(skill))
+  }
+
+  // The sheet says what every clause would do. If it has no warning, none can gain her a day.
+  claim every terms: Terms {
+    if result.is_empty() { days_of(case.member, case, terms) == days_of(case.member, filed, terms) }
+  }
+
+  (given, on_file) = (case.answers, case_on_file(case.member).answers)
+  (given_days, filed_days) =
+    (tally(given.service, in_force).days, tally(on_file.service, in_force).days)
+  var found = List<Discrepancy>()
+  if given.service.hired != on_file.service.hired { found.push(:hired(on_file.service.hired)) }
+
+  // Two records can have the same count today, and differ once a clause counts more of a break.
+  filed_if_proposed = tally(on_file.service, proposed).days
+  if given_days != filed_days {
+    found.push(:days(filed_days))
+  } else if tally(given.service, proposed).days != filed_if_proposed {
+    found.push(:proposed_days(filed_if_proposed))
+  }
+
+  for skill in given.skills {
+    if not on_file.skills.has(skill) { found.push(:lacks(skill)) }
+  }
+
+  found
+}
