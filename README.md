@@ -61,6 +61,9 @@ These are **proved for this roster,** with any member, any answers and any setti
 - **A link leaves out parental, medical and military leave.** Its answers are, letter for letter,
   those she'd send if she had never taken any. All the others read back unchanged, and the committee
   counts the same days (sheet.stet). Whatever the page copies ends in such answers (app.stet).
+- **If the sheet has no warning, her days are the file's under any clause.** Where her count differs,
+  today or under the clauses being tried, the warning has the file's. A hire date or a qualification
+  is named exactly when the file doesn't back it up (discrepancies.stet).
 
 The proofs are about calls that return, and don't rule out a panic. These are **checked at run time:**
 
@@ -74,7 +77,7 @@ These are **only tested:**
 - Which reason is given when a post is closed for several.
 - What each clause does to the terms, which options are marked as having new pay or a new chain, that
   a closed one is listed just once, and the figures for the whole depot.
-- The warning about answers that the union's file doesn't back up.
+- That answers which match the file get no warning about breaks or days.
 - That the link she copies is for her own answers, that the printed sheet and the link shown for
   copying by hand leave out private leave too, and that a link that's cut short is refused.
 - Saved answers, and all that the page draws and says, including people's names.
@@ -90,9 +93,8 @@ These are **only tested:**
   option keeps its place while it's closed.
 - Breaks can't overlap, and must end before the cut. Two that touch and have the same reason have to
   be entered as one, so that a leave can't earn its allowance twice.
-- A member can say anything, so the committee's sheet points out a hire date, a count of days or a
-  qualification that the union's file doesn't back up. It checks the days under the clauses being
-  tried, as well as today's.
+- A member can say anything, so the committee's sheet points out a hire date, a break, a count of
+  days or a qualification that the union's file doesn't back up. Private leave isn't compared.
 - Answers are saved in the browser, for each member apart. The clauses being tried aren't saved.
 - A link holds her answers as they were when it was made, less parental, medical and military leave.
   Anyone who has it can read them, and nothing shows who made it.

@@ -57,6 +57,7 @@ pub fn seniority(case: Case, depot: Depot) -> Text {
 pub fn on_file(found: Discrepancy) -> Text {
   match found {
     :hired(date) => "a hire date of {spell(date)}"
+    :other_breaks => "different breaks in service"
     :days(count) => "{days(count)} of seniority"
     :proposed_days(count) => "{days(count)} of seniority under the proposed terms"
     :lacks(skill) => "no {skill.label.lower_ascii()}"

@@ -5,13 +5,11 @@ import ./calendar { Day }
 import ./jobs { Skill }
 import ./roster { case_on_file, days_of }
 import ./seniority { tally }
+import ./service { Break }
+import ./sheet { without_private_leave }
 
-// Each holds what the file shows.
-pub type Discrepancy =
-  | hired(Day)
-  | days(Int)
-  | proposed_days(Int)
-  | lacks(Skill)
+// A date or a count is the one that the file shows.
+pub type Discrepancy = hired(Day) | other_breaks | days(Int) | proposed_days(Int) | lacks(Skill)
 
 // Whether the committee is told the file's count under these terms, if hers isn't the same.
 spec fn tells_count(found: [Discrepancy], case: Case, terms: Terms) -> Bool {
@@ -34,22 +32,22 @@ pub fn discrepancies(case: Case, proposed: Terms) -> List<Discrepancy> {
 
   // The sheet says what every clause would do. If it has no warning, none can gain her a day.
   claim every terms: Terms {
-    if result.is_empty() { days_of(case.member, case, terms) == days_of(case.member, filed, terms) }
+    if result.is_empty() {
+      days_of(case.member, case, terms) == days_of(case.member, filed, terms)
+    }
   }
 
   (given, on_file) = (case.answers, case_on_file(case.member).answers)
-  (given_days, filed_days) =
-    (tally(given.service, in_force).days, tally(on_file.service, in_force).days)
   var found = List<Discrepancy>()
   if given.service.hired != on_file.service.hired { found.push(:hired(on_file.service.hired)) }
 
-  // Two records can have the same count today, and differ once a clause counts more of a break.
-  filed_if_proposed = tally(on_file.service, proposed).days
-  if given_days != filed_days {
-    found.push(:days(filed_days))
-  } else if tally(given.service, proposed).days != filed_if_proposed {
-    found.push(:proposed_days(filed_if_proposed))
-  }
+  // Two records can have the same count under these terms, and differ under others.
+  if breaks_told(case) != breaks_told(case_on_file(case.member)) { found.push(:other_breaks) }
+
+  today = (tally(given.service, in_force).days, tally(on_file.service, in_force).days)
+  amended = (tally(given.service, proposed).days, tally(on_file.service, proposed).days)
+  if today.0 != today.1 { found.push(:days(today.1)) }
+  if amended.0 != amended.1 and amended != today { found.push(:proposed_days(amended.1)) }
 
   for skill in given.skills {
     if not on_file.skills.has(skill) { found.push(:lacks(skill)) }
@@ -57,3 +55,6 @@ pub fn discrepancies(case: Case, proposed: Terms) -> List<Discrepancy> {
 
   found
 }
+
+// A warning about private leave would give it away.
+fn breaks_told(case: Case) -> List<Break> { without_private_leave(case).answers.service.breaks }

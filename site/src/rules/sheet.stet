@@ -22,7 +22,7 @@ spec fn is_public_part(sent: Case, case: Case) -> Bool {
 }
 
 // Parental, medical and military leave never cost a day, so the committee needn't hear of them.
-fn without_private_leave(case: Case) -> Case {
+pub fn without_private_leave(case: Case) -> Case {
   claim is_public_part(result, case)
 
   service = case.answers.service

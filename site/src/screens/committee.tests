@@ -131,11 +131,12 @@ test "the sheet points out days that the file doesn't back up, even if only a cl
   tab.type("First day away", "2017-05-14")
   tab.click("Save")
   tab.click("Committee")
-  expect tab.count(css(".alert")) == 0
+  expect tab.texts(css(".alert"))
+    == ["For the committee to check: the union's file shows different breaks in service."]
   tab.click("Bridge a resignation")
   expect tab.texts(css(".proposed .standing")) == ["6,355 days, number 7 of 24"]
   expect tab.texts(css(".alert")) == [
-    "For the committee to check: the union's file shows 6,100 days of seniority under the proposed terms.",
+    "For the committee to check: the union's file shows different breaks in service; 6,100 days of seniority under the proposed terms.",
   ]
 }
 
@@ -145,8 +146,9 @@ test "fewer days than the file shows are pointed out too" {
   tab.type("Last day away", "2021-07-01")
   tab.click("Save")
   tab.click("Committee")
-  expect tab.texts(css(".alert"))
-    == ["For the committee to check: the union's file shows 4,801 days of seniority."]
+  expect tab.texts(css(".alert")) == [
+    "For the committee to check: the union's file shows different breaks in service; 4,801 days of seniority.",
+  ]
 }
 
 // Theo may now take Bea's post, which pays 80 cents more, and Bea has a vacancy to go to.
@@ -192,7 +194,9 @@ test "a day's difference today doesn't hide 255 under a clause" {
   tab.click("Bridge a resignation")
   expect tab.texts(css(".standing"))
     == ["3,578 days, number 14 of 24", "6,355 days, number 7 of 24"]
-  expect tab.has_text(css(".alert"), "3,577 days") and tab.has_text(css(".alert"), "6,100 days")
+  expect tab.texts(css(".alert")) == [
+    "For the committee to check: the union's file shows different breaks in service; 3,577 days of seniority; 6,100 days of seniority under the proposed terms.",
+  ]
 }
 
 // On file, it's the layoff clause that helps Theo, and the leave clause does nothing for him.
