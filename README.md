@@ -95,7 +95,8 @@ These are **only tested:**
   be entered as one, so that a leave can't earn its allowance twice.
 - A member can say anything, so the committee's sheet points out a hire date, a break, a count of
   days or a qualification that the union's file doesn't back up. Private leave isn't compared.
-- Answers are saved in the browser, for each member apart. The clauses being tried aren't saved.
+- Answers are saved in the browser, for each member apart. Each tab stays with its own member, and
+  opens or reloads with the one who was chosen last. The clauses being tried aren't saved.
 - A link holds her answers as they were when it was made, less parental, medical and military leave.
   Anyone who has it can read them, and nothing shows who made it.
 

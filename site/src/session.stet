@@ -20,7 +20,8 @@ fn Saved.case_of(self, member: Member) -> Case {
 
 live store = storage.slot("if-my-job-is-cut", Saved {})
 
-pub live member = @store.value.member
+// Each tab has its own, and opens with the member who was chosen last in any.
+pub var member = @store.value.member
 pub live case = @store.value.case_of(@member)
 pub live answers = @case.answers
 pub live depot = depot_for(@case, in_force)
@@ -29,7 +30,10 @@ pub live slot = slot_of(@member)
 pub live choices = choices_for(@case, in_force)
 pub live has_changes = @case != case_on_file(@member)
 
-pub fn choose(who: Member) { @store.change(saved => saved.member = who) }
+pub fn choose(who: Member) {
+  @member = who
+  @store.change(saved => saved.member = who)
+}
 
 pub fn forget(who: Member) {
   @store.change(saved => saved.cases.retain(it => it.member != who))

@@ -1,4 +1,4 @@
-import test_tabs { BrowserTab, css, open_tab }
+import test_tabs { css, open_tab }
 import ./steps { Step }
 
 with test_tabs
@@ -15,32 +15,20 @@ test "looking at someone else in another tab leaves this one's member and form a
   expect open_tab("/").is_visible("Start as Noor")
 }
 
-type Errand = choose(Member) | tick(Skill) | accept(Shift) | forget
+// The clicks that change each kind of answer, from any screen.
+const errands: List<List<Text>> = [
+  ["Limits", "Nights"],
+  ["Limits", "Forklift permit"],
+  ["Service", "Remove the break from Apr 6, 2020"],
+  ["If My Job Is Cut", "Go back to the record on file", "Forget them"],
+]
 
-fn run_errand(tab: BrowserTab, errand: Errand) {
-  tab.click("If My Job Is Cut")
-  match errand {
-    :choose(member) => tab.type(who, member.name)
-    :tick(skill) => for label in ["Limits", skill.label] { tab.click(label) }
-    :accept(shift) => for label in ["Limits", shift.label] { tab.click(label) }
-    :forget => if tab.is_visible("Go back to the record on file") {
-      for label in ["Go back to the record on file", "Forget them"] { tab.click(label) }
-    }
-  }
-}
-
-test "nothing that's done for other members in another tab changes this one" (
-  step: Step,
-  first: Member,
-  errands: List<Errand>,
-) {
-  if first == :dana { return }
-  (one, other) = (open_tab("/?step={step.name}"), open_tab("/"))
+test "nothing that's done for another member in a second tab changes any screen of the first" {
+  (one, other) = (open_tab("/?step={each(Step.all).name}"), open_tab("/"))
   before = one.texts(css("main"))
-  other.type(who, first.name)
-  for errand in errands[..min(errands.size, 4)] {
-    if errand != :choose(:dana) { run_errand(other, errand) }
+  other.type(who, "theo")
+  for errand in errands {
+    for label in errand { other.click(label) }
+    expect one.texts(css("main")) == before
   }
-
-  expect one.texts(css("main")) == before
 }
