@@ -65,3 +65,12 @@ test "a browser that won't copy shows the link, without private leave" with Copi
   link = tab.value("This browser wouldn't copy the link, so copy it from here")
   expect link.cut('?').1 == "step=received#{pack(case_on_file(:dana))}"
 }
+
+test "the link that's shown follows an answer that's changed later" with Copier = Refusing {} {
+  (tab, other) = (open_tab("/?step=committee"), open_tab("/?step=limits"))
+  tab.click("Copy a link for the committee")
+  other.click("Nights")
+  link = tab.value("This browser wouldn't copy the link, so copy it from here")
+  steward = open_tab("/?{link.cut('?').1 else ""}", browser: "steward")
+  expect steward.texts(css(".particulars dd"))[3] == "Any shift, at $25.00 or more"
+}
