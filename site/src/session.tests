@@ -1,4 +1,6 @@
-import test_tabs { css, open_tab }
+import test_tabs { BrowserTab, css, open_tab }
+import ./committee/send { Copier }
+import ./helpers { Refusing }
 import ./steps { Step }
 
 with test_tabs
@@ -30,5 +32,21 @@ test "nothing that's done for another member in a second tab changes any screen 
   for errand in errands {
     for label in errand { other.click(label) }
     expect one.texts(css("main")) == before
+  }
+}
+
+fn open_screen(step: Step) -> BrowserTab {
+  tab = open_tab("/?step={step.name}")
+  if step == :committee { tab.click("Copy a link for the committee") }
+  tab
+}
+
+test "every screen and field follows what a second tab answers" with Copier = Refusing {} {
+  (step, other) = (each(Step.all), open_tab("/"))
+  other.type(who, "theo")
+  one = open_screen(step)
+  for errand in errands {
+    for label in errand { other.click(label) }
+    expect one.screen() == open_screen(step).screen()
   }
 }

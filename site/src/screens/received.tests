@@ -1,5 +1,6 @@
 import test_tabs { BrowserTab, css, open_tab }
 import ../committee/send { Copier }
+import ../helpers { Refusing }
 import ../rules/roster { case_on_file }
 import ../rules/sheet { pack }
 
@@ -49,12 +50,6 @@ test "private leave changes neither the link that's copied nor the sheet that's 
   add_leave(tab, each("Parental leave", "Medical leave", "Military leave"))
   expect copied_address(tab) == link
   expect tab.texts(css("main")) == sheet
-}
-
-type Refusing {}
-
-Refusing is Copier {
-  fn write(self, _link: Str) -> Copier.write { :refused }
 }
 
 test "a browser that won't copy shows the link, without private leave" with Copier = Refusing {} {
