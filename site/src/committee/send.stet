@@ -18,18 +18,20 @@ pub BrowserCopier is Copier {
   }
 }
 
-pub view Send(case: Case) {
-  var uncopied: Text? = none
+// The answers follow the `#`, which a browser never sends to the page's host.
+fn link(address: Str, case: Case) -> Text { "{address}?step=received#{pack(case)}" }
 
-  // The answers follow the `#`, which a browser never sends to the page's host.
+pub view Send(case: Case) {
+  var address = "{window.origin}{window.location.pathname}"
+  var was_refused = false
+
   action copy_link() {
     skip if running
 
-    link = "{window.origin}{window.location.pathname}?step=received#{pack(case)}"
-    if await Copier.write(link) is :copied {
+    if await Copier.write(link(@address, case)) is :copied {
       toasts.show("Link copied. It holds these answers as they are now.", kind: :success)
     } else {
-      @uncopied = link
+      @was_refused = true
     }
   }
 
@@ -42,10 +44,10 @@ pub view Send(case: Case) {
       "The link holds your answers, but leaves out parental, medical and military leave."
     </small>
   </div>
-  if @uncopied is some(link) {
+  if @was_refused {
     <label class="screen-only">
       "This browser wouldn't copy the link, so copy it from here"
-      <input readonly value={link}/>
+      <input readonly value={link(@address, case)}/>
     </label>
   }
 }
