@@ -150,3 +150,16 @@ test "Undo gives a break back to the member who had it, though someone else is s
     tab.click("Someone else?")
   }
 }
+
+test "a break that two tabs both correct isn't counted twice" {
+  (one, other) = (open_tab("/?step=service"), open_tab("/?step=service"))
+  for tab in [one, other] { tab.click("Change the break from Feb 1, 2021") }
+  other.type("First day away", "2022-02-01")
+  other.type("Last day away", "2022-06-30")
+  other.click("Save")
+  one.type("Last day away", "2021-07-01")
+  one.click("Save")
+  expect one.texts(css(".total")) == ["4,801 days"]
+  expect one.texts(css("dialog .alert"))
+    == ["This break has been changed or removed in another tab. Cancel, and check your record."]
+}
