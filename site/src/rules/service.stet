@@ -81,6 +81,12 @@ pub fn Service.new(hired: Day, take breaks: List<Break>) -> Service {
 
 // The same record with one break taken out, another put in, or both.
 pub fn Service.exchanging(self, removed: Break?, added: Break?) -> Service {
+  // A correction never adds a break: whatever it replaces was there, and is gone.
+  claim if succeeds {
+    result.breaks.size + (if removed is none { 0 } else { 1 })
+      == @breaks.size + (if added is none { 0 } else { 1 })
+  }
+
   claim if succeeds {
     result.hired == @hired and every away: Break {
       result.breaks.has(away) == (away == added or (@breaks.has(away) and away != removed))
