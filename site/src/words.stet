@@ -59,6 +59,8 @@ pub fn mistake(found: Mistake) -> Text {
       "{dates(earlier)} runs straight into {dates(later)}. Enter them as one break."
     :overlaps(earlier, later) =>
       "{dates(earlier)} overlaps {dates(later)}. A day can only be in one break."
+    :no_such_break =>
+      "This break has been changed or removed in another tab. Cancel, and check your record."
   }
 }
 

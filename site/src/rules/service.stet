@@ -40,6 +40,7 @@ pub type Mistake =
   | starts_before_hire(Break)
   | ends_after_cut
   | overlaps(Break, Break)
+  | no_such_break
 
 // Whether two breaks share a day, or are really one because they touch and have the same reason.
 spec fn clash(a: Break, b: Break) -> Bool {
@@ -93,7 +94,8 @@ pub fn Service.exchanging(self, removed: Break?, added: Break?) -> Service {
     }
   }
 
-  var breaks = @breaks.filter(away => away != removed)
+  var breaks = copy @breaks
+  if removed is some(away) { _ = breaks.remove(breaks.find(away) else fail Mistake.no_such_break) }
   if added is some(away) { breaks.push(away) }
   Service(@hired, breaks)
 }
