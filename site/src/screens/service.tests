@@ -163,3 +163,17 @@ test "a break that two tabs both correct isn't counted twice" {
   expect one.texts(css("dialog .alert"))
     == ["This break has been changed or removed in another tab. Cancel, and check your record."]
 }
+
+test "a stray click outside a form keeps what's typed, and Escape still closes it" {
+  (button, field) =
+    each(("Add a break", "First day away"), ("Change your hire date", "First hired on"))
+  tab = open_tab("/?step=service")
+  tab.click(button)
+  tab.type(field, "2014-01-01")
+  tab.point_at(css("dialog"), -100, 10)
+  tab.pointer_down()
+  tab.pointer_up()
+  expect tab.count(css("dialog")) == 1 and tab.value(field) == "2014-01-01"
+  tab.press("escape")
+  expect tab.count(css("dialog")) == 0
+}
