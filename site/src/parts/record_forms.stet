@@ -71,8 +71,9 @@ pub view HireDateForm(on.close) {
   </RecordDialog>
 }
 
+// A plain Dialog would close at a click outside it, and lose what she has typed.
 view RecordDialog(title: Str, problem: Text?, children: view(), on.save, on.close) {
-  <dialog.Dialog aria-label={title} on.close={on.close()}>
+  <dialog.AlertDialog aria-label={title} on.close={on.close()}>
     <form on.submit={on.save()}>
       <h2>{title}</h2>
       children()
@@ -82,5 +83,5 @@ view RecordDialog(title: Str, problem: Text?, children: view(), on.save, on.clos
         <button class="primary">"Save"</button>
       </footer>
     </form>
-  </dialog.Dialog>
+  </dialog.AlertDialog>
 }
