@@ -168,3 +168,11 @@ test "a first choice that's closed while she moves another is still first when i
     "Yard driver, days", "Yard driver, evenings", "Parts clerk, evenings",
   ]
 }
+
+test "a ranking that's reset by mistake can be brought back" {
+  tab = open_tab("/?step=options")
+  tab.drag("Move Tire fitter, evenings", "Move Storekeeper, days")
+  tab.click("Order by pay again")
+  tab.click("Undo")
+  expect top_three(tab) == ["Tire fitter, evenings", "Storekeeper, days", "Tire fitter, days"]
+}
