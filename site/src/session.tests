@@ -1,4 +1,4 @@
-import test_tabs { BrowserTab, css, open_tab }
+import test_tabs { BrowserTab, css, open_tab, role }
 import ./committee/send { Copier }
 import ./helpers { Refusing }
 import ./steps { Step }
@@ -47,6 +47,38 @@ test "every screen and field follows what a second tab answers" with Copier = Re
   one = open_screen(step)
   for errand in errands {
     for label in errand { other.click(label) }
-    expect one.screen() == open_screen(step).screen()
+    fresh = open_screen(step)
+    expect one.screen() == fresh.screen()
+    fresh.close()
+  }
+}
+
+const key = "if-my-job-is-cut"
+
+test "no single press of a button loses an answer for good" {
+  var hers = case_on_file(:dana)
+  hers.answers.ranking = [Slot { job: :tire_fitter, shift: :evenings }]
+  saved = json.encode(Saved { cases: [hers] })
+  tab = open_tab("/?step={each(Step.welcome, :service, :limits, :options, :committee).name}")
+  tab.store(:local, key, saved)
+  buttons = buttons_of(tab)
+  expect not buttons.is_empty()
+
+  // The story's lines come last, and change when an option is picked, so they're pressed first.
+  for name in reverse buttons {
+    tab.click(role(:button, name))
+    if tab.stored(:local, key) != saved { tab.click("Undo") }
+    expect tab.stored(:local, key) == saved
+    tab.press("escape")
+  }
+}
+
+fn buttons_of(tab: BrowserTab) -> List<Text> {
+  var names = List<Text>()
+  tab.focus(css("h1"))
+  loop {
+    tab.press("tab")
+    if tab.count(css("main :focus")) == 0 { return names }
+    if tab.count(css("button:focus")) == 1 { names.push(tab.name_of(css("button:focus"))) }
   }
 }
