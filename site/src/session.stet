@@ -73,4 +73,4 @@ pub fn rank(showing: [Slot], moved: Slot, onto: Slot) {
   change(@member, it => it.ranking = reranked(it.ranking, showing, moved, onto))
 }
 
-pub fn forget_ranking() { change(@member, it => it.ranking = []) }
+pub fn set_ranking(who: Member, ranking: [Slot]) { change(who, it => it.ranking = ranking) }

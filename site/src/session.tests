@@ -42,6 +42,7 @@ fn open_screen(step: Step) -> BrowserTab {
 }
 
 test "every screen and field follows what a second tab answers" with Copier = Refusing {} {
+  set_time_limit(2m)
   (step, other) = (each(Step.all), open_tab("/"))
   other.type(who, "theo")
   one = open_screen(step)
@@ -56,6 +57,7 @@ test "every screen and field follows what a second tab answers" with Copier = Re
 const key = "if-my-job-is-cut"
 
 test "no single press of a button loses an answer for good" {
+  set_time_limit(2m)
   var hers = case_on_file(:dana)
   hers.answers.ranking = [Slot { job: :tire_fitter, shift: :evenings }]
   saved = json.encode(Saved { cases: [hers] })

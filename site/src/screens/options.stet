@@ -1,5 +1,6 @@
 // Lists a member's options for her to rank, and follows the one that she picks.
 import extra/sortable { Sortable }
+import widgets/toasts
 import ../parts/choice { Choice }
 import ../parts/chain_player { ChainPlayer }
 import ../rules/chain { Chain, step_aside }
@@ -55,6 +56,16 @@ fn picked_chain(pick: Pick, choices: [Chain]) -> Chain? {
   }
 }
 
+action forget_ranking() {
+  overlap if running
+
+  (who, ranking) = (session.member, copy session.answers.ranking)
+  session.set_ranking(who, [])
+  if await toasts.show_with_button("Your ranking is cleared.", "Undo") {
+    session.set_ranking(who, ranking)
+  }
+}
+
 view Ranking(following: Chain, on.follow: Slot) {
   live slots = session.choices.map(it => it.slot())
 
@@ -78,7 +89,7 @@ view Ranking(following: Chain, on.follow: Slot) {
   </Sortable>
   if not session.answers.ranking.is_empty() {
     <div>
-      <button class="small" on.click={session.forget_ranking()}>"Order by pay again"</button>
+      <button class="small" on.click={forget_ranking()}>"Order by pay again"</button>
     </div>
   }
 }
