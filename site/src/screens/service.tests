@@ -177,3 +177,13 @@ test "a stray click outside a form keeps what's typed, and Escape still closes i
   tab.press("escape")
   expect tab.count(css("dialog")) == 0
 }
+
+test "leave that a later resignation wipes out isn't said to count" {
+  tab = open_tab("/?step=service")
+  add_break(tab, "Resigned and rehired", "2019-01-01", "2019-01-10")
+  expect tab.texts(css(".breaks small")) == [
+    "180 days away. It's lost with the rest of your service before you resigned.",
+    "10 days away. Your count starts over on your return.",
+    "150 days away. The first 30 count.",
+  ]
+}
