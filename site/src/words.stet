@@ -5,7 +5,7 @@ import ./rules/depot { Depot, Limits, Post, Worker }
 import ./rules/jobs { Shift, Skill, Slot }
 import ./rules/rights { Barrier }
 import ./rules/seniority { days_kept, starts_over }
-import ./rules/service { Break, Mistake }
+import ./rules/service { Break, Mistake, Service }
 
 pub fn days(count: Int) -> Text {
   "{count.with_commas()} {if count == 1 { "day" } else { "days" }}"
@@ -34,7 +34,8 @@ pub fn accepts(limits: Limits) -> Text {
 pub fn dates(away: Break) -> Text { "{spell(away.first)} to {spell(away.last)}" }
 
 // How much of a break counts, and why.
-pub fn break_ruling(away: Break, terms: Terms) -> Text {
+pub fn break_ruling(service: Service, at: Size, terms: Terms) -> Text {
+  away = service.breaks[at]
   kept = days_kept(away, terms)
   ruling = if starts_over(away, terms) {
     "Your count starts over on your return."

@@ -58,12 +58,12 @@ view Breaks() {
     <p class="muted">"None. If you've been on leave, been laid off or resigned, add it here."</p>
   }
   <ul class="breaks bare-list" tabindex="-1">
-    for away in session.answers.service.breaks key away.first {
+    for at, away in session.answers.service.breaks key away.first {
       <li class="entry">
         <div>
           <strong>{away.reason.label}</strong>
           <span>{words.dates(away)}</span>
-          <small>{words.break_ruling(away, in_force)}</small>
+          <small>{words.break_ruling(session.answers.service, at, in_force)}</small>
         </div>
         <button
           class="ghost icon"
