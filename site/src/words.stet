@@ -39,6 +39,8 @@ pub fn break_ruling(service: Service, at: Size, terms: Terms) -> Text {
   kept = days_kept(away, terms)
   ruling = if starts_over(away, terms) {
     "Your count starts over on your return."
+  } else if service.breaks[at + 1..].any(later => starts_over(later, terms)) {
+    "It's lost with the rest of your service before you resigned."
   } else if kept == away.length() {
     "It counts in full."
   } else {
