@@ -187,3 +187,10 @@ test "leave that a later resignation wipes out isn't said to count" {
     "150 days away. The first 30 count.",
   ]
 }
+
+test "the length of each stretch of the timeline can be read without a mouse" {
+  tab = open_tab("/?step=service")
+  tab.press_in(css("summary"), "enter")
+  expect tab.texts(css("details li"))[3..]
+    == ["Away, and counted: 30 days", "Not counted: 120 days", "At work: 2,069 days"]
+}
