@@ -42,3 +42,7 @@ test "no run of clicks and typing breaks the page" {
   set_time_limit(5m)
   open_tab("/?step={each(guide).name}").run_random_steps(40)
 }
+
+test "no screen keeps anything in a tooltip, which only a mouse can open" {
+  expect open_tab("/?step={each(Step.all).name}").count(css("[title]")) == 0
+}

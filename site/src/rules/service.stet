@@ -95,7 +95,10 @@ pub fn Service.exchanging(self, removed: Break?, added: Break?) -> Service {
   }
 
   var breaks = copy @breaks
-  if removed is some(away) { _ = breaks.remove(breaks.find(away) else fail Mistake.no_such_break) }
+  if removed is some(away) {
+    _ = breaks.remove(breaks.find(away) else fail Mistake.no_such_break)
+  }
+
   if added is some(away) { breaks.push(away) }
   Service(@hired, breaks)
 }
