@@ -43,6 +43,8 @@ small { color: var(--muted-foreground); }
   border-radius: 2px;
 }
 
+.stretches { font-size: 0.85rem; }
+
 [data-credit="worked"] { background: var(--you); }
 [data-credit="kept"] { background: light-dark(#9dbfe6, #47688f); }
 

@@ -116,17 +116,21 @@ view Timeline(service: Service) {
   <figure class="timeline" aria-hidden="true">
     <div class="bar">
       for at, stretch in stretches(service, in_force) key at {
-        <span
-          data-credit={stretch.credit}
-          style.flex-grow={stretch.days}
-          title="{stretch.credit.label}: {words.days(stretch.days)}"
-        ></span>
+        <span data-credit={stretch.credit} style.flex-grow={stretch.days}></span>
       }
     </div>
     <figcaption>
       for credit in Credit.all { <span><i data-credit={credit}></i>{credit.label}</span> }
     </figcaption>
   </figure>
+  <details class="stretches">
+    <summary>"Each stretch, in days"</summary>
+    <ol>
+      for at, stretch in stretches(service, in_force) key at {
+        <li>"{stretch.credit.label}: {words.days(stretch.days)}"</li>
+      }
+    </ol>
+  </details>
 }
 
 // The people just above and below her, whom a few days either way could pass.

@@ -22,13 +22,10 @@ test "Dana's days are added up line by line, and the tiebreaker is explained" {
     == ["43 days ahead of you", "tied on days, and behind you by hire date"]
 }
 
-test "the timeline shows which days count" {
+test "the timeline shows which days count, and can be read without a mouse" {
   tab = open_tab("/?step=service")
-  titles = List.filled_by(tab.count(css(".bar span")), at => {
-    tab.attribute(css(".bar span:nth-child({at + 1})"), "title") else ""
-  })
-
-  expect titles == [
+  tab.press_in(css("summary"), "enter")
+  expect tab.texts(css(".stretches li")) == [
     "At work: 966 days",
     "Away, and counted: 180 days",
     "At work: 1,556 days",
@@ -186,11 +183,4 @@ test "leave that a later resignation wipes out isn't said to count" {
     "10 days away. Your count starts over on your return.",
     "150 days away. The first 30 count.",
   ]
-}
-
-test "the length of each stretch of the timeline can be read without a mouse" {
-  tab = open_tab("/?step=service")
-  tab.press_in(css("summary"), "enter")
-  expect tab.texts(css("details li"))[3..]
-    == ["Away, and counted: 30 days", "Not counted: 120 days", "At work: 2,069 days"]
 }
