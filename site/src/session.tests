@@ -84,3 +84,14 @@ fn buttons_of(tab: BrowserTab) -> List<Text> {
     if tab.count(css("button:focus")) == 1 { names.push(tab.name_of(css("button:focus"))) }
   }
 }
+
+test "she's told when her saved answers can't be read, until she answers again" {
+  tab = open_tab("/?step=committee")
+  expect tab.count(role(:alert)) == 0
+  tab.store(:local, key, `{"member":"nobody"}`)
+  tab.reload()
+  expect tab.texts(role(:alert))
+    == ["The answers saved in this browser can't be read, so this is the record on file."]
+  for label in ["Limits", "Nights"] { tab.click(label) }
+  expect tab.count(role(:alert)) == 0
+}
