@@ -41,6 +41,11 @@ view Page(step: Step = :welcome) at "/" {
   <Masthead current={step}/>
   <main>
     if step != :welcome { <Heading step={step}/> }
+    if session.is_unreadable and step != :received {
+      <p class="alert warning" role="alert">
+        "The answers saved in this browser can't be read, so this is the record on file."
+      </p>
+    }
     match step {
       :welcome => <WelcomeScreen/>
       :service => <ServiceScreen key={session.member}/>

@@ -29,6 +29,7 @@ pub live post = post_of(@member)
 pub live slot = slot_of(@member)
 pub live choices = choices_for(@case, in_force)
 pub live has_changes = @case != case_on_file(@member)
+pub live is_unreadable = @store.is_unreadable
 
 pub fn choose(who: Member) {
   @member = who
