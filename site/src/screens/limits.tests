@@ -67,3 +67,12 @@ test "the board gives each job's rate and each person's days" {
     == ["4,277", "3,577", "2,037", "4,801", "2,638", "1,757"]
   expect tab.is_visible("You earn $34.10 now. Below your limit, you'd take the layoff.")
 }
+
+test "the pay slider's lowest notch means any pay, as it did before she touched it" {
+  tab = open_tab("/")
+  tab.type("Whose post is cut on Mar 1, 2027?", "walt")
+  tab.click("Limits")
+  for pay in ["2160", "2150"] { tab.type("Lowest hourly pay", pay) }
+  tab.click("Committee")
+  expect tab.texts(css(".particulars dd"))[3] == "Any shift, at any pay"
+}
