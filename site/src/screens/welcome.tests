@@ -1,4 +1,5 @@
 import test_tabs { css, open_tab }
+import ../rules/jobs { Shift, Skill }
 
 with test_tabs
 
@@ -39,8 +40,16 @@ test "each member's answers are kept apart, until they're forgotten" {
 }
 
 test "an answer that's changed and changed back leaves nothing to forget" {
-  tab = open_tab("/?step=limits")
-  for label in ["Days", "Days", "Welding ticket", "Welding ticket"] { tab.click(label) }
+  tab = open_tab("/")
+
+  // Dana has a lowest pay on file, and Walt has none.
+  tab.type(who, each("dana", "walt"))
+  tab.click("Limits")
+  for label in Shift.all.map(it => it.label) + Skill.all.map(it => it.label) {
+    for _ in 0..2 { tab.click(label) }
+  }
+
+  for pay in ["3840", tab.value("Lowest hourly pay")] { tab.type("Lowest hourly pay", pay) }
   tab.click("Someone else?")
   expect not tab.is_visible("Go back to the record on file")
 }
