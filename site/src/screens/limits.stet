@@ -6,7 +6,7 @@ import ../rules/rights { open_posts }
 import ../session
 import ../words
 
-// The ends of the pay slider. The first is the lowest rate in the depot, so it rules nothing out.
+// The ends of the pay slider. The first is the lowest rate in the depot, so it stands for any pay.
 const least_pay = Job.cleaner.rate
 const most_pay = Job.electrician.rate
 
@@ -89,7 +89,7 @@ view LowestPay() {
       max={most_pay}
       step="10"
       value={@lowest}
-      on.input={session.set_lowest_pay(value)}
+      on.input={session.set_lowest_pay(if value == least_pay { 0 } else { value })}
     />
     <small class="muted">
       "You earn {words.money(session.slot.job.rate)} now. Below your limit, you'd take the layoff."
