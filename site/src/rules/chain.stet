@@ -150,6 +150,10 @@ pub fn Chain.pay_at(self, step: Size) -> Int {
   claim result >= @depot.posts[@path[step]].slot.job.rate
   claim result * 100 >= @depot.posts[@path[step - 1]].slot.job.rate * @depot.terms.protected_pay
 
+  // Nor is anyone promised a cent more than that.
+  claim result == @depot.posts[@path[step]].slot.job.rate
+    or (result - 1) * 100 < @depot.posts[@path[step - 1]].slot.job.rate * @depot.terms.protected_pay
+
   @depot.terms.pay(@post(step - 1).slot.job, @post(step).slot.job)
 }
 

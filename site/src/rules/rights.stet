@@ -27,12 +27,15 @@ pub spec fn is_acceptable(worker: Worker, lost: Job, post: Post, terms: Terms) -
     and terms.pay(lost, post.slot.job) >= worker.limits.lowest_pay
 }
 
-// Whether someone may have a post like this one, and would accept it.
-pub spec fn is_in_reach(worker: Worker, lost: Job, post: Post, terms: Terms) -> Bool {
+// Whether someone may have a post like this one.
+spec fn is_allowed(worker: Worker, lost: Job, post: Post, terms: Terms) -> Bool {
   is_fair(worker, post)
     and post.slot.job.rate - lost.rate <= terms.largest_raise
     and (not terms.is_own_department_only or post.slot.job.department == lost.department)
-    and is_acceptable(worker, lost, post, terms)
+}
+
+pub spec fn is_in_reach(worker: Worker, lost: Job, post: Post, terms: Terms) -> Bool {
+  is_allowed(worker, lost, post, terms) and is_acceptable(worker, lost, post, terms)
 }
 
 // Whether `other` has to be taken before the holder of `post` can be bumped.
@@ -59,6 +62,11 @@ spec fn is_true_reason(reason: Barrier, depot: Depot, from: Int, to: Int) -> Boo
   worker = depot.posts[from].holder else return false
   (lost, post, terms) = (depot.posts[from].slot.job, depot.posts[to], depot.terms)
   job = post.slot.job
+
+  // When the page blames her own limits, it says "The agreement allows it".
+  is_up_to_her = is_allowed(worker, lost, post, terms)
+    and every other in depot.posts { not goes_first(other, post, worker, lost, terms) }
+
   match reason {
     :own_post => from == to
     :unqualified(skill) => job.needs.has(skill) and not worker.skills.has(skill)
@@ -68,11 +76,13 @@ spec fn is_true_reason(reason: Barrier, depot: Depot, from: Int, to: Int) -> Boo
     :not_most_junior => any other in depot.posts {
       other.slot == post.slot and goes_first(other, post, worker, lost, terms)
     }
-    :vacancy_first => terms.is_vacancy_first and any other in depot.posts {
-      other.holder is none and is_in_reach(worker, lost, other, terms)
-    }
-    :shift_refused => is_fair(worker, post) and not worker.limits.shifts.has(post.slot.shift)
-    :pay_too_low => is_fair(worker, post) and terms.pay(lost, job) < worker.limits.lowest_pay
+    :vacancy_first => terms.is_vacancy_first
+      and post.holder is not none
+      and any other in depot.posts {
+        other.holder is none and is_in_reach(worker, lost, other, terms)
+      }
+    :shift_refused => is_up_to_her and not worker.limits.shifts.has(post.slot.shift)
+    :pay_too_low => is_up_to_her and terms.pay(lost, job) < worker.limits.lowest_pay
   }
 }
 
