@@ -61,6 +61,13 @@ test "a browser that won't copy shows the link, without private leave" with Copi
   expect link.cut('?').1 == "step=received#{pack(case_on_file(:dana))}"
 }
 
+// The claim in app.stet only says how a link ends, and what comes before the `#` reaches the host.
+test "a link has nothing before its answers but the page's address" {
+  tab = open_tab("/?step=committee")
+  tab.click("Copy a link for the committee")
+  expect tab.copied() == "https://page.test/?step=received#{pack(case_on_file(:dana))}"
+}
+
 test "the link that's shown follows an answer that's changed later" with Copier = Refusing {} {
   (tab, other) = (open_tab("/?step=committee"), open_tab("/?step=limits"))
   tab.click("Copy a link for the committee")
