@@ -22,7 +22,26 @@ Choose whose post is cut, and go through four steps.
 4. **Committee.** Send the ranked choices as a link, or print them. Switch on any of seven proposed
    clauses to see how her list would change, and who else would gain or lose.
 
-**Roster** and **Agreement** have what you need to check a chain by hand.
+To check a chain by hand, use **Roster** and **Agreement**, with the board in step 2 for the
+vacancies and rates.
+
+## Questions for the owner
+
+- **Should the committee trust a link?** Anyone can make one in any member's name, and a changed
+  letter can still read as other answers. A checksum would catch damage, but proof of who sent it
+  needs a server or a signed printout.
+- **Should she be able to rank the layoff?** "Take the layoff" only plays it out, and the committee
+  never hears of it. Nor does the sheet say if she never ranked, and the order is just by pay.
+- **Should a break be able to run past the cut?** Someone who is still away has to give February 28
+  as her last day. That counts correctly, but the form doesn't suggest it.
+- **Should parental, medical and military leave survive a resignation?** Article 2 says both that it
+  counts in full and that all earlier service is lost. The page lets the resignation win.
+- **How should the committee check private leave?** Correcting a personal leave to a medical one looks
+  the same on the sheet as deleting it. And anyone can choose any member and see the private leave
+  on file, which would have to change for a real roster.
+- **Should the clauses being tried be saved?** A reload clears them, and a link doesn't carry them.
+- **Should Roster follow a sheet that came by link?** It shows the reader's own answers, so the
+  sender's line there may differ from her sheet.
 
 ## The rules it keeps
 
@@ -32,8 +51,9 @@ The claims are in site/src/rules/. These are **proved for any roster** and any s
   This holds for every move of every chain. A move is judged on the depot as it was before the cut,
   and that gives the same answer as judging it after the earlier moves (chain.stet).
 - **Seniority is counted in exact days.** The count equals going through the calendar a day at a time
-  under article 2. It's never negative, and nothing is taken off for parental, medical or military
-  leave (seniority.stet). A record is accepted exactly when its dates fit together (service.stet).
+  under article 2. It's never negative, and nothing is taken off on account of parental, medical or
+  military leave (seniority.stet). A record is accepted exactly when its dates fit together, and
+  correcting a break never adds another (service.stet).
 - **Ties go to the earlier hire date, and then to the lower lot,** so of two people with different
   lots exactly one is senior (depot.stet).
 - **Every chain ends, in a vacancy or a layoff.** Each colleague takes the open post that article 5
@@ -44,7 +64,7 @@ The claims are in site/src/rules/. These are **proved for any roster** and any s
   chain moves (chain.stet).
 - **Her list has every post that's open to her, once, and no other.** It follows her ranking, and
   the rest come in article 5's order, best rate first (choices.stet). The reason found for a closed
-  post is a true one (rights.stet).
+  post is a true one, and it's her own limits only if the agreement allows the move (rights.stet).
 - **Moving one option changes the order of no other two,** open or closed, and drops none
   (choices.stet).
 
@@ -80,7 +100,9 @@ These are **only tested:**
 - That answers which match the file get no warning about breaks or days.
 - That the link she copies is for her own answers, that the printed sheet and the link shown for
   copying by hand leave out private leave too, and that a link that's cut short is refused.
-- Saved answers, and all that the page draws and says, including people's names.
+- That a drag moves the option she dragged, and that the sheet shows the warning that was found.
+- Saved answers, two tabs at once, Undo, and all that the page draws and says, including people's
+  names.
 
 ## What the brief left open
 
@@ -96,7 +118,7 @@ These are **only tested:**
 - A member can say anything, so the committee's sheet points out a hire date, a break, a count of
   days or a qualification that the union's file doesn't back up. Private leave isn't compared.
 - Answers are saved in the browser, for each member apart. Each tab stays with its own member, and
-  opens or reloads with the one who was chosen last. The clauses being tried aren't saved.
+  opens or reloads with the one who was chosen last.
 - A link holds her answers as they were when it was made, less parental, medical and military leave.
   Anyone who has it can read them, and nothing shows who made it.
 
