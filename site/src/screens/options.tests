@@ -176,3 +176,12 @@ test "a ranking that's reset by mistake can be brought back" {
   tab.click("Undo")
   expect top_three(tab) == ["Tire fitter, evenings", "Storekeeper, days", "Tire fitter, days"]
 }
+
+test "an option can be moved to the very end" {
+  tab = open_tab("/?step=options")
+  tab.focus("Move Storekeeper, days")
+  tab.press("space")
+  for _ in 0..9 { tab.press("down") }
+  tab.press("space")
+  expect tab.texts(css(".choice .title"))[5..] == ["Parts clerk, evenings", "Storekeeper, days"]
+}
