@@ -6,6 +6,8 @@ import ../rules/sheet { pack }
 
 with test_tabs
 
+const refusal = "This link is damaged or cut short. Ask the member to send it again."
+
 fn copied_address(tab: BrowserTab) -> Text {
   tab.click("Committee")
   tab.click("Copy a link for the committee")
@@ -30,7 +32,7 @@ test "a link shows the member's sheet in another browser, and leaves that browse
 test "a damaged link says so, and shows nobody's sheet" {
   address = copied_address(open_tab("/"))
   tab = open_tab(each(address[..address.size - 9], "/?step=received"))
-  expect tab.is_visible("This link is damaged or cut short. Ask the member to send it again.")
+  expect tab.is_visible(refusal)
   expect tab.count(css(".choice")) == 0
 }
 
@@ -75,4 +77,15 @@ test "the link that's shown follows an answer that's changed later" with Copier 
   link = tab.value("This browser wouldn't copy the link, so copy it from here")
   steward = open_tab("/?{link.cut('?').1 else ""}", browser: "steward")
   expect steward.texts(css(".particulars dd"))[3] == "Any shift, at $25.00 or more"
+}
+
+test "a link in which one letter has turned $25.00 into $35.00 shows no sheet" {
+  var other = case_on_file(:dana)
+  other.answers.limits.lowest_pay = 3500
+  (hers, wrong) = (pack(case_on_file(:dana)), pack(other))
+  var at = 0
+  while hers[at] == wrong[at] { at += 1 }
+  tab = open_tab("/?step=received#{wrong[..at + 1]}{hers[at + 1..]}")
+  expect tab.texts(css(".alert")) == [refusal]
+  expect tab.count(css(".particulars")) == 0
 }
