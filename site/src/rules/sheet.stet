@@ -60,3 +60,13 @@ pub fn unpack(packed: Str) -> Case? {
   bytes = try codec.from_base64_exact(packed, codec.base64_url_safe)
   json.try_decode<Case>(try bytes.utf8())
 }
+
+// A link that shows a sheet shows none once a byte of it is changed, dropped or added.
+pub proof fn damaged_link_is_refused(link: Str, damaged: Str, at: Size, byte: u8) {
+  require unpack(link) is not none and damaged != link
+  claim if at < link.size and damaged.bytes == link.bytes.with_item_at(at, byte) {
+    unpack(damaged) is none
+  }
+
+  claim if (damaged.size - link.size).abs() == 1 { unpack(damaged) is none }
+}

@@ -33,3 +33,24 @@ test "a link that's cut short anywhere is refused" {
   packed = pack(case_on_file(:dana))
   for size in 0..packed.size { expect unpack(packed[..size]) is none }
 }
+
+// The last three take two, three and four bytes.
+const strays = "ABCDEFGHIJKLMNOPQRSTUVWXYZabcdefghijklmnopqrstuvwxyz0123456789-_=+/.%# é’🙂"
+
+// The three lengths of pay end the base64 in each of its three ways.
+test "a link with any one character changed, dropped or added is refused" {
+  var case = case_on_file(:dana)
+  case.answers.limits.lowest_pay = each(25, 250, 2500)
+  link = pack(case)
+  var accepted = 0
+  for at in 0..=link.size {
+    for put in strays.chars.list().map(stray => "{stray}") + [""] {
+      for resume in at..=min(at + 1, link.size) {
+        damaged = "{link[..at]}{put}{link[resume..]}"
+        if damaged != link and unpack(damaged) is not none { accepted += 1 }
+      }
+    }
+  }
+
+  expect accepted == 0
+}
