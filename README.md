@@ -27,9 +27,6 @@ vacancies and rates.
 
 ## Questions for the owner
 
-- **Should the committee trust a link?** Anyone can make one in any member's name, and a changed
-  letter can still read as other answers. A checksum would catch damage, but proof of who sent it
-  needs a server or a signed printout.
 - **Should she be able to rank the layoff?** "Take the layoff" only plays it out, and the committee
   never hears of it. Nor does the sheet say if she never ranked, and the order is just by pay.
 - **Should a break be able to run past the cut?** Someone who is still away has to give February 28
@@ -81,6 +78,7 @@ These are **proved for this roster,** with any member, any answers and any setti
 - **A link leaves out parental, medical and military leave.** Its answers are, letter for letter,
   those she'd send if she had never taken any. All the others read back unchanged, and the committee
   counts the same days (sheet.stet). Whatever the page copies ends in such answers (app.stet).
+- **A link is refused if one character of its answers is changed, dropped or added** (sheet.stet).
 - **If the sheet has no warning, her days are the file's under any clause.** Where her count differs,
   today or under the clauses being tried, the warning has the file's. A hire date or a qualification
   is named exactly when the file doesn't back it up (discrepancies.stet).
@@ -99,7 +97,8 @@ These are **only tested:**
   a closed one is listed just once, and the figures for the whole depot.
 - That answers which match the file get no warning about breaks or days.
 - That the link she copies is for her own answers, that the printed sheet and the link shown for
-  copying by hand leave out private leave too, and that a link that's cut short is refused.
+  copying by hand leave out private leave too.
+- That a link that's cut short or has no checksum is refused, and that a refused link shows no sheet.
 - That a drag moves the option she dragged, and that the sheet shows the warning that was found.
 - Saved answers, two tabs at once, Undo, and all that the page draws and says, including people's
   names.
@@ -120,7 +119,8 @@ These are **only tested:**
 - Answers are saved in the browser, for each member apart. Each tab stays with its own member, and
   opens or reloads with the one who was chosen last.
 - A link holds her answers as they were when it was made, less parental, medical and military leave.
-  Anyone who has it can read them, and nothing shows who made it.
+  Anyone who has it can read them. It ends in a checksum, and one that's damaged or has none is
+  refused. Anyone can still make one in any member's name, and nothing shows who made it.
 
 ## The code
 

@@ -1,3 +1,5 @@
+import codec
+import json
 import test_tabs { BrowserTab, css, open_tab }
 import ../committee/send { Copier }
 import ../helpers { Refusing }
@@ -88,4 +90,17 @@ test "a link in which one letter has turned $25.00 into $35.00 shows no sheet" {
   tab = open_tab("/?step=received#{wrong[..at + 1]}{hers[at + 1..]}")
   expect tab.texts(css(".alert")) == [refusal]
   expect tab.count(css(".particulars")) == 0
+}
+
+test "a link that was made before links had a checksum is refused" {
+  tab = open_tab("/?step=received#{codec.base64_url(json.encode(case_on_file(:noor)))}")
+  expect tab.texts(css(".alert")) == [refusal] and tab.count(css(".particulars")) == 0
+}
+
+// The page gets what follows the `#` with its percent signs decoded.
+test "a character that means something in an address is refused too" {
+  link = pack(case_on_file(:dana))
+  (at, stray) = (each(0, link.size - 2, link.size), each("%", "#", "?", "&", "é"))
+  tab = open_tab("/?step=received#{link[..at]}{stray}{link[at..]}")
+  expect tab.texts(css(".alert")) == [refusal] and tab.count(css(".particulars")) == 0
 }
