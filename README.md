@@ -120,7 +120,8 @@ These are **only tested:**
   opens or reloads with the one who was chosen last.
 - A link holds her answers as they were when it was made, less parental, medical and military leave.
   Anyone who has it can read them. It ends in a checksum, and one that's damaged or has none is
-  refused. Anyone can still make one in any member's name, and nothing shows who made it.
+  refused. Anyone can still make one in any member's name, so a sheet that came by link says to
+  confirm it with her.
 
 ## The code
 

@@ -104,3 +104,13 @@ test "a character that means something in an address is refused too" {
   tab = open_tab("/?step=received#{link[..at]}{stray}{link[at..]}")
   expect tab.texts(css(".alert")) == [refusal] and tab.count(css(".particulars")) == 0
 }
+
+test "a sheet that came by link says to confirm it, on paper too, and her own sheet doesn't" {
+  caution = "A link doesn't show who made it, so confirm it with the member."
+  member = open_tab("/")
+  steward = open_tab(copied_address(member), browser: "steward")
+  expect steward.texts(css(".standing")) == ["4,801 days, number 9 of 24"]
+  expect steward.texts(css(".alert")) == [caution] and not member.is_visible(caution)
+  steward.set_printing(true)
+  expect steward.is_visible(caution)
+}
