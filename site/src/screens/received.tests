@@ -114,3 +114,10 @@ test "a sheet that came by link says to confirm it, on paper too, and her own sh
   steward.set_printing(true)
   expect steward.is_visible(caution)
 }
+
+test "a member who'd take the layoff first has it first on the sheet that she sends" {
+  member = open_tab("/?step=options")
+  member.drag("Move the layoff", "Move Storekeeper, days")
+  steward = open_tab(copied_address(member), browser: "steward")
+  expect steward.texts(css(".today .title"))[..2] == ["Take the layoff", "Storekeeper, days"]
+}
