@@ -28,6 +28,9 @@ pub fn choices_for(case: Case, terms: Terms) -> List<Chain> {
     is_depot_for(chain.depot, case, terms) and staffing[chain.path[0]].1 == case.member
   }
 
+  // Article 4 lets her choose the layoff, so it's there whenever she has anything to choose.
+  claim result.is_empty() or any chain in result { chain.path == [post_of(case.member)] }
+
   // No job and shift is offered twice. Her ranking and the comparison both rely on that.
   claim every later in 0..result.size {
     every earlier in 0..later { result[earlier].slot() != result[later].slot() }

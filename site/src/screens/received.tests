@@ -3,6 +3,7 @@ import json
 import test_tabs { BrowserTab, css, open_tab }
 import ../committee/send { Copier }
 import ../helpers { Refusing }
+import ../rules/people { Member }
 import ../rules/roster { case_on_file }
 import ../rules/sheet { pack }
 
@@ -120,4 +121,13 @@ test "a member who'd take the layoff first has it first on the sheet that she se
   member.drag("Move the layoff", "Move Storekeeper, days")
   steward = open_tab(copied_address(member), browser: "steward")
   expect steward.texts(css(".today .title"))[..2] == ["Take the layoff", "Storekeeper, days"]
+}
+
+test "the committee gets all that a member is offered, in the order that she sees" {
+  member = open_tab("/")
+  member.type("Whose post is cut on Mar 1, 2027?", each(Member.all).name)
+  member.click("Options")
+  if member.is_visible("No post is open to you, so you'd be laid off.") { return }
+  offered = member.texts(css(".option"))
+  expect open_tab(copied_address(member), browser: "steward").texts(css(".today li")) == offered
 }
