@@ -18,7 +18,7 @@ Choose whose post is cut, and go through four steps.
 1. **Service.** Correct the hire date and the breaks, and see the days added up.
 2. **Limits.** Tick qualifications and shifts, and set the lowest pay. Choose any post on the board
    to see why it's open or closed.
-3. **Options.** Watch each option's chain, and drag the options into order.
+3. **Options.** Watch each option's chain, and drag the options and the layoff into order.
 4. **Committee.** Send the ranked choices as a link, or print them. Switch on any of seven proposed
    clauses to see how her list would change, and who else would gain or lose.
 
@@ -27,8 +27,6 @@ vacancies and rates.
 
 ## Questions for the owner
 
-- **Should she be able to rank the layoff?** "Take the layoff" only plays it out, and the committee
-  never hears of it. Nor does the sheet say if she never ranked, and the order is just by pay.
 - **Should a break be able to run past the cut?** Someone who is still away has to give February 28
   as her last day. That counts correctly, but the form doesn't suggest it.
 - **Should parental, medical and military leave survive a resignation?** Article 2 says both that it
@@ -59,10 +57,12 @@ The claims are in site/src/rules/. These are **proved for any roster** and any s
   vacancy or junior's post is left that they may have and would accept (chain.stet).
 - **Nobody holds two posts** after any move of a chain. The cut post stays empty, and nobody off the
   chain moves (chain.stet).
-- **Her list has every post that's open to her, once, and no other.** It follows her ranking, and
-  the rest come in article 5's order, best rate first (choices.stet). The reason found for a closed
-  post is a true one, and it's her own limits only if the agreement allows the move (rights.stet).
-- **Moving one option changes the order of no other two,** open or closed, and drops none
+- **Her list has every post that's open to her, once, and no other,** wherever she puts the layoff.
+  Unless no post is open, it has the layoff once too. It follows her ranking, and the posts that she
+  hasn't ranked come just above the layoff, in article 5's order, best rate first (choices.stet). The
+  reason found for a closed post is a true one, and it's her own limits only if the agreement allows
+  the move (rights.stet).
+- **Moving one row changes the order of no other two,** open or closed, and drops none
   (choices.stet).
 
 These are **proved for this roster,** with any member, any answers and any setting of the clauses.
@@ -72,9 +72,10 @@ These are **proved for this roster,** with any member, any answers and any setti
   the file (roster.stet, choices.stet).
 - **No job and shift is offered twice** (choices.stet). Two vacancies in one job and shift would break
   that, so the proof fails if the roster is given such a pair.
-- **Each of today's choices is either kept or closed by the clauses, and never both.** The proposed
-  list is her list under the new terms. An option in it is new exactly when its job and shift isn't
-  open today, and any other comes with today's rank and chain (comparison.stet).
+- **Each of today's posts is either kept or closed by the clauses, and never both.** The proposed
+  list is her list under the new terms. A post in it is new exactly when its job and shift isn't open
+  today, and any other comes with today's rank and chain. The layoff is never new or closed
+  (comparison.stet).
 - **A link leaves out parental, medical and military leave.** Its answers are, letter for letter,
   those she'd send if she had never taken any. All the others read back unchanged, and the committee
   counts the same days (sheet.stet). Whatever the page copies ends in such answers (app.stet).
@@ -110,8 +111,12 @@ These are **only tested:**
 - Colleagues are taken to want the best-paid job that they would accept. Real people may choose
   otherwise, so a chain is a forecast past its first move. Between two vacancies that article 5
   doesn't tell apart, they take the one that comes first in the roster.
-- Options start in order of pay. Once she has ranked them, one that opens later goes last. A ranked
-  option keeps its place while it's closed.
+- Options start in order of pay, with the layoff last. Moving any row ranks all that are showing. A
+  post that opens after that, by her answers or by a clause, goes just above the layoff. A ranked post
+  keeps its place while it's closed, so the layoff can be moved past it as past any other.
+- Where she puts the layoff opens and closes nothing. Under "Fill vacancies first", what she would
+  accept means her shifts and lowest pay. The layoff isn't counted as an option in a clause's summary
+  or in "Across the depot", and has no row when no post is open.
 - Breaks can't overlap, and must end before the cut. Two that touch and have the same reason have to
   be entered as one, so that a leave can't earn its allowance twice.
 - A member can say anything, so the committee's sheet points out a hire date, a break, a count of

@@ -5,7 +5,7 @@ import ./rules/agreement { in_force }
 import ./rules/answers { Answers, Case, ticking }
 import ./rules/calendar { Day }
 import ./rules/choices { choices_for, reranked }
-import ./rules/jobs { Cents, Shift, Skill, Slot }
+import ./rules/jobs { Cents, Outcome, Shift, Skill }
 import ./rules/people { Member }
 import ./rules/roster { case_on_file, depot_for, post_of, slot_of }
 import ./rules/service { Break, Service }
@@ -70,8 +70,8 @@ pub fn set_shift(shift: Shift, is_accepted: Bool) {
 
 pub fn set_lowest_pay(pay: Cents) { change(@member, it => it.limits.lowest_pay = pay) }
 
-pub fn rank(showing: [Slot], moved: Slot, onto: Slot) {
+pub fn rank(showing: [Outcome], moved: Outcome, onto: Outcome) {
   change(@member, it => it.ranking = reranked(it.ranking, showing, moved, onto))
 }
 
-pub fn set_ranking(who: Member, ranking: [Slot]) { change(who, it => it.ranking = ranking) }
+pub fn set_ranking(who: Member, ranking: [Outcome]) { change(who, it => it.ranking = ranking) }

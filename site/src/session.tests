@@ -1,6 +1,7 @@
 import test_tabs { BrowserTab, css, open_tab, role }
 import ./committee/send { Copier }
 import ./helpers { Refusing }
+import ./rules/jobs { Slot }
 import ./steps { Step }
 
 with test_tabs
@@ -94,4 +95,17 @@ test "she's told when her saved answers can't be read, until she answers again" 
     == ["The answers saved in this browser can't be read, so this is the record on file."]
   for label in ["Limits", "Nights"] { tab.click(label) }
   expect tab.count(role(:alert)) == 0
+}
+
+test "a ranking that was saved before the layoff had a row opens with the layoff last" {
+  tab = open_tab("/?step=options")
+  saved = [
+    `{"member":"dana","cases":[{"member":"dana","answers":{"service":{"hired":15957,"breaks":[]},`,
+    `"skills":["inventory"],"limits":{"shifts":["days","evenings"],"lowest_pay":2500},`,
+    `"ranking":[{"job":"parts_clerk","shift":"evenings"}]}}]}`,
+  ]
+  tab.store(:local, key, saved.join(""))
+  tab.reload()
+  expect tab.texts(css(".choice .title"))
+    == ["Parts clerk, evenings", "Parts clerk, days", "Take the layoff"]
 }

@@ -28,7 +28,7 @@ fn move_beat(chain: Chain, step: Size) -> Beat {
 }
 
 fn ending_beat(chain: Chain) -> Beat {
-  if chain.moves() == 0 {
+  if chain.is_layoff() {
     return Beat { headline: "You're laid off.", detail: "Nobody else moves." }
   }
 

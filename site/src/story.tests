@@ -8,7 +8,9 @@ test "the ending that's told names whoever has no post at the end" (member: Memb
     posts = chain.posts_after(chain.moves())
     missing = Member.all.filter(it => not posts.any(post => post.holder?.lot == it.lot))
     told = (ending(chain), beats(chain).last()?.headline else "")
-    if missing is [only] {
+    if missing == [member] {
+      expect told == ("{member.first_name()} is laid off", "You're laid off.")
+    } else if missing is [only] {
       expect told == ("{only.first_name()} is laid off", "{only.first_name()} is laid off.")
     } else {
       expect missing.is_empty() and told == ("Ends in a vacancy", "Nobody is laid off.")

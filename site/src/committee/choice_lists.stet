@@ -39,7 +39,9 @@ view Today(case: Case) {
     <h3>"Under today's agreement"</h3>
     <p class="standing">{wording.seniority(case, depot_for(case, in_force))}</p>
     <ol class="bare-list">
-      for at, chain in @choices key chain.slot() { <li><Choice rank={at + 1} chain={chain}/></li> }
+      for at, chain in @choices key chain.outcome() {
+        <li><Choice rank={at + 1} chain={chain}/></li>
+      }
     </ol>
     if @choices.is_empty() { <NothingOpen case={case}/> }
   </div>
@@ -50,7 +52,7 @@ view Proposed(case: Case, found: Comparison) {
     <h3>"With the {if bargaining.proposals.size == 1 { "clause" } else { "clauses" }}"</h3>
     <p class="standing">{wording.seniority(case, found.depot)}</p>
     <ol class="bare-list">
-      for row in found.rows key row.now.chain.slot() {
+      for row in found.rows key row.now.chain.outcome() {
         <li class.new={row.is_new()} class.changed={row.has_new_pay() or row.has_new_chain()}>
           <Choice rank={row.now.rank} chain={row.now.chain}/>
           if note(row, case) is some(text) { <p class="note">{text}</p> }
@@ -76,14 +78,15 @@ view NothingOpen(case: Case) {
 // Says how a row differs from today's, if it does.
 fn note(row: Row, case: Case) -> Text? {
   ranking = case.answers.ranking
-  was = row.was else {
-    return if ranking.is_empty() or ranking.has(row.now.chain.slot()) {
+  if row.is_new() {
+    return if ranking.is_empty() or ranking.has(row.now.chain.outcome()) {
       "New."
     } else {
       "New, and not ranked yet."
     }
   }
 
+  was = try row.was
   var parts = List<Text>()
   if was.rank != row.now.rank { parts.push("Was number {was.rank}.") }
   if row.has_new_pay() { parts.push("Today it pays {words.money(was.chain.pay())}.") }

@@ -28,7 +28,7 @@ pub view ChainPlayer(chain: Chain) {
 
   <header>
     <h2>
-      if chain.moves() == 0 {
+      if chain.is_layoff() {
         "If you take the layoff"
       } else {
         "If you choose {words.slot_name(chain.slot())}"

@@ -1,4 +1,4 @@
-// One line of a ranked list: the post, its pay, and what taking it does to others.
+// One line of a ranked list: a post and its pay, or the layoff, and what taking it does to others.
 import ../rules/chain { Chain }
 import ../story
 import ../words
@@ -7,8 +7,12 @@ pub view Choice(rank: Int, chain: Chain) {
   <span class="choice">
     <span class="rank">{rank}</span>
     <span class="line">
-      <strong class="title">{words.slot_name(chain.slot())}</strong>
-      <span class="pay figure">{words.money(chain.pay())}</span>
+      if chain.is_layoff() {
+        <strong class="title">"Take the layoff"</strong>
+      } else {
+        <strong class="title">{words.slot_name(chain.slot())}</strong>
+        <span class="pay figure">{words.money(chain.pay())}</span>
+      }
     </span>
     <span class="line consequences">
       <span class="trail">{story.trail(chain)}</span>

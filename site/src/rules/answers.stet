@@ -1,13 +1,20 @@
 // What the page asks a member.
 import json { Json }
 import ./depot { Limits }
-import ./jobs { Skill, Slot }
+import ./jobs { Outcome, Skill }
 import ./people { Member }
 import ./service { Service }
 
 // `ranking` names jobs and shifts, and not posts, since a clause can change which post in a job and
-// shift is the one that's open. It's empty until the member puts her choices in order.
-pub data Answers { service: Service, skills: List<Skill>, limits: Limits, ranking: List<Slot> = [] }
+// shift is the one that's open. It's empty until the member puts her choices in order. If it
+// doesn't name the layoff, as those that older pages saved don't, the layoff comes last.
+pub data Answers {
+  service: Service,
+  skills: List<Skill>,
+  limits: Limits,
+  ranking: List<Outcome> = [],
+}
+
 pub Answers is Json
 
 // The member whose post is cut, and what she has said.

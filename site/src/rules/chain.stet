@@ -1,6 +1,6 @@
 // Follows a cut through each displaced colleague (article 5).
 import ./depot { Depot, Post, Worker, share_a_holder }
-import ./jobs { Slot }
+import ./jobs { Outcome, Slot, layoff }
 import ./rights { goes_first, is_fair, is_in_reach, is_open, open_posts, prefers }
 
 // `path` begins with the post that's cut, and the holder of each post on it moves to the next.
@@ -131,6 +131,9 @@ pub fn step_aside(depot: Depot, cut: Size) -> Chain {
 
 pub fn Chain.moves(self) -> Size { @path.size - 1 }
 
+// Whether the member takes the layoff herself.
+pub fn Chain.is_layoff(self) -> Bool { @moves() == 0 }
+
 // The post at this step, as it was before the cut.
 pub fn Chain.post(self, step: Size) -> Post { @depot.posts[@path[step]] }
 
@@ -141,7 +144,14 @@ pub fn Chain.slot(self) -> Slot {
   @post(1).slot
 }
 
-// What she's paid there.
+// What the member chose.
+pub fn Chain.outcome(self) -> Outcome {
+  claim result == if @path.size == 1 { none } else { @depot.posts[@path[1]].slot }
+
+  if @is_layoff() { layoff } else { @slot() }
+}
+
+// What she's paid, in a chain where she moves.
 pub fn Chain.pay(self) -> Int { @pay_at(1) }
 
 // What the person who makes this move is paid afterward.

@@ -1,9 +1,9 @@
 // A member's real options, in her own order.
 import ./agreement { Terms }
 import ./answers { Case }
-import ./chain { Chain, follow }
+import ./chain { Chain, follow, step_aside }
 import ./depot { Depot }
-import ./jobs { Slot }
+import ./jobs { Outcome, layoff }
 import ./people { Member, staffing }
 import ./rights { is_open, open_posts, prefers }
 import ./roster { days_of, depot_for, is_depot_for, post_of, record_of, vacancies_are_apart }
@@ -33,7 +33,7 @@ pub fn choices_for(case: Case, terms: Terms) -> List<Chain> {
 
   // No job and shift is offered twice. Her ranking and the comparison both rely on that.
   claim every later in 0..result.size {
-    every earlier in 0..later { result[earlier].slot() != result[later].slot() }
+    every earlier in 0..later { result[earlier].outcome() != result[later].outcome() }
   }
 
   // Nobody loses a post to someone who has fewer exact days, or who isn't qualified for it.
@@ -43,78 +43,137 @@ pub fn choices_for(case: Case, terms: Terms) -> List<Chain> {
     }
   }
 
-  proof vacancies_are_apart()
-  ranked(depot_for(case, terms), post_of(case.member), case.answers.ranking)
+  (depot, cut) = (depot_for(case, terms), post_of(case.member))
+  chains = ranked(depot, cut, case.answers.ranking)
+  proof each_is_offered_once(chains, depot, cut, case, terms)
+  chains
 }
 
-// Whether she wants one post more than another: by her ranking, and where that's silent, article 5.
-spec fn wants_more(depot: Depot, cut: Int, ranking: [Slot], one: Int, other: Int) -> Bool {
-  (a, b) = (place_in(ranking, depot.posts[one].slot), place_in(ranking, depot.posts[other].slot))
-  a < b or (a == b and prefers(depot, cut, one, other))
-}
-
-// Whether there's one chain for each post that's open to the holder of `cut`, in her order.
-pub spec fn is_her_list(chains: [Chain], depot: Depot, cut: Int, ranking: [Slot]) -> Bool {
-  are_hers = every chain in chains {
-    identical(chain.depot, depot) and chain.path.size >= 2 and chain.path[0] == cut
+proof fn each_is_offered_once(chains: [Chain], depot: Depot, cut: Int, case: Case, terms: Terms) {
+  require is_depot_for(depot, case, terms) and is_her_list(chains, depot, cut, case.answers.ranking)
+  claim every later in 0..chains.size {
+    every earlier in 0..later { chains[earlier].outcome() != chains[later].outcome() }
   }
 
+  vacancies_are_apart()
+  prove every one in 0..depot.posts.size {
+    every other in 0..depot.posts.size {
+      if one != other and is_open(depot, cut, one) and is_open(depot, cut, other) {
+        depot.posts[one].slot != depot.posts[other].slot
+      }
+    }
+  }
+}
+
+// What she has ranked comes in her order. Any other post is just above the layoff.
+spec fn height(ranking: [Outcome], outcome: Outcome) -> Int {
+  if outcome == layoff or ranking.has(outcome) {
+    2 * place_in(ranking, outcome)
+  } else {
+    2 * place_in(ranking, layoff) - 1
+  }
+}
+
+// Whether she wants one choice more than another: by her ranking, or where that's silent,
+// article 5.
+spec fn wants_more(depot: Depot, cut: Int, ranking: [Outcome], one: Chain, other: Chain) -> Bool {
+  (a, b) = (height(ranking, one.outcome()), height(ranking, other.outcome()))
+  if a != b or one.is_layoff() or other.is_layoff() { return a < b }
+  one.path[1] != other.path[1] and prefers(depot, cut, one.path[1], other.path[1])
+}
+
+// Whether there's one chain for each post that's open to the holder of `cut`, and one for the
+// layoff unless no post is, all in her order.
+pub spec fn is_her_list(chains: [Chain], depot: Depot, cut: Int, ranking: [Outcome]) -> Bool {
+  are_hers = every chain in chains { identical(chain.depot, depot) and chain.path[0] == cut }
   has_every_option = every to in 0..depot.posts.size {
     if is_open(depot, cut, to) {
-      any chain in chains { chain.path[1] == to }
+      any chain in chains { not chain.is_layoff() and chain.path[1] == to }
     }
   }
 
-  are_hers and has_every_option and every later in 0..chains.size {
+  has_layoff = chains.any(chain => chain.is_layoff()) == chains.any(chain => not chain.is_layoff())
+  are_hers and has_every_option and has_layoff and every later in 0..chains.size {
     every earlier in 0..later {
-      (one, other) = (chains[earlier].path[1], chains[later].path[1])
-      one != other and wants_more(depot, cut, ranking, one, other)
+      wants_more(depot, cut, ranking, chains[earlier], chains[later])
     }
   }
 }
 
-// A chain for each open post. Those that `ranking` leaves out come last, with the best paid first.
-pub fn ranked(depot: Depot, cut: Size, ranking: [Slot]) -> List<Chain> {
-  claim is_her_list(result, depot, cut, ranking)
+// A chain for each open post, with the best paid first.
+pub fn open_chains(depot: Depot, cut: Size) -> List<Chain> {
+  claim every chain in result {
+    identical(chain.depot, depot) and chain.path[0] == cut and not chain.is_layoff()
+  }
+
+  claim result.map(chain => chain.path[1]) == open_posts(depot, cut)
 
   var chains = List<Chain>()
   for to in open_posts(depot, cut) { chains.push(follow(depot, cut, to)) }
 
-  chains.sort_by(chain => place_in(ranking, chain.slot()))
   chains
 }
 
-fn place_in(ranking: [Slot], slot: Slot) -> Size {
-  claim result <= ranking.size and not ranking[..result].has(slot)
-  claim result == ranking.size or ranking[result] == slot
+// Her list, which is empty if there's nothing to choose.
+fn ranked(depot: Depot, cut: Size, ranking: [Outcome]) -> List<Chain> {
+  claim is_her_list(result, depot, cut, ranking)
 
-  ranking.find(slot) else ranking.size
+  var chains = open_chains(depot, cut)
+  if chains.is_empty() { return chains }
+  chains.push(step_aside(depot, cut))
+
+  // A post that she hasn't ranked ties with the layoff, and the sort leaves it above.
+  chains.sort_by(chain => ranking.find(chain.outcome()) else place_in(ranking, layoff))
+  chains
 }
 
-// Moves one of the options that are showing to the place of another.
-pub fn reranked(ranking: [Slot], showing: [Slot], moved: Slot, onto: Slot) -> List<Slot> {
+fn place_in(ranking: [Outcome], outcome: Outcome) -> Size {
+  claim result <= ranking.size and not ranking[..result].has(outcome)
+  claim result == ranking.size or ranking[result] == outcome
+
+  ranking.find(outcome) else ranking.size
+}
+
+// Moves one of the rows that are showing to the place of another.
+pub fn reranked(
+  ranking: [Outcome],
+  showing: [Outcome],
+  moved: Outcome,
+  onto: Outcome,
+) -> List<Outcome> {
   require showing.has(moved) and showing.has(onto)
 
-  // Her whole order: all that she has ranked, open or closed, and then the rest as she sees them.
-  spec whole = ranking + showing.filter(slot => not ranking.has(slot))
+  // Her whole order: all that she has ranked, open or closed, with the rest just above the layoff.
+  spec line = place_in(ranking, layoff)
+  spec whole = ranking[..line] + showing.filter(it => not ranking.has(it)) + ranking[line..]
 
-  claim every slot: Slot { result.has(slot) == (showing.has(slot) or ranking.has(slot)) }
+  claim every it: Outcome { result.has(it) == (showing.has(it) or ranking.has(it)) }
 
   // It lands just past `onto`, whichever way it was going.
   spec step = if place_in(whole, moved) < place_in(whole, onto) { 1 } else { -1 }
   claim moved == onto or place_in(result, moved) == place_in(result, onto) + step
 
-  // No other option gains or loses on any other, even if it's closed for now.
-  claim result.filter(slot => slot != moved) == whole.filter(slot => slot != moved)
+  // No other row gains or loses on any other, even if it's closed for now.
+  claim result.filter(it => it != moved) == whole.filter(it => it != moved)
 
-  order = ranking + showing.filter(slot => not ranking.has(slot))
+  above = place_in(ranking, layoff)
+  order = ranking[..above] + showing.filter(it => not ranking.has(it)) + ranking[above..]
+  prove every it: Outcome {
+    ranking.has(it) == (ranking[..above].has(it) or ranking[above..].has(it))
+  }
+
+  prove every it: Outcome { order.has(it) == (showing.has(it) or ranking.has(it)) }
   if moved == onto { return order }
-  others = order.filter(slot => slot != moved)
+  others = order.filter(it => it != moved)
   is_downward = place_in(order, moved) < place_in(order, onto)
   at = place_in(others, onto) + if is_downward { 1 } else { 0 }
-  proof filter_join(others[..at] + [moved], others[at..], slot => slot != moved)
-  proof filter_join(others[..at], [moved], slot => slot != moved)
-  proof filter_all(others[..at], slot => slot != moved)
-  proof filter_all(others[at..], slot => slot != moved)
+  prove every it: Outcome {
+    others.has(it) == (others[..at].has(it) or others[at..].has(it))
+  }
+
+  proof filter_join(others[..at] + [moved], others[at..], it => it != moved)
+  proof filter_join(others[..at], [moved], it => it != moved)
+  proof filter_all(others[..at], it => it != moved)
+  proof filter_all(others[at..], it => it != moved)
   others[..at] + [moved] + others[at..]
 }

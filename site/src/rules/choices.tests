@@ -1,4 +1,5 @@
 import ./agreement { in_force }
+import ./jobs { Slot }
 import ./people { Member }
 import ./roster { case_on_file }
 
@@ -15,6 +16,7 @@ test "Dana's options on file" {
     "Dana > Theo > Zoe > Ravi",
     "Dana > Mei > Kit",
     "Dana > vacancy",
+    "Dana",
   ]
 }
 
@@ -30,7 +32,7 @@ test "ranked choices come first, and one that's closed is passed over" {
 
 test "no job and shift is offered twice, under any terms" (terms: Terms, member: Member) {
   case = case_on_file(member)
-  slots = choices_for(case, terms).map(chain => chain.slot())
+  slots = choices_for(case, terms).map(chain => chain.outcome())
   expect Set.of(slots).size == slots.size
 }
 
@@ -45,14 +47,14 @@ test "a choice that's hidden for now isn't dropped from the ranking" {
 }
 
 test "a move gives the order that she saw, and changes no other two options, open or closed" (
-  ranking: List<Slot>,
+  ranking: List<Outcome>,
   member: Member,
   from: u8,
   to: u8,
 ) {
   var case = case_on_file(member)
   case.answers.ranking = ranking
-  var showing = choices_for(case, in_force).map(chain => chain.slot())
+  var showing = choices_for(case, in_force).map(chain => chain.outcome())
   if showing.is_empty() { return }
   (moved, onto) = (showing[from % showing.size], showing[to % showing.size])
   after = reranked(ranking, showing, moved, onto)
@@ -66,12 +68,24 @@ test "a move gives the order that she saw, and changes no other two options, ope
 
   showing.insert(to % showing.size, showing.remove(from % showing.size))
   case.answers.ranking = after
-  expect choices_for(case, in_force).map(chain => chain.slot()) == showing
+  expect choices_for(case, in_force).map(chain => chain.outcome()) == showing
 }
 
 test "the options that she hasn't ranked follow in order of pay" {
   var case = case_on_file(:dana)
   case.answers.ranking = [Slot { job: :yard_driver, shift: :evenings }]
-  expect choices_for(case, in_force).map(chain => chain.pay())
+  expect choices_for(case, in_force)[..7].map(chain => chain.pay())
     == [2710, 2980, 2790, 2790, 2710, 2560, 2560]
+}
+
+test "where she puts the layoff opens and closes nothing, and changes no chain" (
+  member: Member,
+  ranking: List<Outcome>,
+  terms: Terms,
+) {
+  var case = case_on_file(member)
+  unranked = choices_for(case, terms)
+  case.answers.ranking = ranking
+  chains = choices_for(case, terms)
+  expect chains.size == unranked.size and chains.all(chain => unranked.has(chain))
 }

@@ -48,11 +48,12 @@ test "layoffs are counted across the depot" {
   expect all_terms.map(terms => layoffs(case_on_file(:dana), terms)) == [16, 11, 6, 18]
 }
 
-test "each of today's choices is either kept or closed" (member: Member, terms: Terms) {
+test "each of today's posts is either kept or closed" (member: Member, terms: Terms) {
   case = case_on_file(member)
   found = compare(case, terms)
-  expect found.rows.count(it => not it.is_new()) + found.closed.size
-    == choices_for(case, in_force).size
+  expect found.rows.count(it => not it.is_new() and not it.now.chain.is_layoff())
+      + found.closed.size
+    == open_posts(depot_for(case, in_force), post_of(member)).size
 }
 
 // The committee's wording has a sentence for these three reasons, and calls any new pay a raise.
@@ -63,7 +64,8 @@ test "no mix of the clauses lowers anyone's pay, or closes a post for a reason t
       found = compare(case_on_file(member), terms)
       for row in found.rows {
         was = row.was else continue
-        expect row.has_new_pay() == (row.now.chain.pay() > was.chain.pay())
+        expect row.has_new_pay()
+          == (not was.chain.is_layoff() and row.now.chain.pay() > was.chain.pay())
       }
 
       for lost in found.closed {

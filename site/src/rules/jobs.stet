@@ -34,3 +34,7 @@ pub table Job | label: Str    | rate: Cents | department: Department | needs: [S
 
 // A job on a shift. Several posts may share one.
 pub data Slot { job: Job, shift: Shift }
+
+// Where someone who has lost their post ends up: in a job and shift, or in none.
+pub type Outcome = Slot?
+pub const layoff: Outcome = none

@@ -15,7 +15,7 @@ test "the committee gets her particulars, and her choices in her own order" {
   expect tab.texts(css(".today .title"))[..2] == ["Tire fitter, evenings", "Storekeeper, days"]
   tab.click("Count more personal leave")
   expect tab.texts(css(".proposed .title"))[7] == "Welder, evenings"
-  expect tab.texts(css(".note")) == ["New, and not ranked yet."]
+  expect tab.texts(css(".note")) == ["New, and not ranked yet.", "Was number 8."]
 }
 
 test "counting more leave opens Marek's post, from 73 days on" {
@@ -58,7 +58,7 @@ test "clauses combine, and a closed option says why" {
   expect tab.texts(css(".closed .note")) == ["Closed. Cal would be senior."]
   expect tab.texts(css("[data-tone=gain] li")) == ["Cal options 7 → 8"]
   tab.click("Stay in the department")
-  expect tab.texts(css(".proposed .title")) == ["Tire fitter, evenings"]
+  expect tab.texts(css(".proposed .title")) == ["Tire fitter, evenings", "Take the layoff"]
   expect tab.texts(css(".closed .note"))[0] == "Closed. It's in another department."
 }
 
@@ -85,6 +85,7 @@ test "with nothing open, the sheet says so" {
   tab.click("Committee")
   tab.click("Protect pay")
   expect tab.count(css(".alert", text: "No post is open, so Ravi would be laid off.")) == 2
+  expect tab.count(css(".choice")) == 0
 }
 
 test "a printout has the sheet and the clause's wording, and no controls" {

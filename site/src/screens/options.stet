@@ -4,12 +4,12 @@ import widgets/toasts
 import ../parts/choice { Choice }
 import ../parts/chain_player { ChainPlayer }
 import ../rules/chain { Chain, step_aside }
-import ../rules/jobs { Slot }
+import ../rules/jobs { Outcome, layoff }
 import ../session
 import ../words
 
 // What she's looking at. Until she picks something, that's her first choice.
-type Pick = first | post(Slot) | layoff
+type Pick = first | row(Outcome)
 
 pub view OptionsScreen() {
   var pick = Pick.first
@@ -27,16 +27,12 @@ pub view OptionsScreen() {
       <h2>"Your choices, best first"</h2>
       if session.choices.is_empty() {
         <p class="alert warning">"No post is open to you, so you'd be laid off."</p>
+        <button class="plain option layoff" aria-pressed="true" on.click={follow(:row(layoff))}>
+          "Take the layoff"
+        </button>
       } else {
-        <Ranking following={@chain} on.follow={follow(:post(value))}/>
+        <Ranking following={@chain} on.follow={follow(:row(value))}/>
       }
-      <button
-        class="plain option layoff"
-        aria-pressed={@chain.moves() == 0}
-        on.click={follow(:layoff)}
-      >
-        "Take the layoff"
-      </button>
       <p class="muted hint">
         "Is a post missing? "
         <a href="?step=limits">"See why it's closed, or change your limits."</a>
@@ -51,8 +47,7 @@ pub view OptionsScreen() {
 fn picked_chain(pick: Pick, choices: [Chain]) -> Chain? {
   match pick {
     :first => choices.first()
-    :post(slot) => choices.first_where(it => it.slot() == slot) else try choices.first()
-    :layoff => none
+    :row(outcome) => choices.first_where(it => it.outcome() == outcome) else try choices.first()
   }
 }
 
@@ -66,24 +61,24 @@ action forget_ranking() {
   }
 }
 
-view Ranking(following: Chain, on.follow: Slot) {
-  live slots = session.choices.map(it => it.slot())
+view Ranking(following: Chain, on.follow: Outcome) {
+  live outcomes = session.choices.map(it => it.outcome())
 
   <Sortable
     class="ranking"
     items={session.choices}
-    id={it => it.slot()}
-    name={it => words.slot_name(it.slot())}
+    id={it => it.outcome()}
+    name={it => if it.is_layoff() { "the layoff" } else { words.slot_name(it.slot()) }}
     label="Your choices"
-    on.move={session.rank(@slots, value.id, @slots[value.to.index])}
+    on.move={session.rank(@outcomes, value.id, @outcomes[value.to.index])}
   >
     view row(chain) {
       <button
         class="plain option"
         aria-pressed={chain.path == following.path}
-        on.click={on.follow(chain.slot())}
+        on.click={on.follow(chain.outcome())}
       >
-        <Choice rank={(@slots.find(chain.slot()) else 0) + 1} chain={chain}/>
+        <Choice rank={(@outcomes.find(chain.outcome()) else 0) + 1} chain={chain}/>
       </button>
     }
   </Sortable>

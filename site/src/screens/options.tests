@@ -8,16 +8,16 @@ test "Dana's options are listed by pay, each with its chain" {
   tab = open_tab("/?step=options")
   expect tab.texts(css(".choice .title")) == [
     "Storekeeper, days", "Tire fitter, days", "Tire fitter, evenings", "Yard driver, days",
-    "Yard driver, evenings", "Parts clerk, days", "Parts clerk, evenings",
+    "Yard driver, evenings", "Parts clerk, days", "Parts clerk, evenings", "Take the layoff",
   ]
   expect tab.texts(css(".choice .pay"))
     == ["$29.80", "$27.90", "$27.90", "$27.10", "$27.10", "$25.60", "$25.60"]
   expect tab.texts(css(".choice .trail")) == [
     "Bumps Priya → Cal", "Bumps Cal", "Bumps Bea", "Bumps Noor → Theo → Zoe → Ravi",
-    "Bumps Theo → Zoe → Ravi", "Bumps Mei → Kit", "Bumps nobody",
+    "Bumps Theo → Zoe → Ravi", "Bumps Mei → Kit", "Bumps nobody", "Bumps nobody",
   ]
   expect tab.texts(css(".choice .loss"))
-    == ["Ravi is laid off", "Ravi is laid off", "Kit is laid off"]
+    == ["Ravi is laid off", "Ravi is laid off", "Kit is laid off", "Dana is laid off"]
 }
 
 test "a chain is told down to its vacancy" {
@@ -40,7 +40,7 @@ test "a chain is told down to its layoff" {
     "Zoe bumps Ravi. Cleaner, nights, still $21.50. Senior by 812 days.",
     "Ravi is laid off. No post that Ravi would accept is open.",
   ]
-  tab.click("Take the layoff")
+  follow(tab, "Take the layoff")
   expect tab.texts(css(".story strong")) == ["Your post is cut.", "You're laid off."]
 }
 
@@ -50,6 +50,7 @@ test "with nothing open, the layoff is all that's left" {
   tab.click("Next: Follow each option")
   expect tab.is_visible("No post is open to you, so you'd be laid off.")
   expect tab.is_visible("If you take the layoff") and tab.count(css(".choice")) == 0
+  expect tab.texts(css(".option")) == ["Take the layoff"]
 }
 
 // Reads where a name tag is drawn, by finding the headings that it lines up with.
@@ -112,7 +113,7 @@ test "dragging ranks the options, and the order is kept until she resets it" {
   tab.drag("Move Tire fitter, evenings", "Move Storekeeper, days")
   tab.reload()
   expect top_three(tab) == ["Tire fitter, evenings", "Storekeeper, days", "Tire fitter, days"]
-  expect tab.texts(css(".choice .rank")) == ["1", "2", "3", "4", "5", "6", "7"]
+  expect tab.texts(css(".choice .rank")) == ["1", "2", "3", "4", "5", "6", "7", "8"]
   expect tab.is_visible("If you choose Tire fitter, evenings")
   tab.click("Order by pay again")
   expect top_three(tab) == ["Storekeeper, days", "Tire fitter, days", "Tire fitter, evenings"]
@@ -127,14 +128,14 @@ test "the keys rank too, and a move that's given up changes nothing" {
   expect top_three(tab) == ["Tire fitter, days", "Storekeeper, days", "Tire fitter, evenings"]
 }
 
-test "a post that opens after she has ranked goes last, even if it pays best" {
+test "a post that opens after she has ranked goes just above the layoff, even if it pays best" {
   tab = open_tab("/?step=options")
   tab.drag("Move Tire fitter, evenings", "Move Storekeeper, days")
   tab.click("Limits")
   tab.click("Nights")
   tab.click("Options")
   expect tab.texts(css(".choice .title"))[7..]
-    == ["Welder, nights", "Tire fitter, nights", "Yard driver, nights"]
+    == ["Welder, nights", "Tire fitter, nights", "Yard driver, nights", "Take the layoff"]
 }
 
 test "a tie between two people hired on one day is told as going by lot" {
@@ -165,7 +166,7 @@ test "a first choice that's closed while she moves another is still first when i
   for label in ["Limits", "Evenings", "Committee"] { tab.click(label) }
   expect tab.texts(css(".today .title")) == [
     "Tire fitter, evenings", "Storekeeper, days", "Tire fitter, days", "Parts clerk, days",
-    "Yard driver, days", "Yard driver, evenings", "Parts clerk, evenings",
+    "Yard driver, days", "Yard driver, evenings", "Parts clerk, evenings", "Take the layoff",
   ]
 }
 
@@ -183,5 +184,19 @@ test "an option can be moved to the very end" {
   tab.press("space")
   for _ in 0..9 { tab.press("down") }
   tab.press("space")
-  expect tab.texts(css(".choice .title"))[5..] == ["Parts clerk, evenings", "Storekeeper, days"]
+  expect tab.texts(css(".choice .title"))[5..]
+    == ["Parts clerk, evenings", "Take the layoff", "Storekeeper, days"]
+}
+
+test "a layoff that's first is played out after a reload, and Undo brings it back there" {
+  tab = open_tab("/?step=options")
+  tab.drag("Move the layoff", "Move Storekeeper, days")
+  tab.reload()
+  expect tab.texts(css(".story li"))[1..] == ["You're laid off. Nobody else moves."]
+  tab.click("Order by pay again")
+  expect tab.texts(css(".choice .title"))[7] == "Take the layoff"
+  expect tab.is_visible("If you choose Storekeeper, days")
+  tab.click("Undo")
+  expect top_three(tab) == ["Take the layoff", "Storekeeper, days", "Tire fitter, days"]
+  expect tab.is_visible("If you take the layoff")
 }
