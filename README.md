@@ -62,6 +62,8 @@ The claims are in site/src/rules/. These are **proved for any roster** and any s
   hasn't ranked come just above the layoff, in article 5's order, best rate first (choices.stet). The
   reason found for a closed post is a true one, and it's her own limits only if the agreement allows
   the move (rights.stet).
+- **The posts that she'd rather be laid off than take are exactly those below the layoff,** and she
+  has ranked each of them (choices.stet). Drawing the mark on them is only tested.
 - **Moving one row changes the order of no other two,** open or closed, and drops none
   (choices.stet).
 
@@ -114,6 +116,7 @@ These are **only tested:**
 - Options start in order of pay, with the layoff last. Moving any row ranks all that are showing. A
   post that opens after that, by her answers or by a clause, goes just above the layoff. A ranked post
   keeps its place while it's closed, so the layoff can be moved past it as past any other.
+- Posts below the layoff keep their numbers and chains, and are marked "Would rather be laid off".
 - Where she puts the layoff opens and closes nothing. Under "Fill vacancies first", what she would
   accept means her shifts and lowest pay. The layoff isn't counted as an option in a clause's summary
   or in "Across the depot", and has no row when no post is open.

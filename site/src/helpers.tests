@@ -1,3 +1,4 @@
+import test_tabs { BrowserTab, css, open_tab }
 import ./committee/send { Copier }
 
 // A browser that won't copy.
@@ -5,4 +6,25 @@ pub data Refusing {}
 
 pub Refusing is Copier {
   fn write(self, _link: Str) -> Copier.write { :refused }
+}
+
+// Opens Dana's options, and moves the layoff up from number 8.
+pub fn with_layoff_at(number: Int) -> BrowserTab {
+  tab = open_tab("/?step=options")
+  tab.focus("Move the layoff")
+  tab.press("space")
+  for _ in number..8 { tab.press("up") }
+  tab.press("space")
+  tab
+}
+
+pub const mark = "Would rather be laid off"
+
+// Reads each row's number and title, and adds a star if it's marked.
+pub fn rows(tab: BrowserTab, list: Str) -> List<Text> {
+  (ranks, titles) = (tab.texts(css("{list} .rank")), tab.texts(css("{list} .title")))
+  wholes = tab.texts(css("{list} .choice"))
+  List.filled_by(ranks.size, at => {
+    "{ranks[at]} {titles[at]}{if wholes[at].contains(mark) { " *" } else { "" }}"
+  })
 }

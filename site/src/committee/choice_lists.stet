@@ -40,7 +40,7 @@ view Today(case: Case) {
     <p class="standing">{wording.seniority(case, depot_for(case, in_force))}</p>
     <ol class="bare-list">
       for at, chain in @choices key chain.outcome() {
-        <li><Choice rank={at + 1} chain={chain}/></li>
+        <li><Choice rank={at + 1} chain={chain} ranking={case.answers.ranking}/></li>
       }
     </ol>
     if @choices.is_empty() { <NothingOpen case={case}/> }
@@ -54,7 +54,7 @@ view Proposed(case: Case, found: Comparison) {
     <ol class="bare-list">
       for row in found.rows key row.now.chain.outcome() {
         <li class.new={row.is_new()} class.changed={row.has_new_pay() or row.has_new_chain()}>
-          <Choice rank={row.now.rank} chain={row.now.chain}/>
+          <Choice rank={row.now.rank} chain={row.now.chain} ranking={case.answers.ranking}/>
           if note(row, case) is some(text) { <p class="note">{text}</p> }
         </li>
       }

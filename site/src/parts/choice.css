@@ -19,3 +19,4 @@
 .line { display: flex; justify-content: space-between; column-gap: 0.6rem; }
 .consequences { flex-wrap: wrap; font-size: 0.85rem; }
 .trail { color: var(--muted-foreground); }
+.refused { grid-column: 2; color: var(--loss); font-size: 0.85rem; font-weight: 700; }

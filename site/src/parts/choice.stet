@@ -1,9 +1,11 @@
 // One line of a ranked list: a post and its pay, or the layoff, and what taking it does to others.
 import ../rules/chain { Chain }
+import ../rules/choices { is_below_layoff }
+import ../rules/jobs { Outcome }
 import ../story
 import ../words
 
-pub view Choice(rank: Int, chain: Chain) {
+pub view Choice(rank: Int, chain: Chain, ranking: [Outcome]) {
   <span class="choice">
     <span class="rank">{rank}</span>
     <span class="line">
@@ -20,5 +22,8 @@ pub view Choice(rank: Int, chain: Chain) {
         {story.ending(chain)}
       </span>
     </span>
+    if is_below_layoff(ranking, chain.outcome()) {
+      <span class="refused">"Would rather be laid off"</span>
+    }
   </span>
 }

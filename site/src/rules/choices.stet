@@ -127,6 +127,22 @@ fn ranked(depot: Depot, cut: Size, ranking: [Outcome]) -> List<Chain> {
   chains
 }
 
+// Whether she would rather be laid off than take this.
+pub fn is_below_layoff(ranking: [Outcome], outcome: Outcome) -> Bool {
+  // That's never said of a post that she hasn't ranked, or until she has ranked the layoff.
+  claim if result { ranking.has(outcome) and ranking.has(layoff) }
+
+  ranking.has(outcome) and place_in(ranking, layoff) < place_in(ranking, outcome)
+}
+
+// The rows that are marked are exactly those that come after the layoff.
+pub proof fn marks_follow_the_layoff(chains: [Chain], depot: Depot, cut: Int, ranking: [Outcome]) {
+  require is_her_list(chains, depot, cut, ranking)
+  claim every at, chain in chains {
+    is_below_layoff(ranking, chain.outcome()) == any above in 0..at { chains[above].is_layoff() }
+  }
+}
+
 fn place_in(ranking: [Outcome], outcome: Outcome) -> Size {
   claim result <= ranking.size and not ranking[..result].has(outcome)
   claim result == ranking.size or ranking[result] == outcome

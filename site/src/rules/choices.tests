@@ -89,3 +89,27 @@ test "where she puts the layoff opens and closes nothing, and changes no chain" 
   chains = choices_for(case, terms)
   expect chains.size == unranked.size and chains.all(chain => unranked.has(chain))
 }
+
+type Step = move(from: u8, to: u8) | accept(List<jobs.Shift>)
+
+test "whatever she does, only a post that was showing when she moved a row is ever marked" (
+  steps: List<Step>,
+  terms: Terms,
+) {
+  var case = case_on_file(:dana), seen = List<Outcome>()
+  for step in steps[..min(steps.size, 8)] {
+    showing = choices_for(case, in_force).map(chain => chain.outcome())
+    match step {
+      :accept(shifts) => case.answers.limits.shifts = shifts
+      :move(from, to) => if not showing.is_empty() {
+        (moved, onto) = (showing[from % showing.size], showing[to % showing.size])
+        case.answers.ranking = reranked(case.answers.ranking, showing, moved, onto)
+        seen.extend(showing)
+      }
+    }
+
+    for chain in choices_for(case, terms) {
+      expect seen.has(chain.outcome()) or not is_below_layoff(case.answers.ranking, chain.outcome())
+    }
+  }
+}

@@ -1,4 +1,5 @@
 import test_tabs { BrowserTab, css, open_tab }
+import ../helpers { rows, with_layoff_at }
 
 with test_tabs
 
@@ -209,4 +210,42 @@ test "a break that the file doesn't back up is pointed out before any clause is 
   expect tab.texts(css(".effect"))[..2] == ["Opens 1 option", "No change"]
   expect tab.texts(css(".alert"))
     == ["For the committee to check: the union's file shows different breaks in service."]
+}
+
+test "a post that a clause opens goes just above the layoff, and isn't marked" {
+  tab = with_layoff_at(4)
+  for label in ["Committee", "Count more personal leave"] { tab.click(label) }
+  expect rows(tab, ".proposed")[3..] == [
+    "4 Welder, evenings", "5 Take the layoff", "6 Yard driver, days *", "7 Yard driver, evenings *",
+    "8 Parts clerk, days *", "9 Parts clerk, evenings *",
+  ]
+  expect tab.texts(css(".note"))[..2] == ["New, and not ranked yet.", "Was number 4."]
+  expect tab.texts(css(".summary strong")) == ["Opens 1 option."]
+}
+
+test "a vacancy that she put below the layoff still has to be filled first" {
+  tab = with_layoff_at(4)
+  for label in ["Committee", "Fill vacancies first"] { tab.click(label) }
+  expect rows(tab, ".proposed") == ["1 Take the layoff", "2 Parts clerk, evenings *"]
+  expect tab.texts(css(".summary strong")) == ["Closes 6 options."]
+  expect tab.texts(css(".layoffs")) == ["11 of those cuts would end in a layoff, against 16 today."]
+}
+
+test "the layoff isn't counted when a clause opens her only post" {
+  tab = open_tab("/?step=limits")
+  tab.type("Lowest hourly pay", "3410")
+  for label in ["Committee", "Count more personal leave"] { tab.click(label) }
+  expect rows(tab, ".today").is_empty()
+  expect rows(tab, ".proposed") == ["1 Welder, evenings", "2 Take the layoff"]
+  expect tab.texts(css(".note")) == ["New."]
+  expect tab.texts(css(".summary strong")) == ["Opens 1 option."]
+}
+
+test "the layoff isn't counted when a clause closes her only post" {
+  tab = open_tab("/?step=limits")
+  tab.type("Lowest hourly pay", "2980")
+  for label in ["Committee", "Stay in the department"] { tab.click(label) }
+  expect rows(tab, ".today") == ["1 Storekeeper, days", "2 Take the layoff"]
+  expect rows(tab, ".proposed").is_empty() and tab.texts(css("del")) == ["Storekeeper, days"]
+  expect tab.texts(css(".summary strong")) == ["Closes 1 option."]
 }

@@ -78,7 +78,11 @@ view Ranking(following: Chain, on.follow: Outcome) {
         aria-pressed={chain.path == following.path}
         on.click={on.follow(chain.outcome())}
       >
-        <Choice rank={(@outcomes.find(chain.outcome()) else 0) + 1} chain={chain}/>
+        <Choice
+          rank={(@outcomes.find(chain.outcome()) else 0) + 1}
+          chain={chain}
+          ranking={session.answers.ranking}
+        />
       </button>
     }
   </Sortable>

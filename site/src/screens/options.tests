@@ -1,4 +1,5 @@
 import test_tabs { BrowserTab, css, open_tab, wait }
+import ../helpers { mark, rows, with_layoff_at }
 
 with test_tabs
 
@@ -193,10 +194,33 @@ test "a layoff that's first is played out after a reload, and Undo brings it bac
   tab.drag("Move the layoff", "Move Storekeeper, days")
   tab.reload()
   expect tab.texts(css(".story li"))[1..] == ["You're laid off. Nobody else moves."]
+  expect tab.texts(css(".refused")) == List<Text>.filled(7, mark)
   tab.click("Order by pay again")
+  expect tab.count(css(".refused")) == 0
   expect tab.texts(css(".choice .title"))[7] == "Take the layoff"
   expect tab.is_visible("If you choose Storekeeper, days")
   tab.click("Undo")
   expect top_three(tab) == ["Take the layoff", "Storekeeper, days", "Tire fitter, days"]
   expect tab.is_visible("If you take the layoff")
+}
+
+test "posts that her answers open go just above the layoff, and aren't marked" {
+  tab = with_layoff_at(4)
+  for label in ["Limits", "Nights", "Options"] { tab.click(label) }
+  expect rows(tab, ".ranking") == [
+    "1 Storekeeper, days", "2 Tire fitter, days", "3 Tire fitter, evenings", "4 Welder, nights",
+    "5 Tire fitter, nights", "6 Yard driver, nights", "7 Take the layoff", "8 Yard driver, days *",
+    "9 Yard driver, evenings *", "10 Parts clerk, days *", "11 Parts clerk, evenings *",
+  ]
+
+  // The next move ranks them where they're showing.
+  before = rows(tab, ".ranking")
+  tab.drag("Move Tire fitter, days", "Move Storekeeper, days")
+  expect rows(tab, ".ranking") == ["1 Tire fitter, days", "2 Storekeeper, days"] + before[2..]
+}
+
+test "a post below the layoff can still be followed" {
+  tab = with_layoff_at(1)
+  follow(tab, "Tire fitter, days")
+  expect tab.texts(css(".story strong"))[1..3] == ["You bump Cal.", "Cal fills a vacancy."]
 }

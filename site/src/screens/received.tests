@@ -2,7 +2,7 @@ import codec
 import json
 import test_tabs { BrowserTab, css, open_tab }
 import ../committee/send { Copier }
-import ../helpers { Refusing }
+import ../helpers { Refusing, rows, with_layoff_at }
 import ../rules/people { Member }
 import ../rules/roster { case_on_file }
 import ../rules/sheet { pack }
@@ -130,4 +130,19 @@ test "the committee gets all that a member is offered, in the order that she see
   if member.is_visible("No post is open to you, so you'd be laid off.") { return }
   offered = member.texts(css(".option"))
   expect open_tab(copied_address(member), browser: "steward").texts(css(".today li")) == offered
+}
+
+test "her list, her sheet, its printout and her link all have the layoff where she put it" {
+  expected: List<Text> = [
+    "1 Storekeeper, days", "2 Tire fitter, days", "3 Tire fitter, evenings", "4 Take the layoff",
+    "5 Yard driver, days *", "6 Yard driver, evenings *", "7 Parts clerk, days *",
+    "8 Parts clerk, evenings *",
+  ]
+  member = with_layoff_at(4)
+  member.reload()
+  expect rows(member, ".ranking") == expected
+  expect rows(open_tab(copied_address(member), browser: "steward"), ".today") == expected
+  expect rows(member, ".today") == expected
+  member.set_printing(true)
+  expect rows(member, ".today") == expected
 }
