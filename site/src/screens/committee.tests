@@ -249,3 +249,22 @@ test "the layoff isn't counted when a clause closes her only post" {
   expect rows(tab, ".proposed").is_empty() and tab.texts(css("del")) == ["Storekeeper, days"]
   expect tab.texts(css(".summary strong")) == ["Closes 1 option."]
 }
+
+const by_pay = "Dana left these in order of pay."
+
+test "the sheet of a member who has moved nothing says so, and has the layoff last" {
+  tab = open_tab("/?step=committee")
+  expect rows(tab, ".today") == [
+    "1 Storekeeper, days",
+    "2 Tire fitter, days",
+    "3 Tire fitter, evenings",
+    "4 Yard driver, days",
+    "5 Yard driver, evenings",
+    "6 Parts clerk, days",
+    "7 Parts clerk, evenings",
+    "8 Take the layoff",
+  ]
+  expect tab.is_visible(by_pay)
+  tab.set_printing(true)
+  expect tab.is_visible(by_pay)
+}
