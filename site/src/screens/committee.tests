@@ -268,3 +268,32 @@ test "the sheet of a member who has moved nothing says so, and has the layoff la
   tab.set_printing(true)
   expect tab.is_visible(by_pay)
 }
+
+fn is_said_to_be_by_pay(tab: BrowserTab) -> Bool {
+  tab.click("Committee")
+  is_said = tab.is_visible(by_pay)
+  tab.click("Options")
+  is_said
+}
+
+// A row that's moved and then moved back leaves the order of pay, but she has made it her own.
+test "the order is said to be the page's exactly while no move of hers stands" {
+  set_time_limit(2m)
+  tab = open_tab("/?step=options")
+  row = each("Move Tire fitter, days", "Move the layoff")
+  moves: List<Text> = each([], ["up"], ["up", "down"])
+  for key in moves {
+    tab.focus(row)
+    for it in ["space", key, "space"] { tab.press(it) }
+  }
+
+  // Picking a row up and putting it straight down isn't a move.
+  tab.focus(row)
+  for it in ["space", "space"] { tab.press(it) }
+  expect is_said_to_be_by_pay(tab) == moves.is_empty()
+  if moves.is_empty() { return }
+  tab.click("Order by pay again")
+  expect is_said_to_be_by_pay(tab)
+  tab.click("Undo")
+  expect not is_said_to_be_by_pay(tab)
+}
