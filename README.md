@@ -116,6 +116,8 @@ These are **only tested:**
 - Options start in order of pay, with the layoff last. Moving any row ranks all that are showing. A
   post that opens after that, by her answers or by a clause, goes just above the layoff. A ranked post
   keeps its place while it's closed, so the layoff can be moved past it as past any other.
+- Until she moves a row, and after "Order by pay again", the sheet says that she left the posts in
+  order of pay.
 - Posts below the layoff keep their numbers and chains, and are marked "Would rather be laid off".
 - Where she puts the layoff opens and closes nothing. Under "Fill vacancies first", what she would
   accept means her shifts and lowest pay. The layoff isn't counted as an option in a clause's summary

@@ -12,9 +12,13 @@ import ./wording
 
 pub view ChoiceLists(case: Case) {
   live found = compare(case, bargaining.terms)
+  live has_posts = not @found.rows.is_empty() or not @found.closed.is_empty()
 
   <section class="panel">
     <h2>"{case.member.first_name()}'s ranked choices"</h2>
+    if case.answers.ranking.is_empty() and @has_posts {
+      <p>"{case.member.first_name()} left these in order of pay."</p>
+    }
     <div class="summary" role="status">
       if bargaining.proposals.is_empty() {
         <p class="screen-only">"Switch on a clause to see how it would change this list."</p>

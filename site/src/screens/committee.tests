@@ -3,6 +3,8 @@ import ../helpers { rows, with_layoff_at }
 
 with test_tabs
 
+const by_pay = "Dana left these in order of pay."
+
 test "the committee gets her particulars, and her choices in her own order" {
   tab = open_tab("/?step=options")
   tab.drag("Move Tire fitter, evenings", "Move Storekeeper, days")
@@ -86,7 +88,7 @@ test "with nothing open, the sheet says so" {
   tab.click("Committee")
   tab.click("Protect pay")
   expect tab.count(css(".alert", text: "No post is open, so Ravi would be laid off.")) == 2
-  expect tab.count(css(".choice")) == 0
+  expect tab.count(css(".choice")) == 0 and not tab.has_text(css("main"), "order of pay")
 }
 
 test "a printout has the sheet and the clause's wording, and no controls" {
@@ -237,7 +239,7 @@ test "the layoff isn't counted when a clause opens her only post" {
   for label in ["Committee", "Count more personal leave"] { tab.click(label) }
   expect rows(tab, ".today").is_empty()
   expect rows(tab, ".proposed") == ["1 Welder, evenings", "2 Take the layoff"]
-  expect tab.texts(css(".note")) == ["New."]
+  expect tab.texts(css(".note")) == ["New."] and tab.is_visible(by_pay)
   expect tab.texts(css(".summary strong")) == ["Opens 1 option."]
 }
 
@@ -247,10 +249,8 @@ test "the layoff isn't counted when a clause closes her only post" {
   for label in ["Committee", "Stay in the department"] { tab.click(label) }
   expect rows(tab, ".today") == ["1 Storekeeper, days", "2 Take the layoff"]
   expect rows(tab, ".proposed").is_empty() and tab.texts(css("del")) == ["Storekeeper, days"]
-  expect tab.texts(css(".summary strong")) == ["Closes 1 option."]
+  expect tab.texts(css(".summary strong")) == ["Closes 1 option."] and tab.is_visible(by_pay)
 }
-
-const by_pay = "Dana left these in order of pay."
 
 test "the sheet of a member who has moved nothing says so, and has the layoff last" {
   tab = open_tab("/?step=committee")

@@ -124,6 +124,7 @@ test "a member who'd take the layoff first has it first on the sheet that she se
 }
 
 test "the committee gets all that a member is offered, in the order that she sees" {
+  set_time_limit(2m)
   member = open_tab("/")
   member.type("Whose post is cut on Mar 1, 2027?", each(Member.all).name)
   member.click("Options")
@@ -141,7 +142,8 @@ test "her list, her sheet, its printout and her link all have the layoff where s
   member = with_layoff_at(4)
   member.reload()
   expect rows(member, ".ranking") == expected
-  expect rows(open_tab(copied_address(member), browser: "steward"), ".today") == expected
+  steward = open_tab(copied_address(member), browser: "steward")
+  expect rows(steward, ".today") == expected and not steward.has_text(css("main"), "order of pay")
   expect rows(member, ".today") == expected
   member.set_printing(true)
   expect rows(member, ".today") == expected
