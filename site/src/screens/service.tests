@@ -184,3 +184,14 @@ test "leave that a later resignation wipes out isn't said to count" {
     "150 days away. The first 30 count.",
   ]
 }
+
+test "a member who's still on leave is told which last day to give" {
+  tab = open_tab("/?step=service")
+  add_break(tab, "Personal leave", "2027-01-04", "2027-06-30")
+  expect tab.has_text(css("dialog .alert"), "Feb 28, 2027")
+  expect tab.texts(css(".total")) == ["4,801 days"]
+  tab.type("Last day away", "2027-02-28")
+  tab.click("Save")
+  expect tab.texts(css(".total")) == ["4,775 days"]
+  expect tab.is_visible("Number 10 of 24 on the seniority list")
+}
