@@ -27,8 +27,6 @@ vacancies and rates.
 
 ## Questions for the owner
 
-- **Should a break be able to run past the cut?** Someone who is still away has to give February 28
-  as her last day. That counts correctly, but the form doesn't suggest it.
 - **Should parental, medical and military leave survive a resignation?** Article 2 says both that it
   counts in full and that all earlier service is lost. The page lets the resignation win.
 - **How should the committee check private leave?** Correcting a personal leave to a medical one looks
@@ -122,8 +120,9 @@ These are **only tested:**
 - Where she puts the layoff opens and closes nothing. Under "Fill vacancies first", what she would
   accept means her shifts and lowest pay. The layoff isn't counted as an option in a clause's summary
   or in "Across the depot", and has no row when no post is open.
-- Breaks can't overlap, and must end before the cut. Two that touch and have the same reason have to
-  be entered as one, so that a leave can't earn its allowance twice.
+- Breaks can't overlap, and must end before the cut, so someone who's still away gives February 28,
+  2027 as the last day. Two that touch and have the same reason have to be entered as one, so that a
+  leave can't earn its allowance twice.
 - A member can say anything, so the committee's sheet points out a hire date, a break, a count of
   days or a qualification that the union's file doesn't back up. Private leave isn't compared.
 - Answers are saved in the browser, for each member apart. Each tab stays with its own member, and

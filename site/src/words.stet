@@ -57,7 +57,7 @@ pub fn mistake(found: Mistake) -> Text {
     :ends_before_start => "The last day away can't be before the first."
     :starts_before_hire(away) =>
       "The break from {spell(away.first)} has to start after your hire date."
-    :ends_after_cut => "A break has to end before the cut, on {spell(cut_day)}."
+    :ends_after_cut => "A break has to end before the cut, on {spell(cut_day)}. If you're still away, give {spell(cut_day - 1)} as the last day."
     :overlaps(earlier, later) if earlier.last < later.first =>
       "{dates(earlier)} runs straight into {dates(later)}. Enter them as one break."
     :overlaps(earlier, later) =>

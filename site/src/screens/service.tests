@@ -64,7 +64,11 @@ test "a break that doesn't fit is explained, and isn't counted" {
     ("2022-01-01", "", "Enter both the first and the last day away."),
     ("2022-01-02", "2022-01-01", "The last day away can't be before the first."),
     ("2012-01-01", "2014-01-01", "The break from Jan 1, 2012 has to start after your hire date."),
-    ("2026-01-01", "2027-03-01", "A break has to end before the cut, on Mar 1, 2027."),
+    (
+      "2026-01-01",
+      "2027-03-01",
+      "A break has to end before the cut, on Mar 1, 2027. If you're still away, give Feb 28, 2027 as the last day.",
+    ),
     (
       "2021-06-30",
       "2021-12-01",
