@@ -27,8 +27,6 @@ vacancies and rates.
 
 ## Questions for the owner
 
-- **Should parental, medical and military leave survive a resignation?** Article 2 says both that it
-  counts in full and that all earlier service is lost. The page lets the resignation win.
 - **How should the committee check private leave?** Correcting a personal leave to a medical one looks
   the same on the sheet as deleting it. And anyone can choose any member and see the private leave
   on file, which would have to change for a real roster.
@@ -120,6 +118,7 @@ These are **only tested:**
 - Where she puts the layoff opens and closes nothing. Under "Fill vacancies first", what she would
   accept means her shifts and lowest pay. The layoff isn't counted as an option in a clause's summary
   or in "Across the depot", and has no row when no post is open.
+- A resignation loses all earlier service, including parental, medical and military leave (article 2).
 - Breaks can't overlap, and must end before the cut, so someone who's still away gives February 28,
   2027 as the last day. Two that touch and have the same reason have to be entered as one, so that a
   leave can't earn its allowance twice.

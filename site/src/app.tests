@@ -46,3 +46,11 @@ test "no run of clicks and typing breaks the page" {
 test "no screen keeps anything in a tooltip, which only a mouse can open" {
   expect open_tab("/?step={each(Step.all).name}").count(css("[title]")) == 0
 }
+
+test "article 2 says that a resignation loses earlier protected leave too" {
+  tab = open_tab("/?step=agreement")
+  expect tab.texts(css("section:nth-of-type(2) li")).filter(it => it.contains("resigns")) == [
+    "Parental, medical and military leave count in full, unless the member later resigns.",
+    "A member who resigns loses the time away and all the service before it, including any parental, medical and military leave.",
+  ]
+}
