@@ -108,7 +108,7 @@ These are **only tested:**
   March 1, 2027, and one post is cut at a time.
 - Colleagues are taken to want the best-paid job that they would accept. Real people may choose
   otherwise, so a chain is a forecast past its first move. Between two vacancies that article 5
-  doesn't tell apart, they take the one that comes first in the roster.
+  doesn't otherwise tell apart, the earlier shift comes first: days, evenings, nights.
 - Options start in order of pay, with the layoff last. Moving any row ranks all that are showing. A
   post that opens after that, by her answers or by a clause, goes just above the layoff. A ranked post
   keeps its place while it's closed, so the layoff can be moved past it as past any other.

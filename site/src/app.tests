@@ -54,3 +54,8 @@ test "article 2 says that a resignation loses earlier protected leave too" {
     "A member who resigns loses the time away and all the service before it, including any parental, medical and military leave.",
   ]
 }
+
+test "article 5 says which of two like vacancies comes first" {
+  expect open_tab("/?step=agreement").texts(css("section:nth-of-type(5) li")).last()
+    == "Between vacancies that this doesn't tell apart, the earlier shift comes first: days, evenings, nights."
+}

@@ -136,12 +136,13 @@ fn has_vacancy(worker: Worker, lost: Job, depot: Depot) -> Bool {
 }
 
 // Article 5 as it's worded: whether the holder of `from` is taken to want `one` more than `other`.
-// Where it has no answer, as between two vacancies on other shifts, the roster's order decides.
+// It has no answer for two vacancies in one job and shift, and there the roster's order decides.
 pub spec fn prefers(depot: Depot, from: Int, one: Int, other: Int) -> Bool {
   (a, b, own_shift) = (depot.posts[one], depot.posts[other], depot.posts[from].slot.shift)
   if a.slot.job.rate != b.slot.job.rate { return a.slot.job.rate > b.slot.job.rate }
   if (a.slot.shift == own_shift) != (b.slot.shift == own_shift) { return a.slot.shift == own_shift }
-  holder = a.holder else return b.holder is not none or one < other
+  is_earlier = (Int(a.slot.shift), one) < (Int(b.slot.shift), other)
+  holder = a.holder else return b.holder is not none or is_earlier
   b.holder is some(colleague) and colleague.outranks(holder)
 }
 
@@ -180,6 +181,6 @@ pub fn open_posts(depot: Depot, from: Size) -> List<Size> {
 fn preference(depot: Depot, from: Size, to: Size) -> (Int, Bool, Int, Int, Int) {
   (post, lost) = (depot.posts[to], depot.posts[from])
   (rate, is_other_shift) = (post.slot.job.rate, post.slot.shift != lost.slot.shift)
-  holder = post.holder else return (-rate, is_other_shift, -1, 0, to)
+  holder = post.holder else return (-rate, is_other_shift, -1, Int(post.slot.shift), to)
   (-rate, is_other_shift, holder.days, -holder.hired, -holder.lot)
 }

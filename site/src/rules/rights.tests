@@ -68,7 +68,7 @@ test "the best rate comes first, then the same shift, a vacancy and the most jun
   expect open_posts(depot, 0) == [5, 4, 3, 2, 1]
 }
 
-test "between holders with equal days the junior is bumped, and between vacancies the first taken" {
+test "between holders with equal days the junior is bumped, and between vacancies the earlier shift taken" {
   depot = depot_of([
     post(:welder, :days, worker(9)),
     post(:yard_driver, :evenings, worker(2, lot: 1)),
@@ -79,6 +79,13 @@ test "between holders with equal days the junior is bumped, and between vacancie
     post(:cleaner, :nights),
   ])
   expect open_posts(depot, 0) == [2, 1, 4, 3, 5, 6]
+}
+
+test "between vacancies on other shifts the earlier comes first, in whatever order they're listed" {
+  (own, earlier, later): (jobs.Shift, jobs.Shift, jobs.Shift) =
+    each((:days, :evenings, :nights), (:evenings, :days, :nights), (:nights, :days, :evenings))
+  depot = depot_of([post(:welder, own, worker(9)), post(:cleaner, later), post(:cleaner, earlier)])
+  expect open_posts(depot, 0) == [2, 1]
 }
 
 // The page says "The agreement allows it" when it blames her own limits.

@@ -46,6 +46,9 @@ pub view AgreementScreen() {
       <li>
         "Of the posts that they would accept, a displaced member is taken to want the job with the highest rate. Among those, they prefer their own shift, then a vacancy, and then the post of the most junior member."
       </li>
+      <li>
+        "Between vacancies that this doesn't tell apart, the earlier shift comes first: days, evenings, nights."
+      </li>
     </Article>
   </article>
 }
