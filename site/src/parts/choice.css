@@ -19,4 +19,5 @@
 .line { display: flex; justify-content: space-between; column-gap: 0.6rem; }
 .consequences { flex-wrap: wrap; font-size: 0.85rem; }
 .trail { color: var(--muted-foreground); }
-.refused { grid-column: 2; color: var(--loss); font-size: 0.85rem; font-weight: 700; }
+/* It's her color, so that it isn't read as being about the colleague who's laid off. */
+.refused { grid-column: 2; color: var(--you); font-size: 0.85rem; font-weight: 700; }
