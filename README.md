@@ -25,15 +25,6 @@ Choose whose post is cut, and go through four steps.
 To check a chain by hand, use **Roster** and **Agreement**, with the board in step 2 for the
 vacancies and rates.
 
-## Questions for the owner
-
-- **How should the committee check private leave?** Correcting a personal leave to a medical one looks
-  the same on the sheet as deleting it. And anyone can choose any member and see the private leave
-  on file, which would have to change for a real roster.
-- **Should the clauses being tried be saved?** A reload clears them, and a link doesn't carry them.
-- **Should Roster follow a sheet that came by link?** It shows the reader's own answers, so the
-  sender's line there may differ from her sheet.
-
 ## The rules it keeps
 
 The claims are in site/src/rules/. These are **proved for any roster** and any setting of the clauses.
@@ -43,8 +34,8 @@ The claims are in site/src/rules/. These are **proved for any roster** and any s
   and that gives the same answer as judging it after the earlier moves (chain.stet).
 - **Seniority is counted in exact days.** The count equals going through the calendar a day at a time
   under article 2. It's never negative, and nothing is taken off on account of parental, medical or
-  military leave (seniority.stet). A record is accepted exactly when its dates fit together, and
-  correcting a break never adds another (service.stet).
+  military leave, though a later resignation loses it (seniority.stet). A record is accepted exactly
+  when its dates fit together, and correcting a break never adds another (service.stet).
 - **Ties go to the earlier hire date, and then to the lower lot,** so of two people with different
   lots exactly one is senior (depot.stet).
 - **Every chain ends, in a vacancy or a layoff.** Each colleague takes the open post that article 5
@@ -58,8 +49,8 @@ The claims are in site/src/rules/. These are **proved for any roster** and any s
   hasn't ranked come just above the layoff, in article 5's order, best rate first (choices.stet). The
   reason found for a closed post is a true one, and it's her own limits only if the agreement allows
   the move (rights.stet).
-- **The posts that she'd rather be laid off than take are exactly those below the layoff,** and she
-  has ranked each of them (choices.stet). Drawing the mark on them is only tested.
+- **The posts that she'd rather be laid off than take are exactly those below the layoff,** and each
+  of them is in her ranking. A move adds nothing to her ranking but what's showing (choices.stet).
 - **Moving one row changes the order of no other two,** open or closed, and drops none
   (choices.stet).
 
@@ -77,7 +68,8 @@ These are **proved for this roster,** with any member, any answers and any setti
 - **A link leaves out parental, medical and military leave.** Its answers are, letter for letter,
   those she'd send if she had never taken any. All the others read back unchanged, and the committee
   counts the same days (sheet.stet). Whatever the page copies ends in such answers (app.stet).
-- **A link is refused if one character of its answers is changed, dropped or added** (sheet.stet).
+- **A link is refused if one character of its answers is changed, dropped or added.** One that
+  arrives whole is always accepted (sheet.stet).
 - **If the sheet has no warning, her days are the file's under any clause.** Where her count differs,
   today or under the clauses being tried, the warning has the file's. A hire date or a qualification
   is named exactly when the file doesn't back it up (discrepancies.stet).
@@ -95,14 +87,16 @@ These are **only tested:**
 - What each clause does to the terms, which options are marked as having new pay or a new chain, that
   a closed one is listed just once, and the figures for the whole depot.
 - That answers which match the file get no warning about breaks or days.
-- That the link she copies is for her own answers, that the printed sheet and the link shown for
+- That the link she copies is for her own answers, and that the printed sheet and the link shown for
   copying by hand leave out private leave too.
-- That a link that's cut short or has no checksum is refused, and that a refused link shows no sheet.
-- That a drag moves the option she dragged, and that the sheet shows the warning that was found.
+- That a link that's cut short or has no checksum is refused, that so is one with a stray "%", which
+  is decoded before the check, and that a refused link shows no sheet.
+- That a drag moves the row she dragged, and leaves the rest as she saw them.
+- That the sheet shows the warning and the marks that were found, and when it says "in order of pay".
 - Saved answers, two tabs at once, Undo, and all that the page draws and says, including people's
   names.
 
-## What the brief left open
+## Other rules and limits
 
 - The agreement is the page's own, and is printed on its Agreement screen. The cut is always on
   March 1, 2027, and one post is cut at a time.
@@ -118,18 +112,24 @@ These are **only tested:**
 - Where she puts the layoff opens and closes nothing. Under "Fill vacancies first", what she would
   accept means her shifts and lowest pay. The layoff isn't counted as an option in a clause's summary
   or in "Across the depot", and has no row when no post is open.
-- A resignation loses all earlier service, including parental, medical and military leave (article 2).
+- A resignation loses all earlier service, even parental, medical and military leave (article 2).
 - Breaks can't overlap, and must end before the cut, so someone who's still away gives February 28,
   2027 as the last day. Two that touch and have the same reason have to be entered as one, so that a
   leave can't earn its allowance twice.
 - A member can say anything, so the committee's sheet points out a hire date, a break, a count of
-  days or a qualification that the union's file doesn't back up. Private leave isn't compared.
+  days or a qualification that the union's file doesn't back up.
+- Parental, medical and military leave is private, and stays out of the link and that warning. So
+  correcting a personal leave to a medical one looks the same on the sheet as deleting it.
+- The made-up file is open to all: anyone can choose any member and see the private leave on file.
+  That would have to change for a real roster.
+- The clauses being tried aren't saved. A reload clears them, and a link doesn't carry them.
+- Roster shows the reader's own answers, so a sender's line there may differ from her sheet.
 - Answers are saved in the browser, for each member apart. Each tab stays with its own member, and
-  opens or reloads with the one who was chosen last.
-- A link holds her answers as they were when it was made, less parental, medical and military leave.
-  Anyone who has it can read them. It ends in a checksum, and one that's damaged or has none is
-  refused. Anyone can still make one in any member's name, so a sheet that came by link says to
-  confirm it with her.
+  opens or reloads with the one who was chosen last. A saved ranking that doesn't name the layoff
+  opens with it last.
+- A link holds her answers as they were when it was made, and anyone who has it can read them. It
+  ends in a checksum, and one that's damaged or has none is refused. Anyone can still make one in any
+  member's name, so a sheet that came by link says to confirm it with her.
 
 ## The code
 
