@@ -9,12 +9,16 @@ pub view AgreementScreen() {
       </li>
     </Article>
     <Article number={2} title="Breaks in service">
-      <li>"Parental, medical and military leave count in full, unless the member later resigns."</li>
+      <li>
+        "Parental, medical and military leave count in full, unless the member later resigns."
+      </li>
       <li>
         "The first {in_force.personal_leave_days} days of each personal leave count, and the rest are lost."
       </li>
       <li>"The first {in_force.layoff_days} days of each layoff count, and the rest are lost."</li>
-      <li>"A member who resigns loses the time away and all the service before it, including any parental, medical and military leave."</li>
+      <li>
+        "A member who resigns loses the time away and all the service before it, including any parental, medical and military leave."
+      </li>
       <li>
         "A break includes its first and last days. Unbroken time away for one reason is one break."
       </li>
