@@ -55,6 +55,7 @@ proof fn each_is_offered_once(chains: [Chain], depot: Depot, cut: Int, case: Cas
     every earlier in 0..later { chains[earlier].outcome() != chains[later].outcome() }
   }
 
+  // Within a job and shift, only the vacancy or else the most junior holder's post can be open.
   vacancies_are_apart()
   prove every one in 0..depot.posts.size {
     every other in 0..depot.posts.size {
@@ -121,6 +122,9 @@ fn ranked(depot: Depot, cut: Size, ranking: [Outcome]) -> List<Chain> {
   var chains = open_chains(depot, cut)
   if chains.is_empty() { return chains }
   chains.push(step_aside(depot, cut))
+
+  // So far, it's her list as if she had ranked nothing.
+  prove is_her_list(chains, depot, cut, [])
 
   // A post that she hasn't ranked ties with the layoff, and the sort leaves it above.
   chains.sort_by(chain => ranking.find(chain.outcome()) else place_in(ranking, layoff))
