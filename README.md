@@ -25,6 +25,9 @@ Choose whose post is cut, and go through four steps.
 To check a chain by hand, use **Roster** and **Agreement**, with the board in step 2 for the
 vacancies and rates.
 
+**Round** is for the committee, and settles several cuts together. Tick the posts that go, add
+members' sheets with "Add to the round", and read, play or print the turns.
+
 ## The rules it keeps
 
 The claims are in site/src/rules/. These are **proved for any roster** and any setting of the clauses.
@@ -99,7 +102,7 @@ These are **only tested:**
 ## Other rules and limits
 
 - The agreement is the page's own, and is printed on its Agreement screen. The cut is always on
-  March 1, 2027, and one post is cut at a time.
+  March 1, 2027. Every screen but Round shows one cut.
 - Colleagues are taken to want the best-paid job that they would accept. Real people may choose
   otherwise, so a chain is a forecast past its first move. Between two vacancies that article 5
   doesn't otherwise tell apart, the earlier shift comes first: days, evenings, nights.
@@ -130,6 +133,32 @@ These are **only tested:**
 - A link holds her answers as they were when it was made, and anyone who has it can read them. It
   ends in a checksum, and one that's damaged or has none is refused. Anyone can still make one in any
   member's name, so a sheet that came by link says to confirm it with her.
+
+### In a round
+
+- Any posts can be cut, held or vacant. They all go at once, and nobody can move into one. A cut post
+  shields nobody in its job and shift, and isn't a vacancy under "Fill vacancies first".
+- The turns follow article 6. Of those who have lost a post and haven't had a turn, the most senior
+  goes next, and chooses from the depot as it then stands. A member with a sheet goes by its shifts,
+  lowest pay and ranking, and anyone else by the file and article 5.
+- A layoff is her choice if a post was open and she had ranked the layoff above it. If no post was
+  open it says so, wherever she had ranked the layoff.
+- A turn says why each job and shift that she ranked higher was closed. Where that has several posts,
+  the reason is about the one that she'd have had to take. Someone who left the posts in order of pay
+  has ranked none.
+- "Add to the round" adds what the sheet's link would hold, so no private leave. A member has one
+  sheet in the round. Links aren't dated, so her later sheet is the one that was added last.
+- A sheet with a warning has a switch, "Accept the corrections". While it's off, her hire date and
+  breaks are the file's, even if the sheet's would give her fewer days, and a qualification counts
+  only if both have it. While it's on, the sheet's are used, also when someone tries to bump her.
+- The switch starts off. It goes off when different answers replace the sheet, and stays as it is
+  when the same answers are added again.
+- Under a clause, a member ends differently if her job, shift or pay does. Another post in the same
+  job and shift is the same ending. The clauses are those being tried on the sheets in that tab, and
+  aren't saved here either.
+- The cuts, the sheets and their switches are saved in the browser, apart from the reader's own
+  answers, and its tabs share them. The order in which they were entered changes nothing.
+- Undo after "Clear the round" keeps whatever has been entered since, in any tab.
 
 ## The code
 
