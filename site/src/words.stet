@@ -88,6 +88,7 @@ pub fn closed_because(found: Barrier, depot: Depot, cut: Size, post: Size) -> Te
   (you, lost, slot) = (depot.holder(cut), depot.posts[cut].slot.job, depot.posts[post].slot)
   match found {
     :own_post => "This is your own post, the one that's cut."
+    :cut => "This post is cut too."
     :unqualified(skill) =>
       "You don't have the {skill.label.lower_ascii()} that it needs (article 4)."
     :pays_more => "It pays {money(slot.job.rate - lost.rate)} more than your post, which is more than a bump may gain (article 4)."

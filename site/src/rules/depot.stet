@@ -30,7 +30,9 @@ pub proof fn seniority_is_an_order(a: Worker, b: Worker, c: Worker) {
   claim a.outranks(b) == ((-a.days, a.hired, a.lot) < (-b.days, b.hired, b.lot))
 }
 
-pub data Post { slot: Slot, holder: Worker? }
+// `is_cut` marks the posts that go in a round. Where there's only one cut, it's the member's own
+// post, which is closed to her and to everyone junior without being marked.
+pub data Post { slot: Slot, holder: Worker?, is_cut: Bool = false }
 
 // Whether one person holds both posts.
 pub fn share_a_holder(a: Post, b: Post) -> Bool {

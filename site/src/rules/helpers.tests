@@ -19,6 +19,8 @@ pub fn post(job: Job, shift: Shift, holder: Worker? = none) -> Post {
   Post { slot: Slot { job, shift }, holder }
 }
 
+pub fn cut(gone: Post) -> Post { Post { ..gone, is_cut: true } }
+
 pub fn depot_of(posts: List<Post>, terms: Terms = in_force) -> Depot {
   Depot.of(posts, terms) else panic("someone holds two posts")
 }

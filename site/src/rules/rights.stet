@@ -1,12 +1,13 @@
 // Which posts are open to someone who has lost their own (article 4).
 import ./agreement { Terms }
 import ./depot { Depot, Post, Worker }
-import ./jobs { Job, Skill }
+import ./jobs { Job, Shift, Skill }
 
 // Why a post is closed to someone. Their own limits come last, so those are only given as the
 // reason when the agreement would allow the move.
 pub type Barrier =
   | own_post
+  | cut
   | unqualified(Skill)
   | pays_more
   | other_department
@@ -29,7 +30,8 @@ pub spec fn is_acceptable(worker: Worker, lost: Job, post: Post, terms: Terms) -
 
 // Whether someone may have a post like this one.
 spec fn is_allowed(worker: Worker, lost: Job, post: Post, terms: Terms) -> Bool {
-  is_fair(worker, post)
+  not post.is_cut
+    and is_fair(worker, post)
     and post.slot.job.rate - lost.rate <= terms.largest_raise
     and (not terms.is_own_department_only or post.slot.job.department == lost.department)
 }
@@ -41,6 +43,7 @@ pub spec fn is_in_reach(worker: Worker, lost: Job, post: Post, terms: Terms) -> 
 // Whether `other` has to be taken before the holder of `post` can be bumped.
 pub spec fn goes_first(other: Post, post: Post, worker: Worker, lost: Job, terms: Terms) -> Bool {
   holder = post.holder else return false
+  if other.is_cut { return false }
   if other.holder is some(colleague) {
     other.slot == post.slot and holder.outranks(colleague)
   } else {
@@ -48,39 +51,47 @@ pub spec fn goes_first(other: Post, post: Post, worker: Worker, lost: Job, terms
   }
 }
 
-// Article 4 as it's worded: whether the holder of `from` may take `to`, and would.
+// Article 4 as it's worded: whether someone who has lost a job may take one of `posts`, and would.
+pub spec fn is_open_to(worker: Worker, lost: Job, post: Post, posts: [Post], terms: Terms) -> Bool {
+  is_in_reach(worker, lost, post, terms)
+    and every other in posts { not goes_first(other, post, worker, lost, terms) }
+}
+
+// Whether `to` is open to the holder of `from`.
 pub spec fn is_open(depot: Depot, from: Int, to: Int) -> Bool {
   if not (0 <= from < depot.posts.size and 0 <= to < depot.posts.size) { return false }
   worker = depot.posts[from].holder else return false
-  (lost, post) = (depot.posts[from].slot.job, depot.posts[to])
-  if not is_in_reach(worker, lost, post, depot.terms) { return false }
-  every other in depot.posts { not goes_first(other, post, worker, lost, depot.terms) }
+  is_open_to(worker, depot.posts[from].slot.job, depot.posts[to], depot.posts, depot.terms)
 }
 
-// Whether it's true to give this as the reason why the holder of `from` can't take `to`.
-spec fn is_true_reason(reason: Barrier, depot: Depot, from: Int, to: Int) -> Bool {
-  worker = depot.posts[from].holder else return false
-  (lost, post, terms) = (depot.posts[from].slot.job, depot.posts[to], depot.terms)
+// Whether it's true to give this as the reason why someone can't take one of `posts`.
+pub spec fn is_true_reason(
+  reason: Barrier,
+  worker: Worker,
+  lost: Job,
+  post: Post,
+  posts: [Post],
+  terms: Terms,
+) -> Bool {
   job = post.slot.job
 
   // When the page blames her own limits, it says "The agreement allows it".
   is_up_to_her = is_allowed(worker, lost, post, terms)
-    and every other in depot.posts { not goes_first(other, post, worker, lost, terms) }
+    and every other in posts { not goes_first(other, post, worker, lost, terms) }
 
   match reason {
-    :own_post => from == to
+    :own_post => post.holder?.lot == worker.lot
+    :cut => post.is_cut
     :unqualified(skill) => job.needs.has(skill) and not worker.skills.has(skill)
     :pays_more => job.rate - lost.rate > terms.largest_raise
     :other_department => terms.is_own_department_only and job.department != lost.department
     :senior_holder => post.holder is some(holder) and holder.outranks(worker)
-    :not_most_junior => any other in depot.posts {
+    :not_most_junior => any other in posts {
       other.slot == post.slot and goes_first(other, post, worker, lost, terms)
     }
-    :vacancy_first => terms.is_vacancy_first
-      and post.holder is not none
-      and any other in depot.posts {
-        other.holder is none and is_in_reach(worker, lost, other, terms)
-      }
+    :vacancy_first => terms.is_vacancy_first and post.holder is not none and any other in posts {
+      other.holder is none and is_in_reach(worker, lost, other, terms)
+    }
     :shift_refused => is_up_to_her and not worker.limits.shifts.has(post.slot.shift)
     :pay_too_low => is_up_to_her and terms.pay(lost, job) < worker.limits.lowest_pay
   }
@@ -89,19 +100,33 @@ spec fn is_true_reason(reason: Barrier, depot: Depot, from: Int, to: Int) -> Boo
 // What stops the holder of `from` from taking `to`, if anything does.
 pub fn barrier(depot: Depot, from: Size, to: Size) -> Barrier? {
   claim (result is none) == is_open(depot, from, to)
-  claim if result is some(reason) { is_true_reason(reason, depot, from, to) }
-
-  (worker, lost) = (depot.holder(from), depot.posts[from].slot.job)
-  post = depot.posts[to]
-  if from == to { return :own_post }
-  if job_barrier(worker, lost, post.slot.job, depot.terms) is some(found) { return found }
-  if post.holder is some(holder) {
-    if not worker.outranks(holder) { return :senior_holder }
-    if is_shielded(holder, post, depot) { return :not_most_junior }
-    if depot.terms.is_vacancy_first and has_vacancy(worker, lost, depot) { return :vacancy_first }
+  claim (result == :own_post) == (from == to)
+  claim if result is some(reason) {
+    lost = depot.posts[from].slot.job
+    depot.posts[from].holder is some(worker)
+      and is_true_reason(reason, worker, lost, depot.posts[to], depot.posts, depot.terms)
   }
 
-  own_barrier(worker, lost, post, depot.terms)
+  lost = depot.posts[from].slot.job
+  barrier_to(depot.holder(from), lost, depot.posts[to], depot.posts, depot.terms)
+}
+
+// What stops someone who has lost a job from taking one of `posts`, if anything does.
+pub fn barrier_to(worker: Worker, lost: Job, post: Post, posts: [Post], terms: Terms) -> Barrier? {
+  proved require post.holder?.lot != worker.lot or post.holder == worker
+  claim (result is none) == is_open_to(worker, lost, post, posts, terms)
+  claim if result is some(reason) { is_true_reason(reason, worker, lost, post, posts, terms) }
+
+  if post.holder?.lot == worker.lot { return :own_post }
+  if post.is_cut { return :cut }
+  if job_barrier(worker, lost, post.slot.job, terms) is some(found) { return found }
+  if post.holder is some(holder) {
+    if not worker.outranks(holder) { return :senior_holder }
+    if is_shielded(holder, post, posts) { return :not_most_junior }
+    if terms.is_vacancy_first and has_vacancy(worker, lost, posts, terms) { return :vacancy_first }
+  }
+
+  own_barrier(worker, lost, post, terms)
 }
 
 fn job_barrier(worker: Worker, lost: Job, job: Job, terms: Terms) -> Barrier? {
@@ -121,29 +146,37 @@ fn own_barrier(worker: Worker, lost: Job, post: Post, terms: Terms) -> Barrier? 
 }
 
 // A holder is safe while the same job and shift has a vacancy, or someone more junior.
-fn is_shielded(holder: Worker, post: Post, depot: Depot) -> Bool {
-  depot.posts.any(other => {
-    other.slot == post.slot and (other.holder.map(it => holder.outranks(it)) else true)
+fn is_shielded(holder: Worker, post: Post, posts: [Post]) -> Bool {
+  posts.any(other => {
+    not other.is_cut
+      and other.slot == post.slot
+      and (other.holder.map(it => holder.outranks(it)) else true)
   })
 }
 
-fn has_vacancy(worker: Worker, lost: Job, depot: Depot) -> Bool {
-  depot.posts.any(post => {
+fn has_vacancy(worker: Worker, lost: Job, posts: [Post], terms: Terms) -> Bool {
+  posts.any(post => {
     post.holder is none
-      and job_barrier(worker, lost, post.slot.job, depot.terms) is none
-      and own_barrier(worker, lost, post, depot.terms) is none
+      and not post.is_cut
+      and job_barrier(worker, lost, post.slot.job, terms) is none
+      and own_barrier(worker, lost, post, terms) is none
   })
 }
 
-// Article 5 as it's worded: whether the holder of `from` is taken to want `one` more than `other`.
+// Article 5 as it's worded: whether someone from `own_shift` is taken to want `one` over `other`.
 // It has no answer for two vacancies in one job and shift, and there the roster's order decides.
-pub spec fn prefers(depot: Depot, from: Int, one: Int, other: Int) -> Bool {
-  (a, b, own_shift) = (depot.posts[one], depot.posts[other], depot.posts[from].slot.shift)
+pub spec fn comes_before(posts: [Post], own_shift: Shift, one: Int, other: Int) -> Bool {
+  (a, b) = (posts[one], posts[other])
   if a.slot.job.rate != b.slot.job.rate { return a.slot.job.rate > b.slot.job.rate }
   if (a.slot.shift == own_shift) != (b.slot.shift == own_shift) { return a.slot.shift == own_shift }
   is_earlier = (Int(a.slot.shift), one) < (Int(b.slot.shift), other)
   holder = a.holder else return b.holder is not none or is_earlier
   b.holder is some(colleague) and colleague.outranks(holder)
+}
+
+// Whether the holder of `from` is taken to want `one` more than `other`.
+pub spec fn prefers(depot: Depot, from: Int, one: Int, other: Int) -> Bool {
+  comes_before(depot.posts, depot.posts[from].slot.shift, one, other)
 }
 
 // Every post that's open to the holder of `from`, in the order that they're taken to want them.
@@ -170,7 +203,7 @@ pub fn open_posts(depot: Depot, from: Size) -> List<Size> {
     if barrier(depot, from, to) is none { found.push(to) }
   }
 
-  found.sort_by(to => preference(depot, from, to))
+  found.sort_by(to => preference(depot.posts, depot.posts[from].slot.shift, to))
   prove every later in 0..found.size {
     every earlier in 0..later { found[earlier] != found[later] }
   }
@@ -178,9 +211,10 @@ pub fn open_posts(depot: Depot, from: Size) -> List<Size> {
   found
 }
 
-fn preference(depot: Depot, from: Size, to: Size) -> (Int, Bool, Int, Int, Int) {
-  (post, lost) = (depot.posts[to], depot.posts[from])
-  (rate, is_other_shift) = (post.slot.job.rate, post.slot.shift != lost.slot.shift)
+// Sorts posts in article 5's order.
+pub fn preference(posts: [Post], own_shift: Shift, to: Size) -> (Int, Bool, Int, Int, Int) {
+  post = posts[to]
+  (rate, is_other_shift) = (post.slot.job.rate, post.slot.shift != own_shift)
   holder = post.holder else return (-rate, is_other_shift, -1, Int(post.slot.shift), to)
   (-rate, is_other_shift, holder.days, -holder.hired, -holder.lot)
 }

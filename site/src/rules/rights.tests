@@ -1,5 +1,5 @@
 import ./depot { Limits }
-import ./helpers { depot_of, post, worker }
+import ./helpers { cut, depot_of, post, worker }
 
 // Says what stops a day welder from taking each of the other posts.
 fn barriers(welder: Worker, others: List<Post>, terms: Terms = Terms {}) -> List<Barrier?> {
@@ -30,6 +30,17 @@ test "only the most junior holder of a job and shift can be bumped, and none bes
     post(:cleaner, :nights),
   ]
   expect barriers(worker(9), others) == [:not_most_junior, none, :not_most_junior, none]
+}
+
+test "a cut post is closed, and shields nobody in its job and shift" {
+  others: List<Post> = [
+    post(:cleaner, :days, worker(2)),
+    cut(post(:cleaner, :days, worker(1))),
+    post(:cleaner, :nights, worker(3)),
+    cut(post(:cleaner, :nights)),
+  ]
+  terms = Terms { is_vacancy_first: each(false, true) }
+  expect barriers(worker(9), others, terms) == [none, :cut, none, :cut]
 }
 
 test "a raise is limited to the cent" {

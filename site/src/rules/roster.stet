@@ -67,6 +67,7 @@ spec fn stands_for(worker: Worker, member: Member, case: Case, terms: Terms) -> 
 pub spec fn is_depot_for(depot: Depot, case: Case, terms: Terms) -> Bool {
   depot.terms == terms and depot.posts.size == staffing.size and every at in 0..staffing.size {
     depot.posts[at].slot == staffing[at].0
+      and not depot.posts[at].is_cut
       and if staffing[at].1 is some(member) {
         depot.posts[at].holder is some(worker) and stands_for(worker, member, case, terms)
       } else {
