@@ -67,7 +67,7 @@ proof fn each_is_offered_once(chains: [Chain], depot: Depot, cut: Int, case: Cas
 }
 
 // What she has ranked comes in her order. Any other post is just above the layoff.
-spec fn height(ranking: [Outcome], outcome: Outcome) -> Int {
+pub spec fn height(ranking: [Outcome], outcome: Outcome) -> Int {
   if outcome == layoff or ranking.has(outcome) {
     2 * place_in(ranking, outcome)
   } else {
@@ -126,9 +126,14 @@ fn ranked(depot: Depot, cut: Size, ranking: [Outcome]) -> List<Chain> {
   // So far, it's her list as if she had ranked nothing.
   prove is_her_list(chains, depot, cut, [])
 
-  // A post that she hasn't ranked ties with the layoff, and the sort leaves it above.
-  chains.sort_by(chain => ranking.find(chain.outcome()) else place_in(ranking, layoff))
+  // The sort leaves a post that ties with the layoff above it.
+  chains.sort_by(chain => row_of(ranking, chain.outcome()))
   chains
+}
+
+// Sorts by her ranking. A post that she hasn't ranked ties with the layoff.
+pub fn row_of(ranking: [Outcome], outcome: Outcome) -> Size {
+  ranking.find(outcome) else place_in(ranking, layoff)
 }
 
 // Whether she would rather be laid off than take this.
