@@ -75,6 +75,9 @@ fn Displaced.order(self, at: Size) -> (Size, (Int, Bool, Int, Int, Int)) {
   (row_of(@ranking, @posts[at].slot), preference(@posts, @lost().shift, at))
 }
 
+// Whoever bumped her, or none if her post was cut.
+pub fn Turn.bumped_by(self) -> Worker? { @who.posts[@who.from].holder }
+
 // The post that she takes, as it was when she took it.
 pub fn Turn.taken(self) -> Post? { @who.posts[try @to] }
 
