@@ -87,7 +87,7 @@ pub fn depot_for(case: Case, terms: Terms) -> Depot {
   Depot.of(posts, terms) else panic("two people drew the same lot")
 }
 
-fn as_worker(member: Member, case: Case, terms: Terms) -> Worker {
+pub fn as_worker(member: Member, case: Case, terms: Terms) -> Worker {
   claim stands_for(result, member, case, terms)
 
   answers = if member == case.member { case.answers } else { files[Int(member)] }
