@@ -11,6 +11,7 @@ import ./screens/limits { LimitsScreen }
 import ./screens/options { OptionsScreen }
 import ./screens/received { ReceivedScreen }
 import ./screens/roster { RosterScreen }
+import ./screens/round { RoundScreen }
 import ./screens/service { ServiceScreen }
 import ./screens/welcome { WelcomeScreen }
 import ./session
@@ -41,7 +42,7 @@ view Page(step: Step = :welcome) at "/" {
   <Masthead current={step}/>
   <main>
     if step != :welcome { <Heading step={step}/> }
-    if session.is_unreadable and step != :received {
+    if session.is_unreadable and step != :received and step != :round {
       <p class="alert warning" role="alert">
         "The answers saved in this browser can't be read, so this is the record on file."
       </p>
@@ -55,6 +56,7 @@ view Page(step: Step = :welcome) at "/" {
         <Send case={session.case}/>
       </CommitteeScreen>
       :roster => <RosterScreen/>
+      :round => <RoundScreen/>
       :agreement => <AgreementScreen/>
       :received => <ReceivedScreen/>
     }
@@ -81,7 +83,7 @@ view Masthead(current: Step) {
       }
     </nav>
     <nav class="reference" aria-label="Reference">
-      for step in [Step.roster, Step.agreement] key step {
+      for step in [Step.roster, Step.round, Step.agreement] key step {
         <a href="?step={step.name}" aria-current={if step == current { "page" }}>
           {step.label}
         </a>

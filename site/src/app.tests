@@ -59,3 +59,14 @@ test "article 5 says which of two like vacancies comes first" {
   expect open_tab("/?step=agreement").texts(css("section:nth-of-type(5) li")).last()
     == "Between vacancies that this doesn't tell apart, the earlier shift comes first: days, evenings, nights."
 }
+
+test "article 6 gives the turns of a round, which is linked beside Roster" {
+  tab = open_tab("/?step=agreement")
+  expect tab.texts(css("section:nth-of-type(6) li")).map(it => it.first_bytes(24)) == [
+    "Of those who have lost a",
+    "The member chooses under",
+    "A member whose sheet is ",
+    "Anyone else goes by the ",
+  ]
+  expect tab.texts(css(".reference a")) == ["Roster", "Round", "Agreement"]
+}

@@ -7,11 +7,12 @@ pub table Step | label: Str         | heading: Str {
   options      | "Options"          | "Follow each option"
   committee    | "Committee"        | "Take it to the committee"
   roster       | "Roster"           | "The seniority list"
+  round        | "Round"            | "Settle a round of cuts"
   agreement    | "Agreement"        | "The agreement"
   received     | "A member's sheet" | "A member's sheet"
 }
 
-// The steps that a member goes through in order. The rest are for reference.
+// The steps that a member goes through in order. The rest stand by themselves.
 pub const guide: List<Step> = [:service, :limits, :options, :committee]
 
 pub fn Step.lead(self) -> Str {
@@ -22,7 +23,8 @@ pub fn Step.lead(self) -> Str {
     :options => "Pick an option to see who it displaces, and where they go. Drag the options into the order that you'd want them."
     :committee => "This is the sheet that the bargaining committee gets. It can try the clauses on the table, and see what each would change."
     :roster => "Everyone at the depot, with their days of seniority at the cut. Your own line follows your answers."
-    :agreement => "Between Tern Bay Transit and Local 418. Every figure and chain in this guide follows these five articles."
+    :round => "When several posts go at once, members take turns by seniority. Tick the cuts and add members' sheets to see where everyone ends up."
+    :agreement => "Between Tern Bay Transit and Local 418. Every figure and chain in this guide follows these six articles."
     :received => "These are the answers that a member sent, as they were when the link was made. Reading them doesn't change your own."
   }
 }

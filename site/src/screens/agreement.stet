@@ -54,6 +54,16 @@ pub view AgreementScreen() {
         "Between vacancies that this doesn't tell apart, the earlier shift comes first: days, evenings, nights."
       </li>
     </Article>
+    <Article number={6} title="A round of cuts">
+      <li>
+        "Of those who have lost a post, by a cut or a bump, and haven't had a turn, the most senior goes next."
+      </li>
+      <li>"The member chooses under article 4, from the depot as it stands at that turn."</li>
+      <li>
+        "A member whose sheet is in the round goes by its shifts, lowest pay and ranking, whether they were cut or bumped. They take their highest row that's open, which may be the layoff. Unranked posts come just above the layoff, in article 5's order."
+      </li>
+      <li>"Anyone else goes by the file and article 5."</li>
+    </Article>
   </article>
 }
 

@@ -1,0 +1,11 @@
+// The round that the committee has entered. It's saved in the browser, apart from the reader's own
+// answers, and every tab shares it.
+import storage
+import ../rules/round { Round }
+
+live store = storage.slot("if-my-job-is-cut-round", Round())
+
+pub live round = @store.value
+pub live is_unreadable = @store.is_unreadable
+
+pub fn set_cut(post: Size, is_cut: Bool) { @store.change(it => it.set_cut(post, is_cut)) }

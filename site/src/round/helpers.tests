@@ -1,0 +1,27 @@
+// Steps and readings for the tests of the Round screen.
+import test_tabs { BrowserTab, css, open_tab }
+import ../rules/people { staffing }
+import ../words { slot_name }
+
+pub const dana = "Welder, days (Dana)"
+pub const omar = "Storekeeper, evenings (Omar)"
+
+pub const danas_chain: List<Text> = [
+  "Dana takes Storekeeper, days, and bumps Priya.",
+  "Priya takes Tire fitter, days, and bumps Cal.",
+  "Cal fills Tire fitter, nights.",
+]
+
+pub fn every_post() -> List<Text> {
+  staffing.map(((slot, holder)) => "{slot_name(slot)} ({holder?.first_name() else "vacant"})")
+}
+
+pub fn cutting(posts: [Text]) -> BrowserTab {
+  tab = open_tab("/?step=round")
+  for post in posts { tab.click(post) }
+
+  tab
+}
+
+pub fn summary(tab: BrowserTab) -> Text { tab.texts(css(".totals")).join("") }
+pub fn headlines(tab: BrowserTab) -> List<Text> { tab.texts(css(".headline")) }

@@ -1,0 +1,82 @@
+import test_tabs { css, open_tab, role }
+import ../round/helpers { cutting, dana, danas_chain, every_post, headlines, omar, summary }
+
+with test_tabs
+
+const how_to_begin = "To begin, tick the posts that go under “The cuts”."
+
+test "an empty round says how to begin, and Dana's cut plays out as her first chain" {
+  tab = cutting([])
+  expect tab.is_visible(how_to_begin) and headlines(tab).is_empty()
+  tab.click(dana)
+  expect summary(tab) == "1 post cut, 3 members move, 0 laid off."
+  expect headlines(tab) == danas_chain and not tab.is_visible(how_to_begin)
+  expect tab.texts(css(".turn .number")) == ["1", "2", "3"]
+  expect tab.texts(css(".turn .lost")) == [
+    "4,801 days. Lost Welder, days in the cut.",
+    "4,277 days. Lost Storekeeper, days when bumped by Dana.",
+    "3,577 days. Lost Tire fitter, days when bumped by Priya.",
+  ]
+  expect tab.texts(css(".turn .pay")) == ["$34.10 → $29.80", "$29.80 → $27.90", "$27.90 → $27.90"]
+  tab.click(dana)
+  expect tab.is_visible(how_to_begin) and headlines(tab).is_empty()
+}
+
+test "only Omar gets Storekeeper, days, whichever post is ticked first" {
+  tab = cutting(each([dana, omar], [omar, dana]).map(it => Text(it)))
+  expect summary(tab) == "2 posts cut, 5 members move, 0 laid off."
+  expect headlines(tab) == [
+    "Omar takes Storekeeper, days, and bumps Priya.",
+    "Dana takes Tire fitter, days, and bumps Cal.",
+    "Priya takes Tire fitter, evenings, and bumps Bea.",
+    "Cal fills Tire fitter, nights.",
+    "Bea fills Parts clerk, evenings.",
+  ]
+}
+
+test "cutting the vacancy that Cal would fill ends in Ravi's layoff" {
+  tab = cutting([dana, "Tire fitter, evenings (Bea)"])
+  expect headlines(tab) == danas_chain + ["Bea fills Parts clerk, evenings."]
+  tab.click("Tire fitter, nights (vacant)")
+  expect summary(tab) == "3 posts cut, 6 members move, 1 laid off."
+  expect headlines(tab)
+    == danas_chain[..2] + [
+      "Cal takes Yard driver, evenings, and bumps Theo.",
+      "Theo takes Cleaner, evenings, and bumps Zoe.",
+      "Bea fills Parts clerk, evenings.",
+      "Zoe takes Cleaner, nights, and bumps Ravi.",
+      "Ravi is laid off, with nothing open.",
+    ]
+  expect tab.texts(css(".turn .pay")).last() == "$21.50 → no pay"
+}
+
+test "cutting only a vacant post moves nobody" {
+  tab = cutting(["Tire fitter, nights (vacant)"])
+  expect summary(tab) == "1 post cut, 0 members move, 0 laid off."
+  expect tab.is_visible("Only vacant posts are cut, so nobody has a turn.")
+}
+
+test "cutting every post lays everyone off, in every tab, and leaves Dana's options alone" {
+  (options, second) = (open_tab("/?step=options"), open_tab("/?step=round"))
+  hers = options.texts(css(".choice"))
+  tab = cutting(every_post())
+  tab.reload()
+  for it in [tab, second] {
+    expect summary(it) == "27 posts cut, 0 members move, 24 laid off."
+    names = headlines(it).map(line => Text(line.cut(' ').0))
+    expect [0, 8, 9, 22, 23].map(at => names[at]) == ["Walt", "Dana", "Noor", "Eli", "Ravi"]
+  }
+
+  options.reload()
+  expect options.texts(css(".choice")) == hers and options.count(css(".choice .pay")) == 7
+}
+
+test "the committee is told when the saved round can't be read, and not about anyone's answers" {
+  tab = cutting([dana])
+  tab.store(:local, "if-my-job-is-cut", "?")
+  expect tab.count(role(:alert)) == 0 and headlines(tab) == danas_chain
+  tab.store(:local, "if-my-job-is-cut-round", "?")
+  tab.reload()
+  expect tab.texts(role(:alert))
+    == ["The round saved in this browser can't be read, so this one starts empty."]
+}
