@@ -18,6 +18,13 @@ pub fn with_layoff_at(number: Int) -> BrowserTab {
   tab
 }
 
+pub fn copied_address(tab: BrowserTab) -> Text {
+  tab.click("Committee")
+  tab.click("Copy a link for the committee")
+  link = tab.copied() else panic("nothing was copied")
+  "/?{link.cut('?').1 else ""}"
+}
+
 pub const mark = "Would rather be laid off"
 
 // Reads each row's number and title, and adds a star if it's marked.

@@ -3,7 +3,8 @@ import ../committee/bargaining
 import ../committee/choice_lists { ChoiceLists }
 import ../committee/clause_list { ClauseList }
 import ../committee/ripples { Ripples }
-import ../committee/wording
+import ../committee/warning { Warning }
+import ../round/add_sheet { AddSheet }
 import ../rules/answers { Case }
 import ../rules/calendar { cut_day, spell }
 import ../rules/discrepancies { discrepancies }
@@ -15,6 +16,7 @@ pub view CommitteeScreen(case: Case, children: view()) {
   <section class="panel">
     <Particulars case={case}/>
     children()
+    <AddSheet case={case}/>
   </section>
   <div class="bargaining">
     <ClauseList case={case}/>
@@ -39,12 +41,5 @@ view Particulars(case: Case) {
     <div><dt>"Qualifications"</dt><dd>{words.qualifications(case.answers.skills)}</dd></div>
     <div><dt>"Would accept"</dt><dd>{words.accepts(case.answers.limits)}</dd></div>
   </dl>
-
-  corrections = discrepancies(case, bargaining.terms).map(wording.on_file)
-
-  if not corrections.is_empty() {
-    <p class="alert warning">
-      "For the committee to check: the union's file shows {corrections.join("; ")}."
-    </p>
-  }
+  <Warning found={discrepancies(case, bargaining.terms)}/>
 }

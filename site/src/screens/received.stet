@@ -1,4 +1,4 @@
-// A sheet that came by link. It's never saved, so it can't replace the reader's own answers.
+// A sheet that came by link. It can be added to the round, but never replaces the reader's answers.
 import router
 import ../rules/sheet { unpack }
 import ./committee { CommitteeScreen }

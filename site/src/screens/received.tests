@@ -2,7 +2,7 @@ import codec
 import json
 import test_tabs { BrowserTab, css, open_tab }
 import ../committee/send { Copier }
-import ../helpers { Refusing, rows, with_layoff_at }
+import ../helpers { Refusing, copied_address, rows, with_layoff_at }
 import ../rules/people { Member }
 import ../rules/roster { case_on_file }
 import ../rules/sheet { pack }
@@ -10,13 +10,6 @@ import ../rules/sheet { pack }
 with test_tabs
 
 const refusal = "This link is damaged or cut short. Ask the member to send it again."
-
-fn copied_address(tab: BrowserTab) -> Text {
-  tab.click("Committee")
-  tab.click("Copy a link for the committee")
-  link = tab.copied() else panic("nothing was copied")
-  "/?{link.cut('?').1 else ""}"
-}
 
 test "a link shows the member's sheet in another browser, and leaves that browser's answers alone" {
   member = open_tab("/?step=limits")

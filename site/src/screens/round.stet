@@ -1,6 +1,7 @@
 // Settles several cuts together, for the committee.
 import ../round/cut_list { CutList }
 import ../round/entered
+import ../round/sheet_list { SheetList }
 import ../round/telling
 import ../round/turns { Turns }
 import ../rules/agreement { in_force }
@@ -14,7 +15,10 @@ pub view RoundScreen() {
       "The round saved in this browser can't be read, so this one starts empty."
     </p>
   }
-  <CutList posts={@settled.depot.posts}/>
+  <div class="pair">
+    <CutList posts={@settled.depot.posts}/>
+    <SheetList/>
+  </div>
   <Answer settled={@settled}/>
 }
 

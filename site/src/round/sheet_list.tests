@@ -1,0 +1,116 @@
+import test_tabs { BrowserTab, css, open_tab }
+import ../helpers { copied_address, with_layoff_at }
+import ./helpers as round { cutting, dana, danas_chain, headlines, omar, summary }
+
+with test_tabs
+
+const accept_danas = "Accept the corrections on Dana's sheet"
+const remove_leave = "Remove the break from Feb 1, 2021"
+
+// A member's own browser.
+fn as_member(name: Str) -> BrowserTab {
+  tab = open_tab("/", browser: name)
+  tab.type("Whose post is cut on Mar 1, 2027?", name)
+  tab
+}
+
+// Opens her link in a new tab of the committee's browser, and adds it.
+fn add_link(member: BrowserTab) { open_tab(copied_address(member)).click("Add to the round") }
+
+fn first_line(tab: BrowserTab) -> Text { "{headlines(tab)[0]} {tab.texts(css(".lost"))[0][..5]}" }
+
+test "a link that's added in another tab changes the round, until it's removed" {
+  priya = as_member("priya")
+  priya.click("Options")
+  priya.drag("Move Parts clerk, evenings", "Move Tire fitter, days")
+  tab = cutting([dana])
+  add_link(priya)
+  expect headlines(tab) == danas_chain[..1] + ["Priya fills Parts clerk, evenings."]
+  expect tab.texts(css(".sheets h3")) == ["Priya Raman"] and tab.count(css(".sheets input")) == 0
+  tab.click("Remove Priya's sheet")
+  expect headlines(tab) == danas_chain and tab.count(css(".sheets h3")) == 0
+}
+
+test "Dana chooses the layoff, and is told that Omar is senior" {
+  tab = with_layoff_at(2)
+  for label in ["Committee", "Add to the round", "See the round", dana, omar] { tab.click(label) }
+  expect headlines(tab)
+    == ["Omar takes Storekeeper, days, and bumps Priya.", "Dana chooses the layoff."]
+      + danas_chain[1..]
+  expect tab.texts(css(".missed")) == ["Storekeeper, days was closed because Omar is senior."]
+  expect summary(tab) == "2 posts cut, 3 members move, 1 laid off."
+}
+
+test "Dana's leave is lost until her corrections are accepted, and again once her sheet changes" {
+  (hers, tab) = (open_tab("/?step=service"), cutting([dana]))
+  for label in [remove_leave, "Committee", "Add to the round"] { hers.click(label) }
+  expect headlines(tab) == danas_chain and not tab.is_checked(accept_danas)
+  expect first_line(tab) == "Dana takes Storekeeper, days, and bumps Priya. 4,801"
+  expect tab.texts(css(".sheets .alert")) == hers.texts(css(".alert.warning"))
+
+  tab.click(accept_danas)
+  accepted: List<Text> = [
+    "Dana takes Welder, evenings, and bumps Marek.",
+    "Marek takes Welder, nights, and bumps Lena.",
+    "Lena takes Yard driver, nights, and bumps Sam.",
+    "Sam takes Yard driver, evenings, and bumps Theo.",
+    "Theo takes Cleaner, evenings, and bumps Zoe.",
+    "Zoe takes Cleaner, nights, and bumps Ravi.",
+    "Ravi is laid off, with nothing open.",
+  ]
+  expect headlines(tab) == accepted and first_line(tab).ends_with("4,921")
+
+  for label in ["Add to the round", "Limits", "Nights", "Committee"] { hers.click(label) }
+  tab.reload()
+  expect headlines(tab) == accepted and tab.is_checked(accept_danas)
+  expect hers.texts(css(".in-round"))
+    == ["The round has different answers from Dana, which these would replace."]
+
+  hers.click("Add to the round")
+  expect not tab.is_checked(accept_danas) and tab.texts(css(".sheets h3")) == ["Dana Okafor"]
+  expect first_line(tab) == "Dana takes Welder, nights, and bumps Lena. 4,801"
+}
+
+test "Theo's new qualification counts only while it's accepted" {
+  theo = as_member("theo")
+  for label in ["Limits", "Inventory training"] { theo.click(label) }
+  add_link(theo)
+  tab = cutting(["Yard driver, evenings (Theo)"])
+  on_file: List<Text> = [
+    "Theo takes Cleaner, evenings, and bumps Zoe.",
+    "Zoe takes Cleaner, nights, and bumps Ravi.",
+    "Ravi is laid off, with nothing open.",
+  ]
+  expect headlines(tab) == on_file
+  tab.click("Accept the corrections on Theo's sheet")
+  expect headlines(tab) == ["Theo fills Parts clerk, evenings."]
+  expect summary(tab) == "1 post cut, 1 member moves, 0 laid off."
+  tab.click("Accept the corrections on Theo's sheet")
+  expect headlines(tab) == on_file
+}
+
+test "the round and the reader's own answers never change each other" {
+  sender = as_member("dana")
+  for label in ["Service", remove_leave] { sender.click(label) }
+  (own, tab) = (open_tab("/?step=limits"), cutting([dana]))
+  own.click("Forklift permit")
+  expect headlines(tab) == danas_chain
+  (saved, shown) = (own.stored(:local, "if-my-job-is-cut"), own.texts(css("main")))
+  add_link(sender)
+  tab.click(accept_danas)
+  expect own.stored(:local, "if-my-job-is-cut") == saved and own.texts(css("main")) == shown
+}
+
+test "her own sheet is saved in the round just as her link would be, without private leave" {
+  own = open_tab("/?step=committee", browser: "dana")
+  own.click("Add to the round")
+  add_link(own)
+  saved = own.stored(:local, "if-my-job-is-cut-round") else never
+  expect saved.contains("personal") and not saved.contains("parental")
+  expect cutting([]).stored(:local, "if-my-job-is-cut-round") == saved
+}
+
+test "sheets are listed by name, in whatever order they came" {
+  for name in each(["theo", "abe"], ["abe", "theo"]) { add_link(as_member(name)) }
+  expect cutting([]).texts(css(".sheets h3")) == ["Abe Coleman", "Theo Marsh"]
+}
