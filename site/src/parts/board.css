@@ -112,10 +112,12 @@ button.seat:hover { outline: 2px solid var(--rule); outline-offset: 1px; }
 
 .tag:not([data-role="other"]) { z-index: 2; }
 
+.gate-label { margin-bottom: calc((var(--gate-rows) - 1) * var(--row-height)); }
+
 .gate {
   position: absolute;
   inset: auto 0 0;
-  height: calc(0.9 * var(--row-height));
+  height: calc((var(--gate-rows) - 0.1) * var(--row-height));
   border-top: 2px dotted var(--rule);
 }
 

@@ -1,11 +1,10 @@
 // The depot as a board, with a seat for each post and a name tag for each person.
-import ../rules/chain { Chain }
 import ../rules/depot { Depot }
 import ../rules/jobs { Job, Shift }
 import ../rules/rights { barrier }
 import ../words
 import ./floor_plan { columns, spot, width }
-import ./scene { Arrow, Figure, Role, arrows, figures, rows }
+import ./scene { Arrow, Figure, Role, Scene, gate_row }
 
 // `cut` is the member's own post. Choosing any seat sends its position.
 pub view Board(depot: Depot, cut: Size, picked: Size?, on.pick: Size) {
@@ -43,33 +42,39 @@ pub view Board(depot: Depot, cut: Size, picked: Size?, on.pick: Size) {
 }
 
 // The story beside this says all that it shows, so screen readers pass over it.
-pub view ChainBoard(chain: Chain, stage: Size) {
-  cut = chain.path[0]
+pub view SceneBoard(scene: Scene) {
+  rows = gate_row + scene.gate_rows
 
-  <div class="board" aria-hidden="true" style.--columns={columns} style.--rows={rows}>
-    <Headings><div><b class="loss">"Laid off"</b></div></Headings>
+  <div
+    class="board"
+    aria-hidden="true"
+    style.--columns={columns}
+    style.--rows={rows}
+    style.--gate-rows={scene.gate_rows}
+  >
+    <Headings><div class="gate-label"><b class="loss">"Laid off"</b></div></Headings>
     <div class="floor">
       <div class="gate"></div>
-      for at, post in chain.depot.posts key at {
+      for at, post in scene.posts key at {
         <div
           class="seat"
-          class.cut={at == cut}
+          class.cut={post.is_cut}
           style.--row={spot(at).row}
           style.--column={spot(at).column}
         >
-          if at == cut { "Cut" } else if post.holder is none { "Vacant" }
+          if post.is_cut { "Cut" } else if post.holder is none { "Vacant" }
         </div>
       }
-      for at, arrow in arrows(chain, stage) key at { <Pointer arrow={arrow}/> }
-      for figure in figures(chain, stage) key figure.worker.lot {
-        <Tag figure={figure} is_you={figure.worker == chain.depot.holder(cut)}/>
+      for arrow in scene.arrows key arrow.from { <Pointer arrow={arrow} rows={rows}/> }
+      for figure in scene.figures key figure.worker.lot {
+        <Tag figure={figure} is_you={figure.worker == scene.you}/>
       }
     </div>
   </div>
 }
 
 // The curve stretches with the board. Its head is apart from it, so that it keeps its shape.
-view Pointer(arrow: Arrow) {
+view Pointer(arrow: Arrow, rows: Int) {
   <div class="arrow" data-role={arrow.role}>
     <svg viewBox="0 0 {columns * 100} {rows * 100}" preserveAspectRatio="none">
       <path d={arrow.curve()}/>

@@ -3,28 +3,14 @@ import icons { Icon }
 import ../rules/chain { Chain }
 import ../story
 import ../words
-import ./board { ChainBoard }
-import ./scene { last_stage }
-
-const pace = 900ms
+import ./board { SceneBoard }
+import ./playback { playback }
+import ./scene { chain_scene, last_stage }
+import ./story_line { StoryLine }
 
 // Give this a `key` that changes with the chain, so that each one plays from its start.
 pub view ChainPlayer(chain: Chain) {
-  var is_playing = not Window.matches_media("(prefers-reduced-motion: reduce)")
-  var stage: Size = if @is_playing { 0 } else { last_stage(chain) }
-  var replays = 0
-
-  task play {
-    run while @is_playing
-    restart on @replays
-
-    while @stage < last_stage(chain) {
-      await sleep(pace)
-      @stage += 1
-    }
-  }
-
-  fn replay() { (@stage, @is_playing, @replays) = (0, true, @replays + 1) }
+  live player = playback(last_stage(chain))
 
   <header>
     <h2>
@@ -34,23 +20,18 @@ pub view ChainPlayer(chain: Chain) {
         "If you choose {words.slot_name(chain.slot())}"
       }
     </h2>
-    <button class="small" on.click={replay()}><Icon name={icons.rotate_ccw}/>"Replay"</button>
+    <button class="small" on.click={@player.replay()}><Icon name={icons.rotate_ccw}/>"Replay"</button>
   </header>
-  <ChainBoard chain={chain} stage={@stage}/>
+  <SceneBoard scene={chain_scene(chain, @player.stage)}/>
   <small class="muted">
     "Under each name are that person's days of seniority. Choose a line to stop the chain there."
   </small>
   <ol class="story bare-list">
     for at, beat in story.beats(chain) key at {
       <li>
-        <button
-          class="plain"
-          class.ahead={at > @stage}
-          aria-current={if at == @stage { "step" }}
-          on.click={(@stage, @is_playing) = (at, false)}
-        >
+        <StoryLine player={@player} stage={at}>
           <strong>{beat.headline}</strong>" "<span>{beat.detail}</span>
-        </button>
+        </StoryLine>
       </li>
     }
   </ol>

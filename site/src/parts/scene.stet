@@ -1,7 +1,7 @@
 // Where everyone stands at one stage of a chain, and the arrows that brought them there. Stage 0 is
 // the cut, each later stage is a move, and the last is the ending.
 import ../rules/chain { Chain }
-import ../rules/depot { Worker }
+import ../rules/depot { Post, Worker }
 import ../rules/jobs { Job }
 import ./floor_plan { Spot, spot }
 
@@ -9,14 +9,33 @@ pub type Role = you | moved | displaced | laid_off | open | other
 pub data Figure { worker: Worker, place: Spot, role: Role }
 pub data Arrow { from: Spot, to: Spot, role: Role }
 
-// Someone who is laid off steps down to a row below the last job.
-const gate_row = Job.all.size
-pub const rows = gate_row + 1
+// All that a board shows at one stage. `posts` are as they were before anyone moved.
+pub data Scene {
+  posts: List<Post>,
+  figures: List<Figure>,
+  arrows: List<Arrow>,
+  gate_rows: Int = 1,
+  you: Worker? = none,
+}
+
+// Someone who is laid off steps down to the rows below the last job.
+pub const gate_row = Job.all.size
+
+pub fn chain_scene(chain: Chain, stage: Size) -> Scene {
+  var posts = copy chain.depot.posts
+  posts[chain.path[0]].is_cut = true
+  Scene {
+    posts,
+    figures: figures(chain, stage),
+    arrows: arrows(chain, stage),
+    you: chain.post(0).holder,
+  }
+}
 
 pub fn last_stage(chain: Chain) -> Size { chain.moves() + 1 }
 
 // The figures are always in the same order, so that each one slides from where it was.
-pub fn figures(chain: Chain, stage: Size) -> List<Figure> {
+fn figures(chain: Chain, stage: Size) -> List<Figure> {
   moves = min(stage, chain.moves())
   var found = List<Figure>()
   for at, post in chain.posts_after(moves) {
@@ -50,7 +69,7 @@ fn gate(chain: Chain) -> Spot {
   Spot { row: gate_row, column: spot(chain.path[chain.moves()]).column }
 }
 
-pub fn arrows(chain: Chain, stage: Size) -> List<Arrow> {
+fn arrows(chain: Chain, stage: Size) -> List<Arrow> {
   var found = List.filled_by(min(stage, chain.moves()), at => {
     Arrow { from: spot(chain.path[at]), to: spot(chain.path[at + 1]), role: mover_role(at + 1) }
   })
