@@ -1,11 +1,17 @@
 // Tells a round in words. They speak of each member by name.
+import ../rules/calendar { cut_day, spell }
+import ../rules/depot { Post }
 import ../rules/settlement { Totals }
 import ../rules/turn { Missed, Turn }
-import ../words { days, money, slot_name }
+import ../words { days, money, post_name, slot_name }
 
 pub fn summary(totals: Totals) -> Text {
   moved = totals.moved.with_noun("member moves", "members move")
   "{totals.cut.with_noun("post", "posts")} cut, {moved}, {totals.laid_off} laid off."
+}
+
+pub fn cuts(posts: [Post]) -> Text {
+  "Cut on {spell(cut_day)}: {posts.filter(it => it.is_cut).map(post_name).join("; ")}."
 }
 
 pub fn headline(turn: Turn) -> Text {

@@ -1,3 +1,8 @@
+.stage { display: grid; gap: 0.6rem; }
+footer { display: flex; align-items: center; justify-content: space-between; gap: 1rem; }
+footer button { flex: none; }
+.cuts { font-size: 0.85rem; }
+
 li { margin: 0; break-inside: avoid; }
 .turn { display: grid; grid-template-columns: 1.7rem minmax(0, 1fr); gap: 0.1rem 0.4rem; }
 .turn > * { grid-column: 2; }
@@ -14,3 +19,14 @@ li { margin: 0; break-inside: avoid; }
 .detail, .missed { font-size: 0.85rem; }
 .lost { color: var(--muted-foreground); }
 .missed { color: var(--moved); }
+
+/* The turns are the answer, so they aren't dimmed while the board catches up. */
+.cuts, .turn { color: var(--foreground); }
+
+@media screen and (min-width: 900px) {
+  .stage { position: sticky; top: 1rem; order: 1; }
+}
+
+@media print {
+  .beside-board { display: block; }
+}

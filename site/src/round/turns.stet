@@ -1,14 +1,44 @@
-// The turns of a round, in order.
+// The turns of a round in order, and the board that plays them.
+import icons { Icon }
+import ../parts/board { SceneBoard }
+import ../parts/playback { playback }
+import ../parts/story_line { StoryLine }
 import ../rules/settlement { Settlement }
 import ../rules/turn { Turn }
+import ./staging { round_scene }
 import ./telling
 
+// Give this a `key` that changes with the turns, so that each round plays from its start.
 pub view Turns(settled: Settlement) {
-  <ol class="turns bare-list">
-    for at, turn in settled.turns key at {
-      <li><TurnLine number={at + 1} turn={turn}/></li>
-    }
-  </ol>
+  live player = playback(settled.turns.size)
+
+  <div class="beside-board">
+    <div class="stage screen-only">
+      <SceneBoard scene={round_scene(settled, @player.stage)}/>
+      <footer>
+        <small class="muted">
+          "Under each name are that person's days of seniority. Choose a turn to stop the round there."
+        </small>
+        <button class="small" on.click={@player.replay()}>
+          <Icon name={icons.rotate_ccw}/>"Replay"
+        </button>
+      </footer>
+    </div>
+    <div>
+      <StoryLine player={@player} stage={0}>
+        <span class="cuts">{telling.cuts(settled.depot.posts)}</span>
+      </StoryLine>
+      <ol class="turns bare-list">
+        for at, turn in settled.turns key at {
+          <li>
+            <StoryLine player={@player} stage={at + 1}>
+              <TurnLine number={at + 1} turn={turn}/>
+            </StoryLine>
+          </li>
+        }
+      </ol>
+    </div>
+  </div>
 }
 
 view TurnLine(number: Int, turn: Turn) {

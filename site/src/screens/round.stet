@@ -31,9 +31,9 @@ view Answer(settled: Settlement) {
     </h2>
     if @totals.cut == 0 {
       <p>"To begin, tick the posts that go under “The cuts”."</p>
-    } else if settled.turns.is_empty() {
-      <p>"Only vacant posts are cut, so nobody has a turn."</p>
+    } else {
+      if settled.turns.is_empty() { <p>"Only vacant posts are cut, so nobody has a turn."</p> }
+      <Turns settled={settled} key={settled.turns.map(it => (it.who.from, it.to))}/>
     }
-    <Turns settled={settled}/>
   </section>
 }

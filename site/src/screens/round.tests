@@ -1,5 +1,6 @@
-import test_tabs { css, open_tab, role }
+import test_tabs { BrowserTab, css, open_tab, role, wait }
 import ../round/helpers { cutting, dana, danas_chain, every_post, headlines, omar, summary }
+import ../rules/people { Member }
 
 with test_tabs
 
@@ -79,4 +80,43 @@ test "the committee is told when the saved round can't be read, and not about an
   tab.reload()
   expect tab.texts(role(:alert))
     == ["The round saved in this browser can't be read, so this one starts empty."]
+}
+
+fn tagged(tab: BrowserTab, as_role: Str) -> List<Text> {
+  tab.texts(css(".tag[data-role={as_role}] b")).sorted()
+}
+
+test "the board plays the turns, stops at one, and starts over when the round changes" {
+  tab = cutting([dana, omar])
+  expect tagged(tab, "displaced") == ["Dana", "Omar"] and tab.count(css(".seat.cut")) == 2
+  wait(1s)
+  expect tagged(tab, "moved") == ["Omar"] and tagged(tab, "displaced") == ["Dana", "Priya"]
+  wait(4s)
+  expect tagged(tab, "moved") == ["Bea", "Cal", "Dana", "Omar", "Priya"]
+  expect tab.count(css(".arrow")) == 5
+  tab.click(css(".turns li:nth-child(2) button"))
+  wait(5s)
+  expect tagged(tab, "displaced") == ["Cal", "Priya"]
+  tab.click("Replay")
+  wait(5s)
+  expect tagged(tab, "moved").size == 5
+  tab.click(omar)
+  expect tagged(tab, "moved").is_empty() and tagged(tab, "displaced") == ["Dana"]
+}
+
+test "the board has room for all 24 who are laid off, on a phone too" {
+  set_time_limit(2m)
+  tab = cutting(every_post())
+  tab.set_reduced_motion(true)
+  tab.resize(each(360, 1200), 740)
+  tab.reload()
+  names = tagged(tab, "laid_off")
+  expect names == Member.all.map(it => it.first_name()).sorted()
+  gate = tab.bounding_box(css(".gate"))
+  for name in names {
+    tag = tab.bounding_box(css(".tag b", text: name))
+    expect gate.y <= tag.y and tag.y + tag.height <= gate.y + gate.height
+  }
+
+  expect not tab.overflows_horizontally(css("html"))
 }
