@@ -1,3 +1,16 @@
+.bargaining, .results {
+  display: grid;
+  grid-template-columns: minmax(0, 1fr);
+  gap: 1.25rem;
+  align-items: start;
+}
+
+@media screen and (min-width: 900px) {
+  .bargaining { grid-template-columns: 22rem minmax(0, 1fr); }
+  /* The results stay in sight while the lower clauses are tried. */
+  .results { position: sticky; top: 1rem; }
+}
+
 .panel { gap: 0.4rem; }
 
 .panel h3 {

@@ -1,25 +1,31 @@
 // The switches for the proposed clauses. Each says what it would do by itself.
-import ../rules/answers { Case }
+import ../rules/agreement { Terms }
 import ../rules/clauses { Proposal, Side, amended, dial }
-import ../rules/comparison { compare }
 import ./bargaining
 import ./wording
 
-pub view ClauseList(case: Case) {
+// `children` are the results, which go beside the switches.
+pub view Bargaining(effect_of: fn(Terms) -> Text, children: view()) {
+  <div class="bargaining">
+    <ClauseList effect_of={effect_of}/>
+    <div class="results">children()</div>
+  </div>
+}
+
+view ClauseList(effect_of: fn(Terms) -> Text) {
   <section class="panel screen-only">
     <h2>"Try a clause"</h2>
     for side in Side.all {
       <h3>"The {side.name} proposes"</h3>
       for draft in bargaining.drafts if draft.clause.side == side key draft.clause {
-        <ClauseSwitch draft={draft} case={case}/>
+        <ClauseSwitch draft={draft} effect={effect_of(amended([draft]))}/>
       }
     }
   </section>
 }
 
-view ClauseSwitch(draft: Proposal, case: Case) {
+view ClauseSwitch(draft: Proposal, effect: Str) {
   live is_on = bargaining.proposals.has(draft)
-  live effect = wording.effect(compare(case, amended([draft])))
 
   <div class="clause" class.on={@is_on}>
     <label>
@@ -44,6 +50,6 @@ view ClauseSwitch(draft: Proposal, case: Case) {
         on.input={bargaining.set_figure(draft.clause, value)}
       />
     }
-    <p class="effect">{@effect}</p>
+    <p class="effect">{effect}</p>
   </div>
 }

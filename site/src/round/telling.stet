@@ -1,6 +1,7 @@
 // Tells a round in words. They speak of each member by name.
 import ../rules/calendar { cut_day, spell }
 import ../rules/depot { Post }
+import ../rules/endings { Ending }
 import ../rules/settlement { Totals }
 import ../rules/turn { Missed, Turn }
 import ../words { days, money, post_name, slot_name }
@@ -54,4 +55,15 @@ pub fn why_closed(missed: Missed, turn: Turn) -> Text {
   }
 
   "{slot_name(slot)} was closed because {reason}."
+}
+
+pub fn ending(found: Ending) -> Text {
+  place = found.place else return "Laid off"
+  "{if found.is_own_post { "Own post: " } else { "" }}{slot_name(place.slot)}, at {money(place.pay)}"
+}
+
+// Sums up what clauses do to a round.
+pub fn effect(changed: Int) -> Text {
+  if changed == 0 { return "Nobody ends differently" }
+  "{changed.with_noun("member ends", "members end")} differently"
 }

@@ -1,12 +1,14 @@
 // The sheet that the committee gets, and the clauses that it can try against it.
 import ../committee/bargaining
 import ../committee/choice_lists { ChoiceLists }
-import ../committee/clause_list { ClauseList }
+import ../committee/clause_list { Bargaining }
 import ../committee/ripples { Ripples }
 import ../committee/warning { Warning }
+import ../committee/wording
 import ../round/add_sheet { AddSheet }
 import ../rules/answers { Case }
 import ../rules/calendar { cut_day, spell }
+import ../rules/comparison { compare }
 import ../rules/discrepancies { discrepancies }
 import ../rules/roster { slot_of }
 import ../words
@@ -18,13 +20,10 @@ pub view CommitteeScreen(case: Case, children: view()) {
     children()
     <AddSheet case={case}/>
   </section>
-  <div class="bargaining">
-    <ClauseList case={case}/>
-    <div class="results">
-      <ChoiceLists case={case}/>
-      if not bargaining.proposals.is_empty() { <Ripples case={case}/> }
-    </div>
-  </div>
+  <Bargaining effect_of={terms => wording.effect(compare(case, terms))}>
+    <ChoiceLists case={case}/>
+    if not bargaining.proposals.is_empty() { <Ripples case={case}/> }
+  </Bargaining>
 }
 
 view Particulars(case: Case) {

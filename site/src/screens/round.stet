@@ -1,14 +1,20 @@
 // Settles several cuts together, for the committee.
+import ../committee/bargaining
+import ../committee/clause_list { Bargaining }
+import ../committee/wording
+import ../round/changes { Changes }
 import ../round/cut_list { CutList }
 import ../round/entered
 import ../round/sheet_list { SheetList }
 import ../round/telling
 import ../round/turns { Turns }
 import ../rules/agreement { in_force }
+import ../rules/endings { differences }
 import ../rules/settlement { Settlement }
 
 pub view RoundScreen() {
-  live settled = entered.round.settled(in_force)
+  live today = entered.round.settled(in_force)
+  live settled = entered.round.settled(bargaining.terms)
 
   if entered.is_unreadable {
     <p class="alert warning" role="alert">
@@ -20,6 +26,9 @@ pub view RoundScreen() {
     <SheetList/>
   </div>
   <Answer settled={@settled}/>
+  <Bargaining effect_of={terms => telling.effect(differences(@today, entered.round.settled(terms)).size)}>
+    <Changes today={@today} proposed={@settled}/>
+  </Bargaining>
 }
 
 view Answer(settled: Settlement) {
@@ -29,6 +38,9 @@ view Answer(settled: Settlement) {
     <h2 class="totals" aria-live="polite">
       if @totals.cut == 0 { "No post is cut yet." } else { {telling.summary(@totals)} }
     </h2>
+    for proposal in bargaining.proposals key proposal.clause {
+      <p class="under">"With the proposed clause: “{wording.clause_text(proposal)}”"</p>
+    }
     if @totals.cut == 0 {
       <p>"To begin, tick the posts that go under “The cuts”."</p>
     } else {

@@ -1,0 +1,49 @@
+import test_tabs { css }
+import ./helpers { cutting, dana, headlines, omar, summary }
+
+with test_tabs
+
+test "staying in the department changes three members' endings, and the turns" {
+  tab = cutting([dana, omar])
+  today = headlines(tab)
+  tab.click("Stay in the department")
+  expect tab.texts(css(".changes td")) == [
+    "Priya",
+    "Tire fitter, evenings, at $27.90",
+    "Parts clerk, days, at $25.60",
+    "Bea",
+    "Parts clerk, evenings, at $25.60",
+    "Own post: Tire fitter, evenings, at $27.90",
+    "Mei",
+    "Own post: Parts clerk, days, at $25.60",
+    "Laid off",
+  ]
+  expect summary(tab) == "2 posts cut, 4 members move, 1 laid off."
+  expect headlines(tab).last() == "Mei is laid off, with nothing open."
+  expect tab.texts(css(".changes p")) == [
+    "3 members end differently. Under today's agreement: 2 posts cut, 5 members move, 0 laid off.",
+  ]
+  tab.click("Stay in the department")
+  expect headlines(tab) == today and tab.count(css(".changes td")) == 0
+}
+
+test "protecting pay changes only Dana's ending, and follows its figure" {
+  tab = cutting([dana, omar])
+  tab.click("Protect pay")
+  expect tab.texts(css(".changes td"))
+    == ["Dana", "Tire fitter, days, at $27.90", "Tire fitter, days, at $28.99"]
+  expect tab.texts(css(".turn .pay"))[1] == "$34.10 → $28.99"
+  tab.type("Figure for Protect pay", "80")
+  expect tab.count(css(".changes td")) == 0
+  expect tab.has_text(css(".changes p"), "Nobody ends differently.")
+}
+
+test "each clause says what it would do to the round by itself" {
+  tab = cutting([dana])
+  tab.click(omar)
+  tab.click("Stay in the department")
+  effects = tab.texts(css(".effect"))
+  expect effects.size == 7
+  expect [effects[1], effects[4], effects[6]]
+    == ["Nobody ends differently", "1 member ends differently", "3 members end differently"]
+}
