@@ -40,7 +40,7 @@ test "the count is the same in every time zone" {
 
 test "no run of clicks and typing breaks the page" {
   set_time_limit(5m)
-  open_tab("/?step={each(guide).name}").run_random_steps(40)
+  open_tab("/?step={each(guide + [Step.round]).name}").run_random_steps(40)
 }
 
 test "no screen keeps anything in a tooltip, which only a mouse can open" {

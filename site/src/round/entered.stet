@@ -17,3 +17,8 @@ pub fn remove(member: Member) { @store.change(it => it.remove(member)) }
 pub fn set_accepted(seen: Case, is_accepted: Bool) {
   @store.change(it => it.set_accepted(seen, is_accepted))
 }
+
+// Returns what was there, for Undo.
+pub fn clear() -> Round { @store.change(it => replace(edit it, Round())) }
+
+pub fn restore(cleared: Round) { @store.change(it => it.restore(cleared)) }

@@ -114,3 +114,62 @@ test "sheets are listed by name, in whatever order they came" {
   for name in each(["theo", "abe"], ["abe", "theo"]) { add_link(as_member(name)) }
   expect cutting([]).texts(css(".sheets h3")) == ["Abe Coleman", "Theo Marsh"]
 }
+
+// Dana's and Theo's posts are cut. Both sheets have a warning, and hers is accepted.
+fn with_two_sheets() -> BrowserTab {
+  (hers, his) = (as_member("dana"), as_member("theo"))
+  for label in ["Service", remove_leave] { hers.click(label) }
+  for label in ["Limits", "Inventory training"] { his.click(label) }
+  for member in [hers, his] { add_link(member) }
+  tab = cutting([dana, "Yard driver, evenings (Theo)"])
+  tab.click(accept_danas)
+  tab
+}
+
+test "Undo brings back the cuts, the sheets and their switches" {
+  tab = with_two_sheets()
+  before = (headlines(tab), tab.texts(css(".sheets li")))
+  tab.click("Clear the round")
+  expect headlines(tab).is_empty() and tab.count(css(".sheets li")) == 0
+  tab.click("Undo")
+  expect (headlines(tab), tab.texts(css(".sheets li"))) == before and tab.is_checked(accept_danas)
+}
+
+test "Undo keeps what other tabs have entered since, and accepts no later sheet" {
+  (tab, later) = (with_two_sheets(), open_tab("/?step=limits"))
+  for label in ["High-voltage license", "Committee"] { later.click(label) }
+  tab.click("Clear the round")
+  later.click("Add to the round")
+  other = cutting([omar])
+  tab.click("Undo")
+  expect summary(other).starts_with("3 posts cut") and not other.is_checked(accept_danas)
+  expect other.texts(css(".sheets h3")) == ["Dana Okafor", "Theo Marsh"]
+  expect other.texts(css(".sheets .alert"))[0].contains("no high-voltage license")
+}
+
+test "a printout has the cuts, the turns, the sheets and whose corrections were accepted" {
+  tab = with_two_sheets()
+  tab.click("Protect pay")
+  tab.set_printing(true)
+  expect tab.texts(css(".sheets h3")) == ["Dana Okafor", "Theo Marsh"]
+  expect tab.texts(css(".ruling")).map(it => Text(it.cut('.').0))
+    == ["Corrections accepted", "Corrections not accepted"]
+  printed = [
+    "Cut on Mar 1, 2027: Welder, days (Dana); Yard driver, evenings (Theo).",
+    "With the proposed clause: “A displaced member keeps at least 85% of their old rate.”",
+    "Dana takes Welder, evenings, and bumps Marek.",
+    "Who ends differently",
+  ]
+  expect printed.all(it => tab.is_visible(it))
+  controls = ["The cuts", "Try a clause", "Print", "Clear the round", "Replay", accept_danas]
+  expect controls.all(it => not tab.is_visible(it))
+  tab.set_printing(false)
+  expect controls.all(it => tab.is_visible(it))
+}
+
+test "a round with sheets and a clause fits a phone" {
+  tab = with_two_sheets()
+  tab.click("Stay in the department")
+  tab.resize(360, 740)
+  expect tab.count(css(".changes td")) > 0 and not tab.overflows_horizontally(css("html"))
+}

@@ -47,6 +47,16 @@ pub fn Round.set_accepted(edit self, seen: Case, is_accepted: Bool) {
   }
 }
 
+pub fn Round.is_empty(self) -> Bool { @cuts.is_empty() and @sheets.is_empty() }
+
+// Brings back a round that was cleared. Whatever has been entered since is later, so it stays.
+pub fn Round.restore(edit self, cleared: Round) {
+  @cuts.add_all(cleared.cuts)
+  for member, sheet in cleared.sheets {
+    if not @sheets.has(member) { @sheets[member] = sheet }
+  }
+}
+
 // What the round goes by for a member.
 fn Round.record(self, member: Member) -> Answers {
   filed = case_on_file(member).answers

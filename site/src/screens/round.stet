@@ -1,4 +1,6 @@
 // Settles several cuts together, for the committee.
+import icons { Icon }
+import widgets/toasts
 import ../committee/bargaining
 import ../committee/clause_list { Bargaining }
 import ../committee/wording
@@ -26,18 +28,35 @@ pub view RoundScreen() {
     <SheetList/>
   </div>
   <Answer settled={@settled}/>
-  <Bargaining effect_of={terms => telling.effect(differences(@today, entered.round.settled(terms)).size)}>
+  <Bargaining
+    effect_of={terms => telling.effect(differences(@today, entered.round.settled(terms)).size)}
+  >
     <Changes today={@today} proposed={@settled}/>
   </Bargaining>
+}
+
+action clear_round() {
+  overlap if running
+
+  cleared = entered.clear()
+  if await toasts.show_with_button("The round is cleared.", "Undo") { entered.restore(cleared) }
 }
 
 view Answer(settled: Settlement) {
   live totals = settled.totals()
 
   <section class="panel">
-    <h2 class="totals" aria-live="polite">
-      if @totals.cut == 0 { "No post is cut yet." } else { {telling.summary(@totals)} }
-    </h2>
+    <header>
+      <h2 class="totals" aria-live="polite">
+        if @totals.cut == 0 { "No post is cut yet." } else { {telling.summary(@totals)} }
+      </h2>
+      <div class="row screen-only">
+        <button on.click={Window.print()}><Icon name={icons.printer}/>"Print"</button>
+        <button disabled={entered.round.is_empty()} on.click={clear_round()}>
+          "Clear the round"
+        </button>
+      </div>
+    </header>
     for proposal in bargaining.proposals key proposal.clause {
       <p class="under">"With the proposed clause: “{wording.clause_text(proposal)}”"</p>
     }

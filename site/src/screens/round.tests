@@ -57,7 +57,7 @@ test "cutting only a vacant post moves nobody" {
   expect tab.is_visible("Only vacant posts are cut, so nobody has a turn.")
 }
 
-test "cutting every post lays everyone off, in every tab, and leaves Dana's options alone" {
+test "cutting every post lays everyone off in every tab, until it's cleared, and Dana keeps her options" {
   (options, second) = (open_tab("/?step=options"), open_tab("/?step=round"))
   hers = options.texts(css(".choice"))
   tab = cutting(every_post())
@@ -68,6 +68,11 @@ test "cutting every post lays everyone off, in every tab, and leaves Dana's opti
     expect [0, 8, 9, 22, 23].map(at => names[at]) == ["Walt", "Dana", "Noor", "Eli", "Ravi"]
   }
 
+  tab.click("Clear the round")
+  expect tab.is_visible(how_to_begin) and second.is_visible(how_to_begin)
+  expect options.texts(css(".choice")) == hers
+  tab.click("Undo")
+  expect summary(second) == "27 posts cut, 0 members move, 24 laid off."
   options.reload()
   expect options.texts(css(".choice")) == hers and options.count(css(".choice .pay")) == 7
 }
