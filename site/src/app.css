@@ -64,3 +64,8 @@ hgroup .kicker { color: var(--you); font-size: 0.9rem; font-weight: 700; }
   .masthead .name { font-size: 1.05rem; }
   .step-number { width: 1.1rem; height: 1.1rem; font-size: 0.65rem; }
 }
+
+/* This leaves room for the three links beside the name. */
+@media (max-width: 410px) {
+  .seal { display: none; }
+}

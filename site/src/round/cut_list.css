@@ -7,7 +7,7 @@ label {
   display: flex;
   align-items: center;
   gap: 0.35rem;
-  padding: 0.3rem 0.5rem;
+  padding: 0.3rem 0.4rem;
   border: 1.5px solid var(--rule);
   border-radius: var(--radius);
   font-size: 0.9rem;
@@ -15,7 +15,7 @@ label {
 }
 
 label input { margin: 0; }
-label small { color: var(--muted-foreground); font-weight: 400; }
+label small { color: var(--muted-foreground); font-size: 0.75rem; font-weight: 400; }
 label.cut { border-color: var(--loss); background: var(--loss-tint); }
 
 @media (max-width: 640px) {

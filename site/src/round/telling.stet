@@ -31,7 +31,7 @@ pub fn headline(turn: Turn) -> Text {
 
 pub fn loss(turn: Turn) -> Text {
   how = if turn.bumped_by() is some(senior) { "when bumped by {senior.name}" } else { "in the cut" }
-  "{days(turn.who.worker.days)}. Lost {slot_name(turn.who.lost())} {how}."
+  "{days(turn.who.worker.days)}. Lost {slot_name(turn.who.lost())}, {how}."
 }
 
 pub fn pay(turn: Turn) -> Text {

@@ -15,7 +15,7 @@ li { margin: 0; break-inside: avoid; }
   text-align: start;
 }
 
-.detail { display: flex; flex-wrap: wrap; justify-content: space-between; column-gap: 0.6rem; }
+.detail { display: flex; justify-content: space-between; column-gap: 0.8rem; }
 .detail, .missed { font-size: 0.85rem; }
 .lost { color: var(--muted-foreground); }
 .missed { color: var(--moved); }
@@ -27,6 +27,12 @@ li { margin: 0; break-inside: avoid; }
   .stage { position: sticky; top: 1rem; order: 1; }
 }
 
+@media (max-width: 640px) {
+  .detail { flex-direction: column; }
+}
+
+/* Paper doesn't show how far the board has played. */
 @media print {
+  .beside-board :global(button.plain) { border: 0; background: none; }
   .beside-board { display: block; }
 }

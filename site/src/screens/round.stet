@@ -23,7 +23,7 @@ pub view RoundScreen() {
       "The round saved in this browser can't be read, so this one starts empty."
     </p>
   }
-  <div class="pair">
+  <div class="entries">
     <CutList posts={@settled.depot.posts}/>
     <SheetList/>
   </div>
@@ -61,7 +61,7 @@ view Answer(settled: Settlement) {
       <p class="under">"With the proposed clause: “{wording.clause_text(proposal)}”"</p>
     }
     if @totals.cut == 0 {
-      <p>"To begin, tick the posts that go under “The cuts”."</p>
+      <p>"To begin, tick each post that's cut in the list above."</p>
     } else {
       if settled.turns.is_empty() { <p>"Only vacant posts are cut, so nobody has a turn."</p> }
       <Turns settled={settled} key={settled.turns.map(it => (it.who.from, it.to))}/>

@@ -4,7 +4,7 @@ import ../rules/people { Member }
 
 with test_tabs
 
-const how_to_begin = "To begin, tick the posts that go under “The cuts”."
+const how_to_begin = "To begin, tick each post that's cut in the list above."
 
 test "an empty round says how to begin, and Dana's cut plays out as her first chain" {
   tab = cutting([])
@@ -14,9 +14,9 @@ test "an empty round says how to begin, and Dana's cut plays out as her first ch
   expect headlines(tab) == danas_chain and not tab.is_visible(how_to_begin)
   expect tab.texts(css(".turn .number")) == ["1", "2", "3"]
   expect tab.texts(css(".turn .lost")) == [
-    "4,801 days. Lost Welder, days in the cut.",
-    "4,277 days. Lost Storekeeper, days when bumped by Dana.",
-    "3,577 days. Lost Tire fitter, days when bumped by Priya.",
+    "4,801 days. Lost Welder, days, in the cut.",
+    "4,277 days. Lost Storekeeper, days, when bumped by Dana.",
+    "3,577 days. Lost Tire fitter, days, when bumped by Priya.",
   ]
   expect tab.texts(css(".turn .pay")) == ["$34.10 → $29.80", "$29.80 → $27.90", "$27.90 → $27.90"]
   tab.click(dana)
