@@ -20,7 +20,9 @@ pub view ChainPlayer(chain: Chain) {
         "If you choose {words.slot_name(chain.slot())}"
       }
     </h2>
-    <button class="small" on.click={@player.replay()}><Icon name={icons.rotate_ccw}/>"Replay"</button>
+    <button class="small" on.click={@player.replay()}>
+      <Icon name={icons.rotate_ccw}/>"Replay"
+    </button>
   </header>
   <SceneBoard scene={chain_scene(chain, @player.stage)}/>
   <small class="muted">

@@ -1,7 +1,9 @@
 // Follows a cut through each displaced colleague (article 5).
-import ./depot { Depot, Post, Worker, share_a_holder }
+import ./depot { Depot, Post, Worker, fewer_below, is_above, posts_below, share_a_holder }
 import ./jobs { Outcome, Slot, layoff }
-import ./rights { goes_first, is_fair, is_in_reach, is_open, open_posts, prefers }
+import ./rights {
+  goes_first, is_fair, is_in_reach, is_open, open_posts, prefers, something_is_open,
+}
 
 // `path` begins with the post that's cut, and the holder of each post on it moves to the next.
 //
@@ -28,11 +30,6 @@ spec fn is_first_choice(depot: Depot, from: Int, taken: Int) -> Bool {
   every other in 0..depot.posts.size {
     if other != taken and is_open(depot, from, other) { prefers(depot, from, taken, other) }
   }
-}
-
-// Whether the first post is held by someone who outranks whoever is in the second.
-spec fn is_above(a: Post, b: Post) -> Bool {
-  a.holder is some(senior) and if b.holder is some(junior) { senior.outranks(junior) }
 }
 
 // Whether each post on the path has a holder who outranks those of all the later ones.
@@ -70,15 +67,6 @@ pub fn follow(depot: Depot, cut: Size, choice: Size) -> Chain {
   Chain { depot, path }
 }
 
-spec fn posts_below(top: Post, posts: [Post]) -> Int { posts.count(post => is_above(top, post)) }
-
-// Each move goes down the seniority list, which is why a chain has to end.
-proof fn fewer_below(upper: Post, lower: Post, posts: [Post]) {
-  require is_above(upper, lower)
-  claim posts_below(lower, posts) + (if posts.has(lower) { 1 } else { 0 })
-    <= posts_below(upper, posts)
-}
-
 // The rules on which post goes first never close them all.
 proof fn open_if_in_reach(depot: Depot, from: Int) {
   require 0 <= from < depot.posts.size
@@ -92,32 +80,8 @@ proof fn open_if_in_reach(depot: Depot, from: Int) {
 
   if depot.posts[from].holder is some(worker) {
     if depot.posts.find_where(post => is_in_reach(worker, lost, post, depot.terms)) is some(to) {
-      something_is_open(depot, from, to, worker)
+      something_is_open(worker, lost, to, depot.posts, depot.terms)
     }
-  }
-}
-
-// Whatever goes before a post in reach is in reach too, and is lower down, so the search ends.
-proof fn something_is_open(depot: Depot, from: Int, to: Int, worker: Worker) {
-  require 0 <= from < depot.posts.size and 0 <= to < depot.posts.size
-  require depot.posts[from].holder == worker
-
-  spec lost = depot.posts[from].slot.job
-  spec post = depot.posts[to]
-
-  require is_in_reach(worker, lost, post, depot.terms)
-
-  claim any open in 0..depot.posts.size { is_open(depot, from, open) }
-
-  decreases posts_below(depot.posts[to], depot.posts)
-
-  if depot.posts.find_where(other => goes_first(other, post, worker, lost, depot.terms))
-      is some(next) {
-    fewer_below(post, depot.posts[next], depot.posts)
-    something_is_open(depot, from, next, worker)
-  } else {
-    // Nothing goes before this post, so it's the one.
-    prove is_open(depot, from, to)
   }
 }
 

@@ -127,7 +127,18 @@ fn ranked(depot: Depot, cut: Size, ranking: [Outcome]) -> List<Chain> {
   prove is_her_list(chains, depot, cut, [])
 
   // The sort leaves a post that ties with the layoff above it.
+  spec by_pay = chains
   chains.sort_by(chain => row_of(ranking, chain.outcome()))
+  prove every chain in by_pay { chains.has(chain) }
+  prove every later in 0..chains.size {
+    every earlier in 0..later {
+      (one, other) = (chains[earlier], chains[later])
+      row_of(ranking, one.outcome()) < row_of(ranking, other.outcome())
+        or (row_of(ranking, one.outcome()) == row_of(ranking, other.outcome())
+          and wants_more(depot, cut, [], one, other))
+    }
+  }
+
   chains
 }
 

@@ -41,6 +41,22 @@ pub fn share_a_holder(a: Post, b: Post) -> Bool {
   a.holder is some(one) and b.holder is some(other) and one.lot == other.lot
 }
 
+// Whether the first post is held by someone who outranks whoever is in the second.
+pub spec fn is_above(a: Post, b: Post) -> Bool {
+  a.holder is some(senior) and if b.holder is some(junior) { senior.outranks(junior) }
+}
+
+pub spec fn posts_below(top: Post, posts: [Post]) -> Int {
+  posts.count(post => is_above(top, post))
+}
+
+// Each move goes down the seniority list, which is why a chain or a round has to end.
+pub proof fn fewer_below(upper: Post, lower: Post, posts: [Post]) {
+  require is_above(upper, lower)
+  claim posts_below(lower, posts) + (if posts.has(lower) { 1 } else { 0 })
+    <= posts_below(upper, posts)
+}
+
 // A post is known by its position in `posts`.
 pub type Depot { pub readonly posts: List<Post>, pub readonly terms: Terms }
   // Nobody holds two posts.

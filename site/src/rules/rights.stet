@@ -1,6 +1,6 @@
 // Which posts are open to someone who has lost their own (article 4).
 import ./agreement { Terms }
-import ./depot { Depot, Post, Worker }
+import ./depot { Depot, Post, Worker, fewer_below, posts_below }
 import ./jobs { Job, Shift, Skill }
 
 // Why a post is closed to someone. Their own limits come last, so those are only given as the
@@ -55,6 +55,27 @@ pub spec fn goes_first(other: Post, post: Post, worker: Worker, lost: Job, terms
 pub spec fn is_open_to(worker: Worker, lost: Job, post: Post, posts: [Post], terms: Terms) -> Bool {
   is_in_reach(worker, lost, post, terms)
     and every other in posts { not goes_first(other, post, worker, lost, terms) }
+}
+
+// If a post is in reach, then one in its job and shift is open, or else a vacancy that has to come
+// first. Whatever goes before a post in reach is in reach too and lower down, so the search ends.
+pub proof fn something_is_open(worker: Worker, lost: Job, to: Int, posts: [Post], terms: Terms) {
+  require 0 <= to < posts.size and is_in_reach(worker, lost, posts[to], terms)
+  claim any open in 0..posts.size {
+    is_open_to(worker, lost, posts[open], posts, terms)
+      and (posts[open].slot == posts[to].slot
+        or (terms.is_vacancy_first and posts[open].holder is none))
+  }
+
+  decreases posts_below(posts[to], posts)
+
+  if posts.find_where(other => goes_first(other, posts[to], worker, lost, terms)) is some(next) {
+    fewer_below(posts[to], posts[next], posts)
+    something_is_open(worker, lost, next, posts, terms)
+  } else {
+    // Nothing goes before this post, so it's the one.
+    prove is_open_to(worker, lost, posts[to], posts, terms)
+  }
 }
 
 // Whether `to` is open to the holder of `from`.

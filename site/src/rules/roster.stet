@@ -54,7 +54,7 @@ pub spec fn days_of(member: Member, case: Case, terms: Terms) -> Int {
   days_counted(service.hired, cut_day, service.breaks, terms)
 }
 
-spec fn stands_for(worker: Worker, member: Member, case: Case, terms: Terms) -> Bool {
+pub spec fn stands_for(worker: Worker, member: Member, case: Case, terms: Terms) -> Bool {
   record = record_of(member, case)
   worker.lot == member.lot
     and worker.hired == record.service.hired

@@ -19,7 +19,7 @@ fn checksum(body: [u8]) -> Text { codec.hex(crc.crc32(0, body).be_bytes()) }
 spec fn is_private(away: Break) -> Bool { away.reason is :parental | :medical | :military }
 
 // Whether `sent` is all of `case` but her private leave.
-spec fn is_public_part(sent: Case, case: Case) -> Bool {
+pub spec fn is_public_part(sent: Case, case: Case) -> Bool {
   (told, known) = (sent.answers, case.answers)
   sent.member == case.member
     and told.service.hired == known.service.hired

@@ -1,10 +1,11 @@
 // One member's turn in a round: what she takes from the depot as it stands (article 6).
 import ./agreement { Terms }
 import ./choices { height, is_below_layoff, row_of }
-import ./depot { Post, Worker }
+import ./depot { Post, Worker, share_a_holder }
 import ./jobs { Outcome, Slot, layoff }
 import ./rights {
-  Barrier, barrier_to, comes_before, is_fair, is_open_to, is_true_reason, preference,
+  Barrier, barrier_to, comes_before, is_fair, is_in_reach, is_open_to, is_true_reason, preference,
+  something_is_open,
 }
 
 // A member who has lost the post at `from`, and all that she goes by. `posts` are as they stand.
@@ -16,8 +17,12 @@ pub data Displaced {
   terms: Terms,
 }
 
-pub spec fn Displaced.holds_no_post(self) -> Bool {
-  @from < @posts.size and every post in @posts { post.holder?.lot != @worker.lot }
+// She holds no post, and nobody holds two.
+pub spec fn Displaced.is_sound(self) -> Bool {
+  @from < @posts.size and every a in 0..@posts.size {
+    @posts[a].holder?.lot != @worker.lot
+      and every b in 0..@posts.size { a == b or not share_a_holder(@posts[a], @posts[b]) }
+  }
 }
 
 pub fn Displaced.lost(self) -> Slot { @posts[@from].slot }
@@ -36,6 +41,23 @@ spec fn Displaced.would_rather_go(self, at: Int) -> Bool {
   height(@ranking, layoff) < height(@ranking, @posts[at].slot)
 }
 
+// Whether she put the layoff above an open post in this job and shift, or else above a vacancy that
+// would have had to come first.
+pub spec fn Displaced.turned_down(self, slot: Slot) -> Bool {
+  any at in 0..@posts.size {
+    @may_take(at)
+      and @would_rather_go(at)
+      and (@posts[at].slot == slot or (@terms.is_vacancy_first and @posts[at].holder is none))
+  }
+}
+
+// Whether each of `posts` that she may have and would accept is one that she turned down.
+pub spec fn Displaced.wants_none_of(self, posts: [Post]) -> Bool {
+  every post in posts {
+    if is_in_reach(@worker, @lost().job, post, @terms) { @turned_down(post.slot) }
+  }
+}
+
 fn Displaced.barrier(self, post: Post) -> Barrier? {
   proved require post.holder?.lot != @worker.lot
 
@@ -44,7 +66,7 @@ fn Displaced.barrier(self, post: Post) -> Barrier? {
 
 // `to` is the post that she takes, or none if she's laid off.
 pub type Turn { pub readonly who: Displaced, pub readonly to: Size? }
-  claim @who.holds_no_post()
+  claim @who.is_sound()
   // She takes her highest row that's open, which may be the layoff.
   claim if @to is some(taken) { @who.may_take(taken) and not @who.would_rather_go(taken) }
   claim every other in 0..@who.posts.size {
@@ -56,16 +78,36 @@ pub type Turn { pub readonly who: Displaced, pub readonly to: Size? }
   claim if @to is some(taken) {
     is_fair(@who.worker, @who.posts[taken]) and not @who.posts[taken].is_cut
   }
+  // She isn't laid off against her will while a post is in her reach.
+  claim @to is not none or @who.wants_none_of(@who.posts)
 
 pub fn choose(take who: Displaced) -> Turn {
-  proved require who.holds_no_post()
+  proved require who.is_sound()
   claim result.who == old who
 
   var to: Size? = none
   for at, post in who.posts {
+    invariant if to is some(best) {
+      best < at and who.may_take(best) and not who.would_rather_go(best)
+    }
+
+    invariant every other in 0..at {
+      if who.may_take(other) and to != other {
+        if to is some(best) { who.wants_more(best, other) } else { who.would_rather_go(other) }
+      }
+    }
+
     if who.barrier(post) is not none or is_below_layoff(who.ranking, post.slot) { continue }
     if to is some(best) and who.order(best) <= who.order(at) { continue }
     to = at
+  }
+
+  prove every at in 0..who.posts.size {
+    if to is none and is_in_reach(who.worker, who.lost().job, who.posts[at], who.terms) {
+      who.turned_down(who.posts[at].slot)
+    }
+  } by {
+    something_is_open(who.worker, who.lost().job, at, who.posts, who.terms)
   }
 
   Turn { who, to }
@@ -116,6 +158,18 @@ pub fn Turn.missed(self) -> List<Missed> {
   claim every it in result {
     @who.posts.has(it.post)
       and is_true_reason(it.barrier, @who.worker, @who.lost().job, it.post, @who.posts, @who.terms)
+  }
+
+  claim every post in @who.posts {
+    is_higher = height(@who.ranking, post.slot) < height(@who.ranking, @outcome())
+    (@who.ranking.has(post.slot) and is_higher) == any it in result { it.post.slot == post.slot }
+  }
+
+  // "It was cut" is only said if no post in that job and shift is left.
+  claim every it in result {
+    if it.barrier == :cut {
+      every post in @who.posts { post.slot != it.post.slot or post.is_cut }
+    }
   }
 
   var found = List<Missed>()
