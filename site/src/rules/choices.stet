@@ -129,6 +129,8 @@ fn ranked(depot: Depot, cut: Size, ranking: [Outcome]) -> List<Chain> {
   // The sort leaves a post that ties with the layoff above it.
   spec by_pay = chains
   chains.sort_by(chain => row_of(ranking, chain.outcome()))
+
+  // It loses no row, and leaves those that tie in order of pay.
   prove every chain in by_pay { chains.has(chain) }
   prove every later in 0..chains.size {
     every earlier in 0..later {

@@ -70,6 +70,7 @@ pub proof fn something_is_open(worker: Worker, lost: Job, to: Int, posts: [Post]
   decreases posts_below(posts[to], posts)
 
   if posts.find_where(other => goes_first(other, posts[to], worker, lost, terms)) is some(next) {
+    // It's further down the seniority list.
     fewer_below(posts[to], posts[next], posts)
     something_is_open(worker, lost, next, posts, terms)
   } else {

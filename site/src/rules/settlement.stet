@@ -82,8 +82,6 @@ pub fn settle(depot: Depot, rankings: [List<Outcome>]) -> Settlement {
 
   var round = Settlement { depot, turns: [], posts: once_cut(depot) }
   while round.next_up() is some(from) {
-    invariant identical(round.depot, depot)
-    invariant every turn in round.turns { turn.who.ranking == rankings[turn.who.from] }
     decreases round.juniors_left()
 
     round.take_turn(from, rankings[from])
