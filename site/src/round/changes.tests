@@ -1,4 +1,11 @@
+import json
 import test_tabs { css }
+import ../rules/agreement { in_force }
+import ../rules/clauses { Clause, amended, as_proposed }
+import ../rules/jobs { Skill }
+import ../rules/people { Member, staffing }
+import ../rules/roster { case_on_file }
+import ../rules/round { Round }
 import ./helpers { cutting, dana, headlines, omar, summary }
 
 with test_tabs
@@ -46,4 +53,34 @@ test "each clause says what it would do to the round by itself" {
   expect effects.size == 7
   expect [effects[1], effects[4], effects[6]]
     == ["Nobody ends differently", "1 member ends differently", "3 members end differently"]
+}
+
+// Everyone has a sheet that claims every qualification and ranks every job and shift, worst first.
+// The garage's posts are cut.
+fn fullest_round() -> Round {
+  var round = Round()
+  for at, (slot, _) in staffing { round.set_cut(at, slot.job.department == :garage) }
+  for member in Member.all {
+    var case = case_on_file(member)
+    case.answers.skills = Skill.all
+    case.answers.ranking = Set.of(staffing.map(it => some(it.0)).reversed()).into_list()
+    round.add(case)
+  }
+
+  round
+}
+
+test "a round with all 24 sheets and all seven clauses is shown in full, on a phone too" {
+  set_time_limit(2m)
+  tab = cutting([])
+  tab.resize(360, 740)
+  tab.store(:local, "if-my-job-is-cut-round", json.encode(fullest_round()))
+  for clause in Clause.all { tab.click(clause.title) }
+  (today, proposed) = (
+    fullest_round().settled(in_force),
+    fullest_round().settled(amended(Clause.all.map(as_proposed))),
+  )
+  expect tab.count(css(".sheets li")) == 24 and headlines(tab).size == proposed.turns.size
+  expect tab.count(css(".changes td")) == 3 * differences(today, proposed).size
+  expect tab.count(css(".missed")) > 24 and not tab.overflows_horizontally(css("html"))
 }
