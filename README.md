@@ -57,6 +57,25 @@ The claims are in site/src/rules/. These are **proved for any roster** and any s
 - **Moving one row changes the order of no other two,** open or closed, and drops none
   (choices.stet).
 
+These are **proved for any round,** on any roster and with any cuts, rankings and clauses.
+
+- **Nobody bumps a senior member or takes a post they aren't qualified for, and everyone ends laid
+  off or alone in one uncut post** (settlement.stet).
+- **The turns go down the seniority list, so nobody moves twice, and the round ends.** Everyone who
+  loses a post has a turn and nobody else does, and each chooses from the depot as the earlier turns
+  left it (settlement.stet).
+- **She takes her highest row that's open,** which may be the layoff, with unranked posts just above
+  it in article 5's order. A layoff is put down to nothing being open exactly when nothing was
+  (turn.stet).
+- **Nobody is laid off against their will while a post is left for them.** If a vacancy or a junior's
+  post that she may have and would accept is left at the end, she had ranked the layoff above that job
+  and shift, or else, under "Fill vacancies first", above a vacancy that had to come first
+  (settlement.stet).
+- **Exactly the jobs and shifts that she ranked higher are explained,** each by a reason that's true
+  of one of its posts. "It was cut" is only found if none is left (turn.stet).
+- **The members found to end differently are exactly those whose job, shift or pay does**
+  (endings.stet).
+
 These are **proved for this roster,** with any member, any answers and any setting of the clauses.
 
 - **Every move is fair by the two people's own records.** Each person's days are their own exact
@@ -76,6 +95,13 @@ These are **proved for this roster,** with any member, any answers and any setti
 - **If the sheet has no warning, her days are the file's under any clause.** Where her count differs,
   today or under the clauses being tried, the warning has the file's. A hire date or a qualification
   is named exactly when the file doesn't back it up (discrepancies.stet).
+- **Until the committee accepts it, nothing on a sheet gains anyone a day or a qualification in a
+  round.** Her hire date and days are the file's, and she has just the qualifications that both have.
+  Once it's accepted they're the sheet's. Its shifts, lowest pay and ranking count either way, and
+  anyone without a sheet goes by the file (round.stet).
+- **A sheet is added as its link would hold it,** and its switch is then off unless those same answers
+  were already accepted. Adding, removing or accepting a sheet changes no other and no cut, and Undo
+  replaces nothing that was entered since (round.stet).
 
 The proofs are about calls that return, and don't rule out a panic. These are **checked at run time:**
 
@@ -96,7 +122,10 @@ These are **only tested:**
   is decoded before the check, and that a refused link shows no sheet.
 - That a drag moves the row she dragged, and leaves the rest as she saw them.
 - That the sheet shows the warning and the marks that were found, and when it says "in order of pay".
-- Saved answers, two tabs at once, Undo, and all that the page draws and says, including people's
+- In a round: that the order of entry changes nothing, the summary's counts, who is said to have
+  bumped whom, which of several posts a reason is about, where the board puts everyone, that a switch
+  is shown just for a sheet with a warning, and that the round and the reader's answers stay apart.
+- Saved answers and rounds, two tabs at once, Undo, and all that the page draws and says, including people's
   names.
 
 ## Other rules and limits
@@ -142,7 +171,8 @@ These are **only tested:**
   goes next, and chooses from the depot as it then stands. A member with a sheet goes by its shifts,
   lowest pay and ranking, and anyone else by the file and article 5.
 - A layoff is her choice if a post was open and she had ranked the layoff above it. If no post was
-  open it says so, wherever she had ranked the layoff.
+  open it says so, wherever she had ranked the layoff. Under "Fill vacancies first", a vacancy that
+  she ranked below the layoff still closes every bump, so she may then get the layoff as her choice.
 - A turn says why each job and shift that she ranked higher was closed. Where that has several posts,
   the reason is about the one that she'd have had to take. Someone who left the posts in order of pay
   has ranked none.
@@ -158,12 +188,15 @@ These are **only tested:**
   aren't saved here either.
 - The cuts, the sheets and their switches are saved in the browser, apart from the reader's own
   answers, and its tabs share them. The order in which they were entered changes nothing.
-- Undo after "Clear the round" keeps whatever has been entered since, in any tab.
+- Undo after "Clear the round" keeps whatever has been entered since, in any tab. Removing one sheet
+  has no Undo, since it can be added again.
+- The printout has the sheets, the cuts, the turns and any clauses, and leaves out the board.
 
 ## The code
 
-In site/src/, rules/ has the rules, with no vars or views, and session.stet has the saved answers.
-screens/ has a file for each screen, which draws on parts/ and committee/. Tests are beside the code.
+In site/src/, rules/ has the rules, with no vars or views, and session.stet has the saved answers,
+and round/entered.stet has the saved round. screens/ has a file for each screen, which draws on
+parts/, committee/ and round/. Tests are beside the code.
 
     stet prove --thorough && stet test --thorough --scripts
 
@@ -172,5 +205,7 @@ The page uses Stet's look, icons, dialogs, toasts, sortable list and data table.
 - **tabs,** since the steps are links, which Back and a bookmark can return to;
 - **tree_view,** since a chain never branches;
 - **diff_view,** which compares text, where the committee compares ranks, pay and chains;
-- **data_table** for the board and the committee's lists. On the board, name tags slide between
-  seats under arrows, and the lists have to stay in her order.
+- **data_table** for the board, the committee's lists, and a round's cuts and turns. On the board,
+  name tags slide between seats under arrows, and the lists have to stay in her order. The turns are
+  the board's story, and the 27 cuts fit on one screen as checkboxes grouped by job;
+- **MultiSelect** for the cuts, since the committee needs to see the posts that it hasn't ticked too.
