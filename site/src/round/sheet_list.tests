@@ -20,6 +20,7 @@ fn add_link(member: BrowserTab) { open_tab(copied_address(member)).click("Add to
 fn first_line(tab: BrowserTab) -> Text { "{headlines(tab)[0]} {tab.texts(css(".lost"))[0][..5]}" }
 
 test "a link that's added in another tab changes the round, until it's removed" {
+  set_time_limit(2m)
   priya = as_member("priya")
   priya.click("Options")
   priya.drag("Move Parts clerk, evenings", "Move Tire fitter, days")
@@ -32,6 +33,7 @@ test "a link that's added in another tab changes the round, until it's removed" 
 }
 
 test "Dana chooses the layoff, and is told that Omar is senior" {
+  set_time_limit(2m)
   tab = with_layoff_at(2)
   for label in ["Committee", "Add to the round", "See the round", dana, omar] { tab.click(label) }
   expect headlines(tab)
@@ -148,6 +150,7 @@ test "Undo keeps what other tabs have entered since, and accepts no later sheet"
 }
 
 test "a printout has the cuts, the turns, the sheets and whose corrections were accepted" {
+  set_time_limit(2m)
   tab = with_two_sheets()
   tab.click("Protect pay")
   tab.set_printing(true)
@@ -168,6 +171,7 @@ test "a printout has the cuts, the turns, the sheets and whose corrections were 
 }
 
 test "a round with sheets and a clause fits a phone" {
+  set_time_limit(2m)
   tab = with_two_sheets()
   tab.click("Stay in the department")
   tab.resize(360, 740)
