@@ -163,6 +163,22 @@ These are **only tested:**
   ends in a checksum, and one that's damaged or has none is refused. Anyone can still make one in any
   member's name, so a sheet that came by link says to confirm it with her.
 
+### The sums under a warning
+
+- A warning about the hire date, the breaks or the days has two sums under it, "On the sheet" and
+  "On file": on her own sheet, on a received one, in Round and on paper. A warning about
+  qualifications alone has none. On a phone, the sheet's goes above the file's.
+- Each goes as the sum on Service does, and gives every break's reason, first and last days, and cost,
+  even if that's 0. A line below says how many more or fewer days the sheet has, or that both come to
+  the same.
+- A break is marked "Only on the sheet" or "Only on file", unless the other sum has one with the same
+  reason and the same two dates. So a break that's in both isn't marked, even if it costs more in one.
+- The sums are under today's agreement, and neither a clause nor "Accept the corrections" changes
+  them. The sheet's ends in the days that a round uses once her corrections are accepted, and the
+  file's in those that it uses until then.
+- Parental, medical and military leave is left out of both sums, on her own sheet too, since that's
+  printed for the committee. It costs no days, so no figure changes.
+
 ### In a round
 
 - Any posts can be cut, held or vacant. They all go at once, and nobody can move into one. A cut post
@@ -181,6 +197,7 @@ These are **only tested:**
 - A sheet with a warning has a switch, "Accept the corrections". While it's off, her hire date and
   breaks are the file's, even if the sheet's would give her fewer days, and a qualification counts
   only if both have it. While it's on, the sheet's are used, also when someone tries to bump her.
+  Shifts, lowest pay and ranking need no acceptance.
 - The switch starts off. It goes off when different answers replace the sheet, and stays as it is
   when the same answers are added again.
 - Under a clause, a member ends differently if her job, shift or pay does. Another post in the same
