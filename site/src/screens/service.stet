@@ -2,8 +2,9 @@
 import icons { Icon }
 import widgets/toasts
 import ../parts/record_forms { BreakForm, HireDateForm }
+import ../parts/sum { Sum }
 import ../rules/agreement { in_force }
-import ../rules/calendar { cut_day, spell }
+import ../rules/calendar { spell }
 import ../rules/seniority { tally }
 import ../rules/service { Break, Service }
 import ../rules/timeline { Credit, stretches }
@@ -19,7 +20,7 @@ pub view ServiceScreen() {
     </section>
     <section class="panel">
       <h2>"Your seniority"</h2>
-      <Sum/>
+      <Count/>
       <Neighbors/>
     </section>
   </div>
@@ -88,28 +89,15 @@ view Breaks() {
   }
 }
 
-view Sum() {
+view Count() {
   live service = session.answers.service
   live count = tally(@service, in_force)
 
   <p class="total" role="status">{words.days(@count.days)}</p>
   <Timeline service={@service}/>
-  <dl class="sum">
-    <div>
-      <dt>"{spell(@service.hired)} to {spell(cut_day - 1)}"</dt>
-      <dd class="figure">{@count.since_hire.with_commas()}</dd>
-    </div>
-    for at, away in @service.breaks key away.first {
-      lost = @count.deductions[at]
-      <div>
-        <dt>"{away.reason.label}, from {spell(away.first)}"</dt>
-        <dd class="figure" class.loss={lost > 0}>
-          if lost > 0 { "−{lost.with_commas()}" } else { "0" }
-        </dd>
-      </div>
-    }
-    <div><dt>"Days of seniority"</dt><dd class="figure">{@count.days.with_commas()}</dd></div>
-  </dl>
+  <Sum service={@service} count={@count}>
+    view label(away) { "{away.reason.label}, from {spell(away.first)}" }
+  </Sum>
 }
 
 view Timeline(service: Service) {

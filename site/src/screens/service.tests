@@ -13,6 +13,12 @@ fn add_break(tab: BrowserTab, reason: Str, first: Str, last: Str) {
 test "Dana's days are added up line by line, and the tiebreaker is explained" {
   tab = open_tab("/?step=service")
   expect tab.texts(css(".total")) == ["4,801 days"]
+  expect tab.texts(css(".sum dt")) == [
+    "Sep 9, 2013 to Feb 28, 2027",
+    "Parental leave, from May 2, 2016",
+    "Personal leave, from Feb 1, 2021",
+    "Days of seniority",
+  ]
   expect tab.texts(css(".sum dd")) == ["4,921", "0", "−120", "4,801"]
   expect tab.texts(css(".breaks small"))
     == ["180 days away. It counts in full.", "150 days away. The first 30 count."]
