@@ -25,6 +25,31 @@ pub fn copied_address(tab: BrowserTab) -> Text {
   "/?{link.cut('?').1 else ""}"
 }
 
+// A member's own browser.
+pub fn as_member(name: Str) -> BrowserTab {
+  tab = open_tab("/", browser: name)
+  tab.type("Whose post is cut on Mar 1, 2027?", name)
+  tab
+}
+
+pub fn add_break(tab: BrowserTab, reason: Str, first: Str, last: Str) {
+  tab.click("Add a break")
+  tab.type("Reason", reason)
+  tab.type("First day away", first)
+  tab.type("Last day away", last)
+  tab.click("Save")
+}
+
+pub fn correct_break(tab: BrowserTab, from: Str, reason: Str, first: Str, last: Str) {
+  tab.click("Service")
+  tab.click("Change the break from {from}")
+  tab.type("Reason", reason)
+  tab.type("First day away", first)
+  tab.type("Last day away", last)
+  tab.click("Save")
+  tab.click("Committee")
+}
+
 pub const mark = "Would rather be laid off"
 
 // Reads each row's number and title, and adds a star if it's marked.

@@ -1,11 +1,40 @@
-// What the union's file doesn't back up on a sheet.
+// What the union's file doesn't back up on a sheet, and the sums behind a disputed count.
+import ../parts/sum { Sum }
+import ../rules/answers { Case }
 import ../rules/discrepancies { Discrepancy }
+import ../rules/sums { Side, sums_for }
+import ../words
 import ./wording
 
-pub view Warning(found: [Discrepancy]) {
+// `found` are the discrepancies of `case`, and `level` is that of the sums' headings.
+pub view Warning(case: Case, found: [Discrepancy], level: Int) {
+  live sums = sums_for(case)
+
   if not found.is_empty() {
     <p class="alert warning">
       "For the committee to check: the union's file shows {found.map(wording.on_file).join("; ")}."
     </p>
   }
+  if @sums is some(sums) {
+    <div class="sums">
+      <p class="basis">"Both sums are under today's agreement."</p>
+      <div class="both">
+        <HeadedSum side={sums.sheet} title="On the sheet" mark="Only on the sheet" level={level}/>
+        <HeadedSum side={sums.file} title="On file" mark="Only on file" level={level}/>
+      </div>
+      <p class="difference">{wording.difference(sums.gain())}</p>
+    </div>
+  }
+}
+
+view HeadedSum(side: Side, title: Str, mark: Str, level: Int) {
+  <div class="headed">
+    <h4 aria-level={level}>{title}</h4>
+    <Sum service={side.service} count={side.count}>
+      view label(away) {
+        "{away.reason.label}, {words.dates(away)}"
+        if side.unmatched.has(away) { " "<strong class="only">{mark}</strong> }
+      }
+    </Sum>
+  </div>
 }

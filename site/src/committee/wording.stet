@@ -64,6 +64,17 @@ pub fn on_file(found: Discrepancy) -> Text {
   }
 }
 
+// `gain` is how many more days the sheet has than the file.
+pub fn difference(gain: Int) -> Text {
+  if gain == 0 { return "Both come to the same days." }
+  (way, noun) =
+    (if gain > 0 { "more" } else { "fewer" }, if gain.abs() == 1 { "day" } else { "days" })
+  "The sheet has {gain.abs().with_commas()} {way} {noun} than the file."
+}
+
+expect difference(1) == "The sheet has 1 more day than the file."
+expect difference(-1000) == "The sheet has 1,000 fewer days than the file."
+
 pub fn shift_in_prospects(shifted: Shifted) -> Text {
   (before, after) = (shifted.before, shifted.after)
   if before.best_pay == after.best_pay { return "options {before.options} → {after.options}" }

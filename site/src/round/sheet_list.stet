@@ -47,7 +47,7 @@ view SheetLine(case: Case, is_accepted: Bool) {
         "Remove"
       </button>
     </header>
-    <Warning found={@found}/>
+    <Warning case={case} found={@found} level={4}/>
     if not @found.is_empty() {
       <label class="screen-only">
         <input

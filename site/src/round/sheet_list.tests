@@ -1,18 +1,11 @@
 import test_tabs { BrowserTab, css, open_tab }
-import ../helpers { copied_address, with_layoff_at }
+import ../helpers { as_member, copied_address, with_layoff_at }
 import ./helpers as round { cutting, dana, danas_chain, headlines, omar, summary }
 
 with test_tabs
 
 const accept_danas = "Accept the corrections on Dana's sheet"
 const remove_leave = "Remove the break from Feb 1, 2021"
-
-// A member's own browser.
-fn as_member(name: Str) -> BrowserTab {
-  tab = open_tab("/", browser: name)
-  tab.type("Whose post is cut on Mar 1, 2027?", name)
-  tab
-}
 
 // Opens her link in a new tab of the committee's browser, and adds it.
 fn add_link(member: BrowserTab) { open_tab(copied_address(member)).click("Add to the round") }

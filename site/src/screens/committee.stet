@@ -40,5 +40,5 @@ view Particulars(case: Case) {
     <div><dt>"Qualifications"</dt><dd>{words.qualifications(case.answers.skills)}</dd></div>
     <div><dt>"Would accept"</dt><dd>{words.accepts(case.answers.limits)}</dd></div>
   </dl>
-  <Warning found={discrepancies(case, bargaining.terms)}/>
+  <Warning case={case} found={discrepancies(case, bargaining.terms)} level={2}/>
 }

@@ -1,5 +1,5 @@
 import test_tabs { BrowserTab, css, open_tab }
-import ../helpers { rows, with_layoff_at }
+import ../helpers { correct_break, rows, with_layoff_at }
 
 with test_tabs
 
@@ -179,16 +179,6 @@ test "a closed option stays ranked through a reordering, and a clause can bring 
     == ["Parts clerk, days", "Parts clerk, evenings", "Cleaner, days", "Cleaner, evenings"]
   expect tab.texts(css(".new .note"))
     == ["New.", "New.", "New, and not ranked yet.", "New, and not ranked yet."]
-}
-
-fn correct_break(tab: BrowserTab, from: Str, reason: Str, first: Str, last: Str) {
-  tab.click("Service")
-  tab.click("Change the break from {from}")
-  tab.type("Reason", reason)
-  tab.type("First day away", first)
-  tab.type("Last day away", last)
-  tab.click("Save")
-  tab.click("Committee")
 }
 
 test "a day's difference today doesn't hide 255 under a clause" {

@@ -1,14 +1,7 @@
-import test_tabs { BrowserTab, css, open_tab }
+import test_tabs { css, open_tab }
+import ../helpers { add_break }
 
 with test_tabs
-
-fn add_break(tab: BrowserTab, reason: Str, first: Str, last: Str) {
-  tab.click("Add a break")
-  tab.type("Reason", reason)
-  tab.type("First day away", first)
-  tab.type("Last day away", last)
-  tab.click("Save")
-}
 
 test "Dana's days are added up line by line, and the tiebreaker is explained" {
   tab = open_tab("/?step=service")
