@@ -1,4 +1,4 @@
-.sums { display: grid; gap: 0.6rem; max-width: 56rem; font-size: 0.9rem; break-inside: avoid; }
+.sums { display: grid; gap: 0.6rem; font-size: 0.9rem; break-inside: avoid; }
 .sums p { margin: 0; }
 .basis { color: var(--muted-foreground); }
 .difference { font-weight: 700; }
@@ -9,7 +9,12 @@
   gap: 1rem 2rem;
 }
 
-h4 { margin: 0 0 0.4rem; padding-bottom: 0.3rem; border-bottom: 1px solid var(--rule); font-size: 1rem; }
+h4 {
+  margin: 0 0 0.4rem;
+  padding-bottom: 0.3rem;
+  border-bottom: 1px solid var(--rule);
+  font-size: 1rem;
+}
 
 .only {
   padding: 0.05rem 0.4rem;
