@@ -141,3 +141,95 @@ test "a warning about a qualification has no sums, and nor has a sheet with no w
     expect cal.count(css(".alert")) == 0 and shown(theo).is_empty() and shown(cal).is_empty()
   }
 }
+
+const accept_cals = "Accept the corrections on Cal's sheet"
+
+// The committee's tab, in which Cal's link is open.
+fn received() -> BrowserTab { open_tab(copied_address(cal_laid_off())) }
+
+fn open_in_round(tab: BrowserTab) {
+  for label in ["Add to the round", "Round", "Tire fitter, days (Cal)"] { tab.click(label) }
+}
+
+fn days_in_turn(tab: BrowserTab) -> Text { tab.texts(css(".lost"))[0].cut(' ').0 }
+
+test "in Round, the switch and a clause change Cal's turn, and neither changes his sums" {
+  tab = received()
+  open_in_round(tab)
+  expect shown(tab) == cals_sums and days_in_turn(tab) == "3,577"
+  tab.click(accept_cals)
+  expect shown(tab) == cals_sums and days_in_turn(tab) == "6,190"
+  for label in [accept_cals, "Bridge a resignation"] { tab.click(label) }
+  expect shown(tab) == cals_sums and days_in_turn(tab) == "6,100"
+}
+
+test "the sums in Round follow a sheet that another tab replaces" {
+  (tab, cal) = (received(), open_tab("/", browser: "cal"))
+  open_in_round(tab)
+  correct_break(cal, "Sep 1, 2016", "Personal leave", "2016-09-01", "2017-05-14")
+  open_tab(copied_address(cal)).click("Add to the round")
+  expect sum_lines(tab, 1)[2..] == [
+    "Personal leave, Sep 1, 2016 to May 14, 2017 Only on the sheet: −226",
+    "Days of seniority: 6,130",
+  ]
+  expect tab.is_visible("The sheet has 2,553 more days than the file.")
+}
+
+test "the sums print, on a sheet and in Round with the switch off or on" {
+  set_time_limit(2m)
+  tab = received()
+  for label in ["Add to the round", "Round", accept_cals] {
+    tab.click(label)
+    tab.set_printing(true)
+    expect shown(tab) == cals_sums and tab.is_visible("On file")
+    tab.set_printing(false)
+  }
+}
+
+const sheets_sum = css(".headed:first-child")
+const files_sum = css(".headed:last-child")
+
+test "the sums are side by side on a wide sheet, and one above the other on a phone" {
+  set_time_limit(2m)
+  tab = received()
+  tab.resize(1200, 740)
+  expect tab.bounding_box(sheets_sum).y == tab.bounding_box(files_sum).y
+  tab.resize(360, 740)
+  expect_stacked(tab)
+  open_in_round(tab)
+  expect_stacked(tab)
+}
+
+fn expect_stacked(tab: BrowserTab) {
+  (upper, lower) = (tab.bounding_box(sheets_sum), tab.bounding_box(files_sum))
+  expect shown(tab) == cals_sums and upper.y + upper.height <= lower.y
+  expect [upper, lower].all(it => it.x >= 0.0 and it.x + it.width <= 360.0)
+  expect [sheets_sum, files_sum, css("html")].all(it => not tab.overflows_horizontally(it))
+}
+
+// On file, Dana has a parental leave too.
+test "private leave is in neither sum, on her own sheet, by her link or in Round" {
+  dana = as_member("dana")
+  for label in ["Service", "Remove the break from Feb 1, 2021"] { dana.click(label) }
+  add_break(
+    dana,
+    each("Parental leave", "Medical leave", "Military leave"),
+    "2021-02-01",
+    "2021-06-30",
+  )
+  expected: List<Text> = [
+    basis,
+    "On the sheet",
+    "Sep 9, 2013 to Feb 28, 2027: 4,921",
+    "Days of seniority: 4,921",
+    "On file",
+    "Sep 9, 2013 to Feb 28, 2027: 4,921",
+    "Personal leave, Feb 1, 2021 to Jun 30, 2021 Only on file: −120",
+    "Days of seniority: 4,801",
+    "The sheet has 120 more days than the file.",
+  ]
+  steward = open_tab(copied_address(dana))
+  expect shown(dana) == expected and shown(steward) == expected
+  for label in ["Add to the round", "Round"] { steward.click(label) }
+  expect shown(steward) == expected
+}
