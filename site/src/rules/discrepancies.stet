@@ -6,7 +6,7 @@ import ./jobs { Skill }
 import ./roster { case_on_file, days_of }
 import ./seniority { tally }
 import ./service { Break }
-import ./sheet { without_private_leave }
+import ./sheet { is_private, link_keeps_every_day, without_private_leave }
 
 // A date or a count is the one that the file shows.
 pub type Discrepancy = hired(Day) | other_breaks | days(Int) | proposed_days(Int) | lacks(Skill)
@@ -19,6 +19,14 @@ spec fn tells_count(found: [Discrepancy], case: Case, terms: Terms) -> Bool {
     or found.has(:proposed_days(filed))
 }
 
+// Whether she gives the file's hire date and breaks, leaving private leave aside.
+pub spec fn has_filed_service(case: Case) -> Bool {
+  (given, filed) = (case.answers.service, case_on_file(case.member).answers.service)
+  given.hired == filed.hired
+    and given.breaks.filter(away => not is_private(away))
+      == filed.breaks.filter(away => not is_private(away))
+}
+
 pub fn discrepancies(case: Case, proposed: Terms) -> List<Discrepancy> {
   spec filed = case_on_file(case.member)
 
@@ -29,6 +37,8 @@ pub fn discrepancies(case: Case, proposed: Terms) -> List<Discrepancy> {
     result.has(:lacks(skill))
       == (case.answers.skills.has(skill) and not filed.answers.skills.has(skill))
   }
+
+  claim has_filed_service(case) == every it in result { it is :lacks(_) }
 
   // The sheet says what every clause would do. If it has no warning, none can gain her a day.
   claim every terms: Terms {
@@ -49,11 +59,26 @@ pub fn discrepancies(case: Case, proposed: Terms) -> List<Discrepancy> {
   if today.0 != today.1 { found.push(:days(today.1)) }
   if amended.0 != amended.1 and amended != today { found.push(:proposed_days(amended.1)) }
 
+  // The same hire date and breaks come to the same days, so nothing has been found yet.
+  proof same_service_same_days(case, in_force)
+  proof same_service_same_days(case, proposed)
+
   for skill in given.skills {
     if not on_file.skills.has(skill) { found.push(:lacks(skill)) }
   }
 
   found
+}
+
+proof fn same_service_same_days(case: Case, terms: Terms) {
+  spec filed = case_on_file(case.member)
+
+  claim if has_filed_service(case) {
+    days_of(case.member, case, terms) == days_of(case.member, filed, terms)
+  }
+
+  link_keeps_every_day(without_private_leave(case), case, case.member, terms)
+  link_keeps_every_day(without_private_leave(filed), filed, case.member, terms)
 }
 
 // A warning about private leave would give it away.

@@ -50,6 +50,12 @@ pub fn tally(service: Service, terms: Terms) -> Tally {
   claim result.days == result.since_hire - result.deductions.sum()
   claim result.deductions.size == service.breaks.size
 
+  // It adds up line by line too: each break costs just the days that it newly forfeits.
+  claim every done in 0..=service.breaks.size {
+    result.since_hire - result.deductions[..done].sum()
+      == days_counted(service.hired, cut_day, service.breaks[..done], terms)
+  }
+
   // Nobody is left owing days, and protected leave never costs one.
   claim 0 <= result.days <= result.since_hire
   claim every at, away in service.breaks {

@@ -16,7 +16,7 @@ const checksum_size = 8
 fn checksum(body: [u8]) -> Text { codec.hex(crc.crc32(0, body).be_bytes()) }
 
 // The page's promise names these three, so this does too, and doesn't ask `is_protected`.
-spec fn is_private(away: Break) -> Bool { away.reason is :parental | :medical | :military }
+pub spec fn is_private(away: Break) -> Bool { away.reason is :parental | :medical | :military }
 
 // Whether `sent` is all of `case` but her private leave.
 pub spec fn is_public_part(sent: Case, case: Case) -> Bool {
