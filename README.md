@@ -20,7 +20,8 @@ Choose whose post is cut, and go through four steps.
    to see why it's open or closed.
 3. **Options.** Watch each option's chain, and drag the options and the layoff into order.
 4. **Committee.** Send the ranked choices as a link, or print them. Switch on any of seven proposed
-   clauses to see how her list would change, and who else would gain or lose.
+   clauses to see how her list would change, and who else would gain or lose. If her service
+   isn't the file's, the sheet shows both sums.
 
 To check a chain by hand, use **Roster** and **Agreement**, with the board in step 2 for the
 vacancies and rates.
@@ -94,7 +95,16 @@ These are **proved for this roster,** with any member, any answers and any setti
   arrives whole is always accepted (sheet.stet).
 - **If the sheet has no warning, her days are the file's under any clause.** Where her count differs,
   today or under the clauses being tried, the warning has the file's. A hire date or a qualification
-  is named exactly when the file doesn't back it up (discrepancies.stet).
+  is named exactly when the file doesn't back it up. With the file's hire date and breaks, private
+  leave aside, the warning can only be about qualifications (discrepancies.stet).
+- **A sheet has sums exactly when its warning is about the hire date, the breaks or the days, and
+  each adds up, line by line.** A sum has its own record's hire date and breaks, in order, and each
+  line leaves the exact count with the breaks down to that line, under today's agreement. A break is
+  marked exactly when the other sum has none with its reason and dates (sums.stet).
+- **Under today's agreement, the sheet's sum ends in the days that a round uses once her corrections
+  are accepted, and the file's in those that it uses until then** (sums.stet).
+- **Neither sum has parental, medical or military leave.** Her sums are those that she'd have if her
+  answers had none, so her link's are the same as her own (sums.stet).
 - **Until the committee accepts it, nothing on a sheet gains anyone a day or a qualification in a
   round.** Her hire date and days are the file's, and she has just the qualifications that both have.
   Once it's accepted they're the sheet's. Its shifts, lowest pay and ranking count either way, and
@@ -115,13 +125,14 @@ These are **only tested:**
 - Which reason is given when a post is closed for several.
 - What each clause does to the terms, which options are marked as having new pay or a new chain, that
   a closed one is listed just once, and the figures for the whole depot.
-- That answers which match the file get no warning about breaks or days.
 - That the link she copies is for her own answers, and that the printed sheet and the link shown for
   copying by hand leave out private leave too.
 - That a link that's cut short or has no checksum is refused, that so is one with a stray "%", which
   is decoded before the check, and that a refused link shows no sheet.
 - That a drag moves the row she dragged, and leaves the rest as she saw them.
 - That the sheet shows the warning and the marks that were found, and when it says "in order of pay".
+- That the sums are drawn as they were found, under the right headings, and the line below them that
+  gives the difference.
 - In a round: that the order of entry changes nothing, the summary's counts, who is said to have
   bumped whom, which of several posts a reason is about, where the board puts everyone, that a switch
   is shown just for a sheet with a warning, and that the round and the reader's answers stay apart.
@@ -167,7 +178,8 @@ These are **only tested:**
 
 - A warning about the hire date, the breaks or the days has two sums under it, "On the sheet" and
   "On file": on her own sheet, on a received one, in Round and on paper. A warning about
-  qualifications alone has none. On a phone, the sheet's goes above the file's.
+  qualifications alone has none. Where there's no room side by side, as on a phone or in Round's
+  narrow column, the sheet's goes above the file's.
 - Each goes as the sum on Service does, and gives every break's reason, first and last days, and cost,
   even if that's 0. A line below says how many more or fewer days the sheet has, or that both come to
   the same.
@@ -221,8 +233,9 @@ The page uses Stet's look, icons, dialogs, toasts, sortable list and data table.
 
 - **tabs,** since the steps are links, which Back and a bookmark can return to;
 - **tree_view,** since a chain never branches;
-- **diff_view,** which compares text, where the committee compares ranks, pay and chains;
-- **data_table** for the board, the committee's lists, and a round's cuts and turns. On the board,
-  name tags slide between seats under arrows, and the lists have to stay in her order. The turns are
-  the board's story, and the 27 cuts fit on one screen as checkboxes grouped by job;
+- **diff_view,** which compares text, where the committee compares ranks, pay, chains and sums;
+- **data_table** for the board, the committee's lists, the sums, and a round's cuts and turns. On the
+  board, name tags slide between seats under arrows. The lists have to stay in her order, and a sum's
+  lines in theirs. The turns are the board's story, and the 27 cuts fit on one screen as checkboxes
+  grouped by job;
 - **MultiSelect** for the cuts, since the committee needs to see the posts that it hasn't ticked too.
