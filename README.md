@@ -31,15 +31,23 @@ members' sheets with "Add to the round", and read, play or print the turns.
 
 ## The rules it keeps
 
+A post is *open* to someone if the agreement lets her take it and she would accept its shift and pay.
+*Article 5's order* puts the best rate first, then her own shift, then a vacancy, and then the most
+junior member's post. *The file* is the union's own record of each member, and *private leave* is
+parental, medical and military leave.
+
+The proofs take a sheet's shifts, lowest pay and ranking as the member's own wishes. Nothing shows that
+she made the sheet, so the committee has to confirm it with her.
+
 The claims are in site/src/rules/. These are **proved for any roster** and any setting of the clauses.
 
 - **Nobody displaces a person with greater seniority, or takes a post they aren't qualified for.**
-  This holds for every move of every chain. A move is judged on the depot as it was before the cut,
-  and that gives the same answer as judging it after the earlier moves (chain.stet).
+  This holds for every move of every chain, whether it's judged before the cut or after the earlier
+  moves (chain.stet).
 - **Seniority is counted in exact days.** The count equals going through the calendar a day at a time
-  under article 2. It's never negative, and nothing is taken off on account of parental, medical or
-  military leave, though a later resignation loses it (seniority.stet). A record is accepted exactly
-  when its dates fit together, and correcting a break never adds another (service.stet).
+  under article 2. It's never negative, and private leave costs no days, though a later resignation
+  loses it with all earlier service (seniority.stet). A record is accepted exactly when its dates fit
+  together, and correcting a break never adds another (service.stet).
 - **Ties go to the earlier hire date, and then to the lower lot,** so of two people with different
   lots exactly one is senior (depot.stet).
 - **Every chain ends, in a vacancy or a layoff.** Each colleague takes the open post that article 5
@@ -49,14 +57,15 @@ The claims are in site/src/rules/. These are **proved for any roster** and any s
 - **Nobody holds two posts** after any move of a chain. The cut post stays empty, and nobody off the
   chain moves (chain.stet).
 - **Her list has every post that's open to her, once, and no other,** wherever she puts the layoff.
-  Unless no post is open, it has the layoff once too. It follows her ranking, and the posts that she
-  hasn't ranked come just above the layoff, in article 5's order, best rate first (choices.stet). The
-  reason found for a closed post is a true one, and it's her own limits only if the agreement allows
-  the move (rights.stet).
-- **The posts that she'd rather be laid off than take are exactly those below the layoff,** and each
-  of them is in her ranking. A move adds nothing to her ranking but what's showing (choices.stet).
-- **Moving one row changes the order of no other two,** open or closed, and drops none
-  (choices.stet).
+  If any post is open, it has the layoff once too. It follows her ranking, and the posts that she
+  hasn't ranked come just above the layoff, in article 5's order (choices.stet).
+- **The reason found for a closed post is true.** Her own shifts or lowest pay are blamed only if the
+  agreement allows the move (rights.stet).
+- **"Would rather be laid off" marks exactly the posts below the layoff,** and never one that she
+  hasn't ranked (choices.stet). But if she moves the layoff while a ranked post is closed, that post
+  can end up below the layoff without her seeing it.
+- **Moving one row changes the order of no other two,** open or closed. It drops none, and ranks no
+  new post but those that are showing (choices.stet).
 
 These are **proved for any round,** on any roster and with any cuts, rankings and clauses.
 
@@ -68,13 +77,13 @@ These are **proved for any round,** on any roster and with any cuts, rankings an
 - **She takes her highest row that's open,** which may be the layoff, with unranked posts just above
   it in article 5's order. A layoff is put down to nothing being open exactly when nothing was
   (turn.stet).
-- **Nobody is laid off against their will while a post is left for them.** If a vacancy or a junior's
-  post that she may have and would accept is left at the end, she had ranked the layoff above that job
-  and shift, or else, under "Fill vacancies first", above a vacancy that had to come first
+- **Nobody is laid off while a post is left for her, unless her ranking chose the layoff.** That covers
+  any vacancy or junior's post that she may have and would accept. She must have ranked the layoff
+  above that job and shift or, under "Fill vacancies first", above a vacancy that had to come first
   (settlement.stet).
-- **Exactly the jobs and shifts that she ranked higher are explained,** each by a reason that's true
-  of one of its posts. "It was cut" is only found if none is left (turn.stet).
-- **The members found to end differently are exactly those whose job, shift or pay does**
+- **A turn explains every job and shift that she ranked above what she got, and no other.** Each reason
+  is true of one of its posts, and is "it was cut" only if they all were (turn.stet).
+- **"Who ends differently" finds exactly the members whose job, shift or pay the clauses change**
   (endings.stet).
 
 These are **proved for this roster,** with any member, any answers and any setting of the clauses.
@@ -94,9 +103,10 @@ These are **proved for this roster,** with any member, any answers and any setti
 - **A link is refused if one character of its answers is changed, dropped or added.** One that
   arrives whole is always accepted (sheet.stet).
 - **If the sheet has no warning, her days are the file's under any clause.** Where her count differs,
-  today or under the clauses being tried, the warning has the file's. A hire date or a qualification
-  is named exactly when the file doesn't back it up. With the file's hire date and breaks, private
-  leave aside, the warning can only be about qualifications (discrepancies.stet).
+  today or under the clauses being tried, the warning has the file's. It names a hire date that isn't
+  the file's, and each qualification that she claims and the file lacks, but not one that she leaves
+  out. If her hire date and breaks are the file's, private leave aside, it can only be about
+  qualifications (discrepancies.stet).
 - **A sheet has sums exactly when its warning is about the hire date, the breaks or the days, and
   each adds up, line by line.** A sum has its own record's hire date and breaks, in order, and each
   line leaves the exact count with the breaks down to that line, under today's agreement. A break is
@@ -107,11 +117,13 @@ These are **proved for this roster,** with any member, any answers and any setti
   answers had none, so her link's are the same as her own (sums.stet).
 - **Until the committee accepts it, nothing on a sheet gains anyone a day or a qualification in a
   round.** Her hire date and days are the file's, and she has just the qualifications that both have.
-  Once it's accepted they're the sheet's. Its shifts, lowest pay and ranking count either way, and
-  anyone without a sheet goes by the file (round.stet).
-- **A sheet is added as its link would hold it,** and its switch is then off unless those same answers
-  were already accepted. Adding, removing or accepting a sheet changes no other and no cut, and Undo
-  replaces nothing that was entered since (round.stet).
+  Once it's accepted they're the sheet's. Its shifts, lowest pay and ranking count either way, so a
+  sheet that isn't accepted can still change who is bumped or laid off. Anyone without a sheet goes by
+  the file (round.stet).
+- **A sheet is added to the round as its link would hold it.** "Accept the corrections" is then off,
+  unless those same answers were already accepted. Adding, removing or accepting a sheet changes no
+  other sheet and no cut (round.stet).
+- **Undo after "Clear the round" brings it back, and keeps any cut or sheet added since** (round.stet).
 
 The proofs are about calls that return, and don't rule out a panic. These are **checked at run time:**
 
@@ -136,8 +148,8 @@ These are **only tested:**
 - In a round: that the order of entry changes nothing, the summary's counts, who is said to have
   bumped whom, which of several posts a reason is about, where the board puts everyone, that a switch
   is shown just for a sheet with a warning, and that the round and the reader's answers stay apart.
-- Saved answers and rounds, two tabs at once, Undo, and all that the page draws and says, including people's
-  names.
+- Saved answers and rounds, two tabs at once, the Undo buttons, and all that the page draws and says,
+  including people's names.
 
 ## Other rules and limits
 
