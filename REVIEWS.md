@@ -55,3 +55,64 @@ from the answers on file and an empty round.
    comes back, and the newer one is lost. The round's Undo keeps later work. Should this one?
 7. **Anyone can read the private leave on file.** Choose Omar, and Service shows his military leave and
    its dates. That's settled for the made-up roster, and would have to change for a real one.
+
+## January 9, 2027, at c581ba0
+
+**No bug was found.** This review looked where the one above didn't, and adds seven questions.
+
+### What was tried
+
+All of it was on the released page, in Chromium.
+
+- About 3,500 random steps in three long-lived tabs: editing breaks, limits and rankings, trying
+  clauses, entering rounds, and Undo. About 900 times, the screen's words, switches and board were
+  compared with a newly opened tab's. None was stale, and nothing panicked.
+- 300 random pairs of sums, line by line, against a separate day-by-day model. Every cost, mark and
+  difference agreed, and no private leave showed.
+- The reason given on Limits for all 27 posts, for each of the 24 members, against Roster.
+- Ranking by touch, and a row held while another tab closed it or the row beside it.
+- Back with a dialog open, Back between two links, a second link in the same tab, a frozen tab, and one
+  restored from another site. Cuts and clauses were changed while the board played.
+- Plain HTTP, where the link still copies, blocked storage, and odd or added query parameters.
+- A double click on Remove, where the next sheet or break slides under the pointer. Only one goes.
+- Roster's search and sorts, and a sheet, a round and Roster printed over several pages.
+
+Two small things were seen. `/index.html` says "There's nothing at this address.", so the page needs a
+host that serves it at `/`. And on a round's board, a mover's tag can hide the name of the member she
+bumped until that member's turn, as Omar's does Priya's.
+
+### For the owner to decide
+
+These were all seen, and the worst comes first. None goes against SPEC.md or README.md. Each starts
+from the answers on file and an empty round. The numbers go on from the review above.
+
+8. **A post that she never ranked is shown as her last choice.** Dana swaps the two Tire fitter rows,
+   and then removes her personal leave. That opens Welder, evenings at her own $34.10. Under "Dana's
+   ranked choices" it's number 8, below Parts clerk at $25.60, with no mark. With her corrections
+   accepted, the round gives her Storekeeper, days at $29.80. Its place is as the ticket asked, but only
+   a post that a clause opens says "not ranked yet". Should today's list say so too?
+9. **One small move makes two of the union's clauses look worthless.** Cut Dana's post. "Count more
+   personal leave" says "9 members end differently", and "Allow bumping up" says 7. She swaps the two
+   Parts clerk rows, and her sheet is added. Both now say "Nobody ends differently", since the
+   better-paid posts that they open are unranked. She can't rank them, as Options has no clauses. Should
+   Round say when a clause opened a post that she had no chance to rank?
+10. **She can put the layoff first and still bump a colleague.** This is question 1 the other way round.
+    Dana moves Tire fitter, evenings to number 1, unticks Evenings, and moves the layoff to number 1.
+    She ticks Evenings again, and that post is back above the layoff. With her sheet added and her post
+    cut, "Dana takes Tire fitter, evenings, and bumps Bea." Should first mean above closed posts too?
+11. **The steps above a received sheet lead to other answers in the same name.** Open question 8's link
+    in a new browser, and it has 4,921 days and eight posts. Press Options to watch her chains. It's
+    headed "Dana Okafor", since she's the default member, but has the file's seven posts in order of
+    pay. Committee then has 4,801 days and "Dana left these in order of pay." Neither says that it
+    isn't the sheet just opened. Should they?
+12. **The next person at a shared computer sees a member's private leave.** Priya adds a medical leave,
+    and closes the tab. The page opens with "Start as Priya", which shows the leave and its dates.
+    Unlike question 7, this is what she typed herself. "Go back to the record on file" erases it, but
+    nothing suggests that. Should the page warn about shared computers?
+13. **Accepting a true correction accepts a false one with it.** Theo changes his layoff's last day to
+    Oct 10, 2020, and ticks Inventory training. His sheet has one switch for both. Accept it for the
+    sake of his 92 days, and cut his post and Sam's: "Theo fills Parts clerk, evenings", on training
+    that the file lacks. The warning does name both. Should each have a switch?
+14. **A printed Roster passes off her own count as the seniority list.** Dana removes her personal
+    leave, and prints Roster. "The seniority list" has her at number 8 with 4,921 days, above Marek.
+    It marks her "(you)", but "Your own line follows your answers" doesn't print. Should it?
