@@ -18,6 +18,20 @@ pub fn with_layoff_at(number: Int) -> BrowserTab {
   tab
 }
 
+// Moves a post, or "the layoff", to this number on Options.
+pub fn move_to(tab: BrowserTab, row: Str, number: Int) {
+  at = tab.texts(css(".ranking .title")).find_where(it => it.ends_with(row)) else never
+  tab.focus("Move {row}")
+  tab.press("space")
+  for _ in 0..(at + 1 - number).abs() { tab.press(if number <= at { "up" } else { "down" }) }
+  tab.press("space")
+}
+
+// Ticks or unticks a shift or a qualification, and goes on to Options.
+pub fn toggle(tab: BrowserTab, limit: Str) {
+  for label in ["Limits", limit, "Options"] { tab.click(label) }
+}
+
 pub fn copied_address(tab: BrowserTab) -> Text {
   tab.click("Committee")
   tab.click("Copy a link for the committee")

@@ -1,5 +1,6 @@
 import test_tabs { BrowserTab, css, open_tab, wait }
-import ../helpers { mark, rows, with_layoff_at }
+import ../helpers { mark, move_to, rows, toggle, with_layoff_at }
+import ../round/helpers as round { dana, headlines }
 
 with test_tabs
 
@@ -223,4 +224,51 @@ test "a post below the layoff can still be followed" {
   tab = with_layoff_at(1)
   follow(tab, "Tire fitter, days")
   expect tab.texts(css(".story strong"))[1..3] == ["You bump Cal.", "Cal fills a vacancy."]
+}
+
+// She has ranked all seven posts, and the three on evenings are closed for now.
+fn ranked_and_without_evenings() -> BrowserTab {
+  tab = open_tab("/?step=options")
+  move_to(tab, "Tire fitter, days", 1)
+  toggle(tab, "Evenings")
+  tab
+}
+
+const her_posts: List<Text> = [
+  "1 Tire fitter, days", "2 Storekeeper, days", "3 Tire fitter, evenings", "4 Yard driver, days",
+  "5 Yard driver, evenings", "6 Parts clerk, days", "7 Parts clerk, evenings",
+]
+
+test "a layoff that she puts last again is below her closed posts too, so she fills a vacancy" {
+  set_time_limit(2m)
+  tab = ranked_and_without_evenings()
+  move_to(tab, "the layoff", 4)
+  (row, number) = each(("the layoff", 5), ("Parts clerk, days", 4))
+  move_to(tab, row, number)
+  toggle(tab, "Evenings")
+  expect rows(tab, ".ranking") == her_posts + ["8 Take the layoff"]
+  for label in ["Committee", "Add to the round", "Round", dana, "Fill vacancies first"] {
+    tab.click(label)
+  }
+
+  expect headlines(tab) == ["Dana fills Parts clerk, evenings."]
+}
+
+test "a layoff that she moves down passes the closed posts, as far as the next open one" {
+  set_time_limit(2m)
+  tab = ranked_and_without_evenings()
+  for number in [3, 4] { move_to(tab, "the layoff", number) }
+  toggle(tab, "Evenings")
+  expect rows(tab, ".ranking")
+    == her_posts[..5] + ["6 Take the layoff", "7 Parts clerk, days *", "8 Parts clerk, evenings *"]
+}
+
+test "a closed post stays below the layoff through a move that takes no post past it" {
+  set_time_limit(2m)
+  tab = with_layoff_at(7)
+  toggle(tab, "Evenings")
+  move_to(tab, "Tire fitter, days", 1)
+  toggle(tab, "Evenings")
+  expect rows(tab, ".ranking")
+    == her_posts[..6] + ["7 Take the layoff", "8 Parts clerk, evenings *"]
 }
