@@ -172,6 +172,10 @@ fn place_in(ranking: [Outcome], outcome: Outcome) -> Size {
   ranking.find(outcome) else ranking.size
 }
 
+spec fn has_post_below_layoff(ranking: [Outcome], showing: [Outcome]) -> Bool {
+  any it in showing { is_below_layoff(ranking, it) }
+}
+
 // Moves one of the rows that are showing to the place of another.
 pub fn reranked(
   ranking: [Outcome],
@@ -186,6 +190,24 @@ pub fn reranked(
   spec whole = ranking[..line] + showing.filter(it => not ranking.has(it)) + ranking[line..]
 
   claim every it: Outcome { result.has(it) == (showing.has(it) or ranking.has(it)) }
+
+  // If the move puts a post above the layoff, no closed post is left directly below the layoff.
+  spec raises_a_post = any it in showing {
+    is_below_layoff(ranking, it) and not is_below_layoff(result, it)
+  }
+
+  claim every it in result {
+    if raises_a_post and is_below_layoff(result, it) {
+      any open in showing {
+        is_below_layoff(result, open) and place_in(result, open) <= place_in(result, it)
+      }
+    }
+  }
+
+  // Once she has made the layoff last in her list, she'd take any post rather than be laid off.
+  claim if has_post_below_layoff(ranking, showing) and not has_post_below_layoff(result, showing) {
+    every it: Outcome { not is_below_layoff(result, it) }
+  }
 
   // It lands just past `onto`, whichever way it was going.
   spec step = if place_in(whole, moved) < place_in(whole, onto) { 1 } else { -1 }

@@ -1,5 +1,5 @@
 import ./agreement { in_force }
-import ./jobs { Slot }
+import ./jobs { Job, Slot }
 import ./people { Member }
 import ./roster { case_on_file }
 
@@ -69,6 +69,38 @@ test "a move gives the order that she saw, and changes no other two options, ope
   showing.insert(to % showing.size, showing.remove(from % showing.size))
   case.answers.ranking = after
   expect choices_for(case, in_force).map(chain => chain.outcome()) == showing
+}
+
+data Drawn { is_open: Bool, is_above_layoff: Bool }
+
+// The rule as it's worded, a row at a time. It shares no code with `reranked`.
+fn moved_by_hand(ranking: [Outcome], showing: [Outcome], from: Size, to: Size) -> List<Outcome> {
+  var rows = List<Outcome>() + ranking, seen = List<Outcome>() + showing
+  target = rows.find(showing[to]) else never
+  rows.insert(target, rows.remove(rows.find(showing[from]) else never))
+  seen.insert(to, seen.remove(from))
+  if (seen.find(layoff) else never) <= (showing.find(layoff) else never) { return rows }
+  var at = rows.find(layoff) else never
+  while at + 1 < rows.size and not showing.has(rows[at + 1]) {
+    rows.swap(at, at + 1)
+    at += 1
+  }
+
+  rows
+}
+
+test "every move leaves the closed posts where the rule puts them" (drawn: List<Drawn>) {
+  slots = Job.all.map(job => some(Slot { job, shift: :days }))
+  posts = List.filled_by(min(drawn.size, slots.size), at => (slots[at], drawn[at]))
+  ranking = posts.filter(it => it.1.is_above_layoff).map(it => it.0)
+    + [layoff]
+    + posts.filter(it => not it.1.is_above_layoff).map(it => it.0)
+  showing = ranking.filter(row => not posts.any(it => it.0 == row and not it.1.is_open))
+  for from, moved in showing {
+    for to, onto in showing {
+      expect reranked(ranking, showing, moved, onto) == moved_by_hand(ranking, showing, from, to)
+    }
+  }
 }
 
 test "the options that she hasn't ranked follow in order of pay" {
