@@ -62,10 +62,12 @@ The claims are in site/src/rules/. These are **proved for any roster** and any s
 - **The reason found for a closed post is true.** Her own shifts or lowest pay are blamed only if the
   agreement allows the move (rights.stet).
 - **"Would rather be laid off" marks exactly the posts below the layoff,** and never one that she
-  hasn't ranked (choices.stet). But if she moves the layoff while a ranked post is closed, that post
-  can end up below the layoff without her seeing it.
-- **Moving one row changes the order of no other two,** open or closed. It drops none, and ranks no
-  new post but those that are showing (choices.stet).
+  hasn't ranked (choices.stet).
+- **A move that makes the layoff last in her list leaves no post below it,** open or closed. After any
+  move that puts a post above the layoff, no closed post directly follows the layoff. Any other move
+  shifts just the row that she dragged (choices.stet).
+- **No move changes the order of two posts that she didn't drag,** open or closed. It drops none, and
+  ranks no new post but those that are showing (choices.stet).
 
 These are **proved for any round,** on any roster and with any cuts, rankings and clauses.
 
@@ -160,7 +162,11 @@ These are **only tested:**
   doesn't otherwise tell apart, the earlier shift comes first: days, evenings, nights.
 - Options start in order of pay, with the layoff last. Moving any row ranks all that are showing. A
   post that opens after that, by her answers or by a clause, goes just above the layoff. A ranked post
-  keeps its place while it's closed, so the layoff can be moved past it as past any other.
+  keeps its place among the posts while it's closed.
+- When a move puts a post above the layoff that was below it, whichever of the two she dragged, the
+  layoff goes below any closed posts that would directly follow it. So a closed post can come back
+  above the layoff, even if she once put it below, or put the layoff first. And one that's below an
+  open post goes below the layoff unseen when she moves the layoff above that post.
 - Until she moves a row, and after "Order by pay again", the sheet says that she left the posts in
   order of pay.
 - Posts below the layoff keep their numbers and chains, and are marked "Would rather be laid off".

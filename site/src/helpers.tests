@@ -23,7 +23,10 @@ pub fn move_to(tab: BrowserTab, row: Str, number: Int) {
   at = tab.texts(css(".ranking .title")).find_where(it => it.ends_with(row)) else never
   tab.focus("Move {row}")
   tab.press("space")
-  for _ in 0..(at + 1 - number).abs() { tab.press(if number <= at { "up" } else { "down" }) }
+  for _ in 0..(at + 1 - number).abs() {
+    tab.press(if number <= at { "up" } else { "down" })
+  }
+
   tab.press("space")
 }
 

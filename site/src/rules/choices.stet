@@ -176,7 +176,8 @@ spec fn has_post_below_layoff(ranking: [Outcome], showing: [Outcome]) -> Bool {
   any it in showing { is_below_layoff(ranking, it) }
 }
 
-// Moves one of the rows that are showing to the place of another.
+// Moves one of the rows that are showing to the place of another. A post that isn't showing is
+// closed.
 pub fn reranked(
   ranking: [Outcome],
   showing: [Outcome],
@@ -209,31 +210,121 @@ pub fn reranked(
     every it: Outcome { not is_below_layoff(result, it) }
   }
 
-  // It lands just past `onto`, whichever way it was going.
-  spec step = if place_in(whole, moved) < place_in(whole, onto) { 1 } else { -1 }
-  claim moved == onto or place_in(result, moved) == place_in(result, onto) + step
+  // Apart from the drag, only the layoff moves: past closed posts, and if a post was raised.
+  spec dropped = dragged(whole, moved, onto)
+  claim raises_a_post or result == dropped
+  claim result.filter(it => it != layoff) == dropped.filter(it => it != layoff)
+  claim every it in showing { is_below_layoff(result, it) == is_below_layoff(dropped, it) }
 
-  // No other row gains or loses on any other, even if it's closed for now.
-  claim result.filter(it => it != moved) == whole.filter(it => it != moved)
+  // No post that she didn't drag gains or loses on another, even if it's closed for now.
+  claim result.filter(it => it != moved and it != layoff)
+    == whole.filter(it => it != moved and it != layoff)
 
   above = place_in(ranking, layoff)
-  order = ranking[..above] + showing.filter(it => not ranking.has(it)) + ranking[above..]
+  before = ranking[..above] + showing.filter(it => not ranking.has(it)) + ranking[above..]
   prove every it: Outcome {
     ranking.has(it) == (ranking[..above].has(it) or ranking[above..].has(it))
   }
 
-  prove every it: Outcome { order.has(it) == (showing.has(it) or ranking.has(it)) }
+  prove every it: Outcome { before.has(it) == (showing.has(it) or ranking.has(it)) }
+  after = dragged(before, moved, onto)
+  prove before == whole and after == dropped
+  proof leaving_out_two(before, moved, layoff)
+  proof leaving_out_two(after, moved, layoff)
+  is_raised = showing.any(it => is_below_layoff(ranking, it) and not is_below_layoff(after, it))
+  if not is_raised { return after }
+
+  lowered = with_layoff_lowered(after, showing)
+  proof leaving_out_two(lowered, moved, layoff)
+  lowered
+}
+
+fn dragged(order: [Outcome], moved: Outcome, onto: Outcome) -> List<Outcome> {
+  require order.has(moved) and order.has(onto)
+  claim every it: Outcome { result.has(it) == order.has(it) }
+
+  // It lands just past `onto`, whichever way it was going.
+  spec step = if place_in(order, moved) < place_in(order, onto) { 1 } else { -1 }
+  claim moved == onto or place_in(result, moved) == place_in(result, onto) + step
+
+  // No other row gains or loses on any other.
+  claim result.filter(it => it != moved) == order.filter(it => it != moved)
+
   if moved == onto { return order }
   others = order.filter(it => it != moved)
   is_downward = place_in(order, moved) < place_in(order, onto)
-  at = place_in(others, onto) + if is_downward { 1 } else { 0 }
+  inserting(others, place_in(others, onto) + if is_downward { 1 } else { 0 }, moved)
+}
+
+// Takes the layoff down past the closed posts that directly follow it.
+fn with_layoff_lowered(order: [Outcome], showing: [Outcome]) -> List<Outcome> {
+  require order.has(layoff)
+  claim every it: Outcome { result.has(it) == order.has(it) }
+  claim result.filter(it => it != layoff) == order.filter(it => it != layoff)
+  claim every it in showing { is_below_layoff(result, it) == is_below_layoff(order, it) }
+  claim every it in result {
+    if is_below_layoff(result, it) {
+      any open in showing {
+        is_below_layoff(result, open) and place_in(result, open) <= place_in(result, it)
+      }
+    }
+  }
+
+  posts = order.filter(it => it != layoff)
+  at = posts.find_where(it => showing.has(it) and is_below_layoff(order, it)) else posts.size
+  prove every one in posts {
+    every other in posts {
+      (place_in(posts, one) < place_in(posts, other))
+        == (place_in(order, one) < place_in(order, other))
+    }
+  } by {
+    leaving_out_keeps_order(order, layoff, one, other)
+  }
+
+  prove at == posts.size or (place_in(posts, posts[at]) == at and is_below_layoff(order, posts[at]))
+  prove every it in posts {
+    if showing.has(it) { is_below_layoff(order, it) == (place_in(posts, it) >= at) }
+  }
+
+  inserting(posts, at, layoff)
+}
+
+fn inserting(others: [Outcome], at: Size, row: Outcome) -> List<Outcome> {
+  require at <= others.size and not others.has(row)
+  claim every it: Outcome { result.has(it) == (it == row or others.has(it)) }
+  claim result.filter(it => it != row) == others
+  claim place_in(result, row) == at
+  claim every it in others {
+    place_in(result, it) == place_in(others, it) + if place_in(others, it) < at { 0 } else { 1 }
+  }
+
   prove every it: Outcome {
     others.has(it) == (others[..at].has(it) or others[at..].has(it))
   }
 
-  proof filter_join(others[..at] + [moved], others[at..], it => it != moved)
-  proof filter_join(others[..at], [moved], it => it != moved)
-  proof filter_all(others[..at], it => it != moved)
-  proof filter_all(others[at..], it => it != moved)
-  others[..at] + [moved] + others[at..]
+  proof filter_join(others[..at] + [row], others[at..], it => it != row)
+  proof filter_join(others[..at], [row], it => it != row)
+  proof filter_all(others[..at], it => it != row)
+  proof filter_all(others[at..], it => it != row)
+  others[..at] + [row] + others[at..]
+}
+
+proof fn leaving_out_keeps_order(rows: [Outcome], gone: Outcome, one: Outcome, other: Outcome) {
+  require one != gone and other != gone
+
+  spec rest = rows.filter(it => it != gone)
+  claim (place_in(rest, one) < place_in(rest, other))
+    == (place_in(rows, one) < place_in(rows, other))
+
+  if rows.size > 0 {
+    filter_join(rows[..1], rows[1..], it => it != gone)
+    leaving_out_keeps_order(rows[1..], gone, one, other)
+  }
+}
+
+// It makes no difference which of two rows is left out first.
+proof fn leaving_out_two(rows: [Outcome], one: Outcome, other: Outcome) {
+  spec rest = rows.filter(it => it != one and it != other)
+  claim rows.filter(it => it != one).filter(it => it != other) == rest
+  claim rows.filter(it => it != other).filter(it => it != one) == rest
 }

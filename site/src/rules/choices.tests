@@ -44,9 +44,10 @@ test "a choice that's hidden for now isn't dropped from the ranking" {
 
   // A ranking that was saved by hand may name an option twice.
   expect reranked([a, a, b], [a, b], a, b) == [b, a]
+  expect reranked([a, layoff, b, a, c], [a, layoff, b], b, layoff) == [a, b, a, c, layoff]
 }
 
-test "a move gives the order that she saw, and changes no other two options, open or closed" (
+test "a move gives the order that she saw, and changes no other two posts, open or closed" (
   ranking: List<Outcome>,
   member: Member,
   from: u8,
@@ -58,9 +59,12 @@ test "a move gives the order that she saw, and changes no other two options, ope
   if showing.is_empty() { return }
   (moved, onto) = (showing[from % showing.size], showing[to % showing.size])
   after = reranked(ranking, showing, moved, onto)
+  is_layoff_lowered =
+    showing.any(it => is_below_layoff(ranking, it) and not is_below_layoff(after, it))
   for one in ranking {
     for other in ranking {
       if one == moved or other == moved { continue }
+      if is_layoff_lowered and (one == layoff or other == layoff) { continue }
       expect (place_in(ranking, one) < place_in(ranking, other))
         == (place_in(after, one) < place_in(after, other))
     }
