@@ -1,0 +1,61 @@
+import test_tabs { BrowserTab, css, open_tab }
+import ../helpers { copied_address, move_to, remove_danas_leave, rows }
+
+with test_tabs
+
+// The number and title of each row that's marked.
+fn not_ranked(tab: BrowserTab, list: Str) -> List<Text> {
+  (lines, wholes) = (rows(tab, list), tab.texts(css("{list} .choice")))
+  List
+    .filled_by(lines.size, at => at)
+    .filter(at => wholes[at].contains("Not ranked yet"))
+    .map(at => lines[at])
+}
+
+fn ranked_and_without_leave() -> BrowserTab {
+  tab = open_tab("/?step=options")
+  move_to(tab, "Tire fitter, evenings", 2)
+  remove_danas_leave(tab)
+  tab.click("Options")
+  tab
+}
+
+test "a post that opens after she has ranked is marked on Options, her sheet, her link and paper" {
+  set_time_limit(2m)
+  hers = ranked_and_without_leave()
+  expect not_ranked(hers, ".ranking") == ["8 Welder, evenings"]
+  for tab in [hers, open_tab(copied_address(hers), browser: "steward")] {
+    tab.click("Count more of a layoff")
+    for is_printing in [false, true] {
+      tab.set_printing(is_printing)
+      expect not_ranked(tab, ".today") == ["8 Welder, evenings"]
+      expect not_ranked(tab, ".proposed") == ["8 Welder, evenings"]
+    }
+  }
+}
+
+test "her next move ranks the post where it is, and unmarks it" {
+  set_time_limit(2m)
+  tab = ranked_and_without_leave()
+  expect not_ranked(tab, ".ranking") == ["8 Welder, evenings"]
+  move_to(tab, "Tire fitter, days", 2)
+  expect rows(tab, ".ranking")[7] == "8 Welder, evenings" and not_ranked(tab, ".ranking").is_empty()
+}
+
+test "nothing is marked for someone who left the posts in order of pay" {
+  tab = open_tab("/")
+  remove_danas_leave(tab)
+  tab.click("Options")
+  expect rows(tab, ".ranking")[0] == "1 Welder, evenings" and not_ranked(tab, ".ranking").is_empty()
+  for label in ["Committee", "Allow bumping up"] { tab.click(label) }
+  expect not_ranked(tab, ".lists").is_empty()
+}
+
+test "a row that says it's new and not ranked yet has no second mark" {
+  set_time_limit(2m)
+  tab = ranked_and_without_leave()
+  for label in ["Committee", "Allow bumping up"] { tab.click(label) }
+  expect tab.texts(css(".new .title")) == ["Mechanic, evenings"]
+  expect tab.texts(css(".new .note")) == ["New, and not ranked yet."]
+  expect not_ranked(tab, ".proposed") == ["9 Welder, evenings"]
+}
