@@ -1,5 +1,7 @@
-import test_tabs { BrowserTab, css, open_tab }
+import json
+import test_tabs { BrowserTab, css, open_blank_tab, open_tab }
 import ./committee/send { Copier }
+import ./rules/answers { Case }
 
 // A browser that won't copy.
 pub data Refusing {}
@@ -46,6 +48,15 @@ pub fn copied_address(tab: BrowserTab) -> Text {
 pub fn as_member(name: Str) -> BrowserTab {
   tab = open_tab("/", browser: name)
   tab.type("Whose post is cut on Mar 1, 2027?", name)
+  tab
+}
+
+// Opens a screen in the browser of a member who has given these answers.
+pub fn having_answered(case: Case, step: Str) -> BrowserTab {
+  tab = open_blank_tab()
+  saved = "\{\"member\":\"{case.member.name}\",\"cases\":[{json.encode(case)}]}"
+  tab.store(:local, "if-my-job-is-cut", saved)
+  tab.visit("/?step={step}")
   tab
 }
 

@@ -1,0 +1,55 @@
+// Draws members' answers, and checks that every screen points out just what it should.
+import test_tabs { BrowserTab, css }
+import ./helpers { having_answered }
+import ./rules/agreement { Terms, in_force }
+import ./rules/answers { Case }
+import ./rules/choices { open_chains }
+import ./rules/clauses { Clause, amended, as_proposed }
+import ./rules/jobs { Outcome, Shift }
+import ./rules/people { Member }
+import ./rules/roster { case_on_file, depot_for, post_of, slot_of }
+
+import ./words
+
+with test_tabs
+
+// The posts that are open to her and that her ranking leaves out, in article 5's order.
+fn left_out(case: Case, terms: Terms) -> List<Text> {
+  ranking = case.answers.ranking
+  open = open_chains(depot_for(case, terms), post_of(case.member)).map(it => it.slot())
+  open.filter(it => not ranking.is_empty() and not ranking.has(it)).map(words.slot_name)
+}
+
+// Has a row's title once for each time that the row says so.
+fn said_to_be_unranked(tab: BrowserTab, row: Str) -> List<Text> {
+  (titles, wholes) = (tab.texts(css("{row} .title")), tab.texts(css("{row}:has(.title)")))
+  var found = List<Text>()
+  for at, title in titles {
+    for _ in 1..wholes[at].lower_ascii().split_text("not ranked yet").list().size {
+      found.push(title)
+    }
+  }
+
+  found
+}
+
+test "exactly the open posts that she hasn't ranked are pointed out, once, wherever she's shown" (
+  member: Member,
+  ranking: List<Outcome>,
+  clause: Clause,
+) {
+  set_time_limit(5m)
+  var case = case_on_file(member)
+  (case.answers.ranking, case.answers.limits.shifts) = (ranking, Shift.all)
+  (today, proposed) = (left_out(case, in_force), left_out(case, amended([as_proposed(clause)])))
+  tab = having_answered(case, "options")
+  expect said_to_be_unranked(tab, ".option") == today
+  for label in ["Committee", clause.title, "Add to the round"] { tab.click(label) }
+  expect said_to_be_unranked(tab, ".today li") == today
+  expect said_to_be_unranked(tab, ".proposed li") == proposed
+
+  name = member.first_name()
+  for label in ["Round", "{words.slot_name(slot_of(member))} ({name})"] { tab.click(label) }
+  expect tab.texts(css(".turn > span")).filter(it => it.contains("ranked"))
+    == proposed.map(post => "{post} was open, and {name} hasn't ranked it.")
+}
