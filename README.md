@@ -67,7 +67,7 @@ The claims are in site/src/rules/. These are **proved for any roster** and any s
   move that puts a post above the layoff, no closed post directly follows the layoff. Any other move
   shifts just the row that she dragged (choices.stet).
 - **No move changes the order of two posts that she didn't drag,** open or closed. It drops none, and
-  ranks no new post but those that are showing (choices.stet).
+  ranks all the posts that are showing and no other new one (choices.stet).
 
 These are **proved for any round,** on any roster and with any cuts, rankings and clauses.
 
@@ -85,6 +85,8 @@ These are **proved for any round,** on any roster and with any cuts, rankings an
   (settlement.stet).
 - **A turn explains every job and shift that she ranked above what she got, and no other.** Each reason
   is true of one of its posts, and is "it was cut" only if they all were (turn.stet).
+- **Once she has ranked, a turn finds each job and shift that was open to her and unranked, and no
+  other.** Each comes once, in article 5's order. With no ranking it finds none (turn.stet).
 - **"Who ends differently" finds exactly the members whose job, shift or pay the clauses change**
   (endings.stet).
 
@@ -143,6 +145,8 @@ These are **only tested:**
   copying by hand leave out private leave too.
 - That a link that's cut short or has no checksum is refused, that so is one with a stray "%", which
   is decoded before the check, and that a refused link shows no sheet.
+- That "Not ranked yet" is on exactly the open posts that she hasn't ranked, and that her turn shows
+  a line for each one that was found.
 - That a drag moves the row she dragged, and leaves the rest as she saw them.
 - That the sheet shows the warning and the marks that were found, and when it says "in order of pay".
 - That the sums are drawn as they were found, under the right headings, and the line below them that
@@ -167,8 +171,11 @@ These are **only tested:**
   layoff goes below any closed posts that would directly follow it. So a closed post can come back
   above the layoff, even if she once put it below, or put the layoff first. And one that's below an
   open post goes below the layoff unseen when she moves the layoff above that post.
+- Once she has ranked, each open post that she hasn't is marked "Not ranked yet": on Options and in
+  both of the sheet's lists, also by link and on paper. A row that says "New, and not ranked yet." has
+  no second mark. Her next move ranks and unmarks those on Options.
 - Until she moves a row, and after "Order by pay again", the sheet says that she left the posts in
-  order of pay.
+  order of pay, and no post is marked.
 - Posts below the layoff keep their numbers and chains, and are marked "Would rather be laid off".
 - Where she puts the layoff opens and closes nothing. Under "Fill vacancies first", what she would
   accept means her shifts and lowest pay. The layoff isn't counted as an option in a clause's summary
@@ -222,6 +229,9 @@ These are **only tested:**
 - A turn says why each job and shift that she ranked higher was closed. Where that has several posts,
   the reason is about the one that she'd have had to take. Someone who left the posts in order of pay
   has ranked none.
+- A turn also has a line for each job and shift that was open to her and unranked, in article 5's
+  order, whether or not she took it: "Welder, evenings was open, and Dana hasn't ranked it." Someone
+  who left the posts in order of pay, or has no sheet, gets none.
 - "Add to the round" adds what the sheet's link would hold, so no private leave. A member has one
   sheet in the round. Links aren't dated, so her later sheet is the one that was added last.
 - A sheet with a warning has a switch, "Accept the corrections". While it's off, her hire date and

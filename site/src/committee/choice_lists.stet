@@ -2,7 +2,7 @@
 import ../parts/choice { Choice }
 import ../rules/agreement { in_force }
 import ../rules/answers { Case }
-import ../rules/choices { choices_for }
+import ../rules/choices { choices_for, is_unranked }
 import ../rules/comparison { Comparison, Row, compare }
 import ../rules/roster { depot_for }
 import ../story
@@ -58,7 +58,12 @@ view Proposed(case: Case, found: Comparison) {
     <ol class="bare-list">
       for row in found.rows key row.now.chain.outcome() {
         <li class.new={row.is_new()} class.changed={row.has_new_pay() or row.has_new_chain()}>
-          <Choice rank={row.now.rank} chain={row.now.chain} ranking={case.answers.ranking}/>
+          <Choice
+            rank={row.now.rank}
+            chain={row.now.chain}
+            ranking={case.answers.ranking}
+            is_new={row.is_new()}
+          />
           if note(row, case) is some(text) { <p class="note">{text}</p> }
         </li>
       }
@@ -81,12 +86,11 @@ view NothingOpen(case: Case) {
 
 // Says how a row differs from today's, if it does.
 fn note(row: Row, case: Case) -> Text? {
-  ranking = case.answers.ranking
   if row.is_new() {
-    return if ranking.is_empty() or ranking.has(row.now.chain.outcome()) {
-      "New."
-    } else {
+    return if is_unranked(case.answers.ranking, row.now.chain.outcome()) {
       "New, and not ranked yet."
+    } else {
+      "New."
     }
   }
 

@@ -20,4 +20,4 @@
 .consequences { flex-wrap: wrap; font-size: 0.85rem; }
 .trail { color: var(--muted-foreground); }
 /* It's her color, so that it isn't read as being about the colleague who's laid off. */
-.refused { grid-column: 2; color: var(--you); font-size: 0.85rem; font-weight: 700; }
+.refused, .unranked { grid-column: 2; color: var(--you); font-size: 0.85rem; font-weight: 700; }

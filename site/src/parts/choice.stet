@@ -1,11 +1,12 @@
 // One line of a ranked list: a post and its pay, or the layoff, and what taking it does to others.
 import ../rules/chain { Chain }
-import ../rules/choices { is_below_layoff }
+import ../rules/choices { is_below_layoff, is_unranked }
 import ../rules/jobs { Outcome }
 import ../story
 import ../words
 
-pub view Choice(rank: Int, chain: Chain, ranking: [Outcome]) {
+// `is_new` is for a post that a clause opens, whose own note says if she hasn't ranked it.
+pub view Choice(rank: Int, chain: Chain, ranking: [Outcome], is_new: Bool = false) {
   <span class="choice">
     <span class="rank">{rank}</span>
     <span class="line">
@@ -24,6 +25,9 @@ pub view Choice(rank: Int, chain: Chain, ranking: [Outcome]) {
     </span>
     if is_below_layoff(ranking, chain.outcome()) {
       <span class="refused">"Would rather be laid off"</span>
+    }
+    if is_unranked(ranking, chain.outcome()) and not is_new {
+      <span class="unranked">"Not ranked yet"</span>
     }
   </span>
 }

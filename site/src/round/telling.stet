@@ -57,6 +57,10 @@ pub fn why_closed(missed: Missed, turn: Turn) -> Text {
   "{slot_name(slot)} was closed because {reason}."
 }
 
+pub fn not_ranked(post: Size, turn: Turn) -> Text {
+  "{slot_name(turn.who.posts[post].slot)} was open, and {turn.who.worker.name} hasn't ranked it."
+}
+
 pub fn ending(found: Ending) -> Text {
   place = found.place else return "Laid off"
   "{if found.is_own_post { "Own post: " } else { "" }}{slot_name(place.slot)}, at {money(place.pay)}"

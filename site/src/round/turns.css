@@ -16,9 +16,10 @@ li { margin: 0; break-inside: avoid; }
 }
 
 .detail { display: flex; justify-content: space-between; column-gap: 0.8rem; }
-.detail, .missed { font-size: 0.85rem; }
+.detail, .missed, .unranked { font-size: 0.85rem; }
 .lost { color: var(--muted-foreground); }
 .missed { color: var(--moved); }
+.unranked { color: var(--you); font-weight: 700; }
 
 /* The turns are the answer, so they aren't dimmed while the board catches up. */
 .cuts, .turn { color: var(--foreground); }

@@ -52,5 +52,8 @@ view TurnLine(number: Int, turn: Turn) {
     for missed in turn.missed() key missed.post.slot {
       <span class="missed">{telling.why_closed(missed, turn)}</span>
     }
+    for post in turn.unranked() key post {
+      <span class="unranked">{telling.not_ranked(post, turn)}</span>
+    }
   </span>
 }

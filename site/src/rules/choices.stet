@@ -157,6 +157,11 @@ pub fn is_below_layoff(ranking: [Outcome], outcome: Outcome) -> Bool {
   ranking.has(outcome) and place_in(ranking, layoff) < place_in(ranking, outcome)
 }
 
+// Whether she has put her choices in order, and this post isn't among them.
+pub fn is_unranked(ranking: [Outcome], outcome: Outcome) -> Bool {
+  not ranking.is_empty() and outcome != layoff and not ranking.has(outcome)
+}
+
 // The rows that are marked are exactly those that come after the layoff.
 pub proof fn marks_follow_the_layoff(chains: [Chain], depot: Depot, cut: Int, ranking: [Outcome]) {
   require is_her_list(chains, depot, cut, ranking)
@@ -191,6 +196,7 @@ pub fn reranked(
   spec whole = ranking[..line] + showing.filter(it => not ranking.has(it)) + ranking[line..]
 
   claim every it: Outcome { result.has(it) == (showing.has(it) or ranking.has(it)) }
+  claim every it in showing { not is_unranked(result, it) }
 
   // If the move puts a post above the layoff, no closed post is left directly below the layoff.
   spec raises_a_post = any it in showing {

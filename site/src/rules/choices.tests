@@ -128,7 +128,7 @@ test "where she puts the layoff opens and closes nothing, and changes no chain" 
 
 type Step = move(from: u8, to: u8) | accept(List<jobs.Shift>)
 
-test "whatever she does, only a post that was showing when she moved a row is ever marked" (
+test "whatever she does, only a post that was showing when she moved a row is ever refused" (
   steps: List<Step>,
   terms: Terms,
 ) {

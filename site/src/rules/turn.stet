@@ -1,6 +1,6 @@
 // One member's turn in a round: what she takes from the depot as it stands (article 6).
 import ./agreement { Terms }
-import ./choices { height, is_below_layoff, row_of }
+import ./choices { height, is_below_layoff, is_unranked, row_of }
 import ./depot { Post, Worker, share_a_holder }
 import ./jobs { Outcome, Slot, layoff }
 import ./rights {
@@ -179,6 +179,50 @@ pub fn Turn.missed(self) -> List<Missed> {
     post = next_to_go(@who.posts, row) else continue
     barrier = @who.barrier(post) else panic("she takes her highest row that's open")
     found.push(Missed { post, barrier })
+  }
+
+  found
+}
+
+// One post for each job and shift that was open to her and that she hasn't ranked, in article 5's
+// order. There are none if she has ranked nothing.
+pub fn Turn.unranked(self) -> List<Size> {
+  claim every at in result {
+    @who.may_take(at) and not @who.ranking.is_empty() and not @who.ranking.has(@who.posts[at].slot)
+  }
+
+  claim every at, post in @who.posts {
+    if @who.may_take(at) and not @who.ranking.is_empty() and not @who.ranking.has(post.slot) {
+      any it in result { @who.posts[it].slot == post.slot }
+    }
+  }
+
+  claim every later in 0..result.size {
+    every earlier in 0..later {
+      @who.posts[result[earlier]].slot != @who.posts[result[later]].slot
+        and comes_before(@who.posts, @who.lost().shift, result[earlier], result[later])
+    }
+  }
+
+  var found = List<Size>()
+  for at, post in @who.posts {
+    invariant every later in 0..found.size {
+      every earlier in 0..later {
+        @who.posts[found[earlier]].slot != @who.posts[found[later]].slot
+      }
+    }
+
+    if not is_unranked(@who.ranking, post.slot) or @who.barrier(post) is not none { continue }
+
+    // Two vacancies in one job and shift are both open.
+    if not found.any(it => @who.posts[it].slot == post.slot) { found.push(at) }
+  }
+
+  found.sort_by(at => preference(@who.posts, @who.lost().shift, at))
+  prove every later in 0..found.size {
+    every earlier in 0..later {
+      @who.posts[found[earlier]].slot != @who.posts[found[later]].slot
+    }
   }
 
   found

@@ -40,6 +40,13 @@ test "a post that she hasn't ranked comes just above the layoff" {
   expect turn.outcome() == yard and reasons(turn) == [(store, :senior_holder)]
 }
 
+test "each open job and shift that she hasn't ranked is found once, in article 5's order" {
+  posts = [post(:cleaner, :days)] + others.reversed()
+  turn = welder_ranks([yard], posts)
+  expect turn.unranked().map(at => some(turn.who.posts[at].slot)) == [tires, mop]
+  expect welder_ranks([], posts).unranked().is_empty()
+}
+
 test "a layoff is her choice only if a post was open" {
   chosen = welder_ranks([store, layoff, tires, yard, mop])
   expect chosen.to is none and chosen.pay() is none and not chosen.is_forced_out()

@@ -204,7 +204,7 @@ test "a break that the file doesn't back up is pointed out before any clause is 
     == ["For the committee to check: the union's file shows different breaks in service."]
 }
 
-test "a post that a clause opens goes just above the layoff, and isn't marked" {
+test "a post that a clause opens goes just above the layoff, and isn't marked as refused" {
   tab = with_layoff_at(4)
   for label in ["Committee", "Count more personal leave"] { tab.click(label) }
   expect rows(tab, ".proposed")[3..] == [

@@ -205,7 +205,7 @@ test "a layoff that's first is played out after a reload, and Undo brings it bac
   expect tab.is_visible("If you take the layoff")
 }
 
-test "posts that her answers open go just above the layoff, and aren't marked" {
+test "posts that her answers open go just above the layoff, and aren't marked as refused" {
   tab = with_layoff_at(4)
   for label in ["Limits", "Nights", "Options"] { tab.click(label) }
   expect rows(tab, ".ranking") == [
