@@ -1,5 +1,6 @@
 import test_tabs { BrowserTab, css, open_tab }
-import ../helpers { add_break, as_member, copied_address, correct_break }
+import ../helpers { add_break, as_member, copied_address, correct_break, toggle }
+import ../round/helpers as round { headlines }
 
 with test_tabs
 
@@ -232,4 +233,38 @@ test "private leave is in neither sum, on her own sheet, by her link or in Round
   expect shown(dana) == expected and shown(steward) == expected
   for label in ["Add to the round", "Round"] { steward.click(label) }
   expect shown(steward) == expected
+}
+
+const no_inventory = "On file, but not on this sheet: Inventory training."
+const accept_danas = "Accept the corrections on Dana's sheet"
+
+test "a dropped qualification is named on her sheet, her link, Round and paper, and doesn't count" {
+  set_time_limit(2m)
+  hers = as_member("dana")
+  toggle(hers, "Inventory training")
+  (steward, tab) = (open_tab(copied_address(hers)), open_tab("/?step=round"))
+  steward.click("Add to the round")
+  for label in [round.dana, "Fill vacancies first"] { tab.click(label) }
+  expect headlines(tab)[0] == "Dana takes Tire fitter, days, and bumps Cal."
+  expect tab.count(css(".sheets input")) == 0
+  for it in [hers, steward, tab] {
+    expect it.is_visible(no_inventory) and it.count(css(".alert.warning, .sums")) == 0
+    it.set_printing(true)
+    expect it.is_visible(no_inventory)
+  }
+}
+
+test "dropped qualifications are named after the warning, whether its switch is off or on" {
+  hers = open_tab("/")
+  for skill in ["Inventory training", "Bus license", "High-voltage license"] { toggle(hers, skill) }
+  expected: List<Text> = [
+    "For the committee to check: the union's file shows no high-voltage license.",
+    "On file, but not on this sheet: Bus license, Inventory training.",
+  ]
+  for label in ["Committee", "Add to the round", "Round", accept_danas] {
+    hers.click(label)
+    expect hers.texts(css(".alert")) == expected and hers.count(css(".sums")) == 0
+  }
+
+  expect hers.is_checked(accept_danas)
 }
