@@ -5,7 +5,7 @@ import ./rules/agreement { Terms, in_force }
 import ./rules/answers { Case }
 import ./rules/choices { open_chains }
 import ./rules/clauses { Clause, amended, as_proposed }
-import ./rules/jobs { Outcome, Shift }
+import ./rules/jobs { Outcome, Shift, Skill }
 import ./rules/people { Member }
 import ./rules/roster { case_on_file, depot_for, post_of, slot_of }
 
@@ -20,14 +20,16 @@ fn left_out(case: Case, terms: Terms) -> List<Text> {
   open.filter(it => not ranking.is_empty() and not ranking.has(it)).map(words.slot_name)
 }
 
+fn times_said(text: Str, phrase: Str) -> Int {
+  text.lower_ascii().split_text(phrase.lower_ascii()).list().size - 1
+}
+
 // Has a row's title once for each time that the row says so.
 fn said_to_be_unranked(tab: BrowserTab, row: Str) -> List<Text> {
   (titles, wholes) = (tab.texts(css("{row} .title")), tab.texts(css("{row}:has(.title)")))
   var found = List<Text>()
   for at, title in titles {
-    for _ in 1..wholes[at].lower_ascii().split_text("not ranked yet").list().size {
-      found.push(title)
-    }
+    for _ in 0..times_said(wholes[at], "not ranked yet") { found.push(title) }
   }
 
   found
@@ -52,4 +54,24 @@ test "exactly the open posts that she hasn't ranked are pointed out, once, where
   for label in ["Round", "{words.slot_name(slot_of(member))} ({name})"] { tab.click(label) }
   expect tab.texts(css(".turn > span")).filter(it => it.contains("ranked"))
     == proposed.map(post => "{post} was open, and {name} hasn't ranked it.")
+}
+
+test "each qualification on which a sheet and the file differ is named once, and no other" (
+  member: Member,
+  ticked: List<Skill>,
+) {
+  set_time_limit(5m)
+  var case = case_on_file(member)
+  case.answers.skills = Skill.all.filter(it => ticked.has(it))
+  tab = having_answered(case, "committee")
+  for label in ["Add to the round", "Round"] {
+    tab.click(label)
+    said = tab.texts(css(".alert")).join(" ")
+    for skill in Skill.all {
+      expect times_said(said, skill.label) == Int(ticked.has(skill) != member.skills.has(skill))
+    }
+  }
+
+  // Only one that she has added needs the committee's acceptance.
+  expect tab.count(css(".sheets input")) == Int(ticked.any(it => not member.skills.has(it)))
 }
