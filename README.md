@@ -108,9 +108,10 @@ These are **proved for this roster,** with any member, any answers and any setti
   arrives whole is always accepted (sheet.stet).
 - **If the sheet has no warning, her days are the file's under any clause.** Where her count differs,
   today or under the clauses being tried, the warning has the file's. It names a hire date that isn't
-  the file's, and each qualification that she claims and the file lacks, but not one that she leaves
-  out. If her hire date and breaks are the file's, private leave aside, it can only be about
-  qualifications (discrepancies.stet).
+  the file's, and each qualification that she claims and the file lacks. If her hire date and breaks
+  are the file's, private leave aside, it can only be about qualifications (discrepancies.stet).
+- **The qualifications found to be dropped are exactly those on file and not on her sheet,** once each
+  and in the order of Limits (discrepancies.stet).
 - **A sheet has sums exactly when its warning is about the hire date, the breaks or the days, and
   each adds up, line by line.** A sum has its own record's hire date and breaks, in order, and each
   line leaves the exact count with the breaks down to that line, under today's agreement. A break is
@@ -148,7 +149,8 @@ These are **only tested:**
 - That "Not ranked yet" is on exactly the open posts that she hasn't ranked, and that her turn shows
   a line for each one that was found.
 - That a drag moves the row she dragged, and leaves the rest as she saw them.
-- That the sheet shows the warning and the marks that were found, and when it says "in order of pay".
+- That the sheet shows the warning, the dropped qualifications and the marks that were found, and when
+  it says "in order of pay".
 - That the sums are drawn as they were found, under the right headings, and the line below them that
   gives the difference.
 - In a round: that the order of entry changes nothing, the summary's counts, who is said to have
@@ -186,7 +188,11 @@ These are **only tested:**
   leave can't earn its allowance twice.
 - A member can say anything, so the committee's sheet points out a hire date, a break, a count of
   days or a qualification that the union's file doesn't back up.
-- Parental, medical and military leave is private, and stays out of the link and that warning. So
+- A qualification that she drops is named too, in the order of Limits: "On file, but not on this
+  sheet: Inventory training." That's on her own sheet, a received one, Round and paper, after any
+  warning and its sums. It brings no switch and no sums, and the qualification doesn't count, since it
+  may have lapsed.
+- Parental, medical and military leave is private, and stays out of the link and the warning. So
   correcting a personal leave to a medical one looks the same on the sheet as deleting it.
 - The made-up file is open to all: anyone can choose any member and see the private leave on file.
   That would have to change for a real roster.

@@ -1,7 +1,7 @@
-// What the union's file doesn't back up on a sheet, and the sums behind a disputed count.
+// Where a sheet and the union's file differ, and the sums behind a disputed count.
 import ../parts/sum { Sum }
 import ../rules/answers { Case }
-import ../rules/discrepancies { Discrepancy }
+import ../rules/discrepancies { Discrepancy, dropped_skills }
 import ../rules/sums { Side, sums_for }
 import ../words
 import ./wording
@@ -9,6 +9,7 @@ import ./wording
 // `found` are the discrepancies of `case`, and `level` is that of the sums' headings.
 pub view Warning(case: Case, found: [Discrepancy], level: Int) {
   live sums = sums_for(case)
+  live dropped = dropped_skills(case)
 
   if not found.is_empty() {
     <p class="alert warning">
@@ -24,6 +25,9 @@ pub view Warning(case: Case, found: [Discrepancy], level: Int) {
       </div>
       <p class="difference">{wording.difference(sums.gain())}</p>
     </div>
+  }
+  if not @dropped.is_empty() {
+    <p class="alert">"On file, but not on this sheet: {words.qualifications(@dropped)}."</p>
   }
 }
 

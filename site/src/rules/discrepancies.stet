@@ -1,4 +1,4 @@
-// The answers that bear on other people's rights, and that the union's file doesn't back up.
+// The answers that bear on other people's rights, and that differ from the union's file.
 import ./agreement { Terms, in_force }
 import ./answers { Case }
 import ./calendar { Day }
@@ -68,6 +68,23 @@ pub fn discrepancies(case: Case, proposed: Terms) -> List<Discrepancy> {
   }
 
   found
+}
+
+// The qualifications that are on file and not on her sheet. They may have lapsed, so they aren't
+// discrepancies for the committee to accept.
+pub fn dropped_skills(case: Case) -> List<Skill> {
+  claim every skill: Skill {
+    result.has(skill)
+      == (case_on_file(case.member).answers.skills.has(skill) and not case.answers.skills.has(skill))
+  }
+
+  // Each comes once, in the order of Limits.
+  claim every later in 0..result.size {
+    every earlier in 0..later { Int(result[earlier]) < Int(result[later]) }
+  }
+
+  on_file = case_on_file(case.member).answers.skills
+  Skill.all.filter(skill => on_file.has(skill) and not case.answers.skills.has(skill))
 }
 
 // Private leave never costs a day, so it makes no difference which of the two records has any.
