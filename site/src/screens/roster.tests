@@ -1,4 +1,5 @@
 import test_tabs { css, open_tab }
+import ../helpers { move_to, remove_danas_leave, toggle }
 
 with test_tabs
 
@@ -20,4 +21,34 @@ test "the roster lists everyone by seniority, with the member's own answers" {
     "Diesel certificate, Welding ticket, Bus license, Forklift permit, Inventory training",
     "Any shift, at $25.00 or more",
   ]
+}
+
+const not_the_files =
+  "Dana's line follows the answers given here. The union's file has 4,801 days, number 9 of 24."
+
+test "her own count is said not to be the file's, above the list and on paper" {
+  set_time_limit(2m)
+  tab = open_tab("/")
+  remove_danas_leave(tab)
+  tab.click("Roster")
+  expect tab.texts(css("tr:has(.you) td"))[..4]
+    == ["8", "Dana Okafor (you)", "Welder, days", "4,921"]
+  for is_printing in [false, true] {
+    tab.set_printing(is_printing)
+    expect tab.is_visible(not_the_files)
+    expect tab.bounding_box(not_the_files).y < tab.bounding_box(css("table")).y
+  }
+}
+
+test "another shift is a difference too, but a ranking or private leave isn't" {
+  set_time_limit(2m)
+  tab = open_tab("/?step=roster")
+  expect not tab.is_visible(not_the_files)
+  tab.click("Options")
+  move_to(tab, "Tire fitter, days", 1)
+  for label in ["Service", "Remove the break from May 2, 2016", "Roster"] { tab.click(label) }
+  expect not tab.is_visible(not_the_files)
+  toggle(tab, "Nights")
+  tab.click("Roster")
+  expect tab.is_visible(not_the_files)
 }
