@@ -156,6 +156,7 @@ These are **only tested:**
 - In a round: that the order of entry changes nothing, the summary's counts, who is said to have
   bumped whom, which of several posts a reason is about, where the board puts everyone, that a switch
   is shown just for a sheet with a warning, and that the round and the reader's answers stay apart.
+- That Roster says so exactly when the reader's line isn't the file's.
 - Saved answers and rounds, two tabs at once, the Undo buttons, and all that the page draws and says,
   including people's names.
 
@@ -197,7 +198,10 @@ These are **only tested:**
 - The made-up file is open to all: anyone can choose any member and see the private leave on file.
   That would have to change for a real roster.
 - The clauses being tried aren't saved. A reload clears them, and a link doesn't carry them.
-- Roster shows the reader's own answers, so a sender's line there may differ from her sheet.
+- Roster shows the reader's own answers, so a sender's line there may differ from her sheet. Whenever
+  anything in the reader's line differs from the file's, it says so above the list, on screen and on
+  paper, and gives the file's days and number. A change that her line doesn't show, such as a ranking
+  or private leave, brings no such sentence.
 - Answers are saved in the browser, for each member apart. Each tab stays with its own member, and
   opens or reloads with the one who was chosen last. A saved ranking that doesn't name the layoff
   opens with it last.

@@ -2,9 +2,11 @@
 import fields
 import time
 import extra/data_table
+import ../committee/wording
+import ../rules/agreement { in_force }
 import ../rules/calendar { spell }
 import ../rules/depot { Depot }
-import ../rules/roster { member_of, slot_of }
+import ../rules/roster { case_on_file, depot_for, member_of, slot_of }
 import ../session
 import ../words
 
@@ -53,6 +55,7 @@ pub view RosterScreen() {
     data_table.table(lines(session.depot), line => copy line.name, @columns, default_sort: "place")
 
   <section class="panel">
+    <OwnLineNotice/>
     <data_table.Search table={@table} label="Search the roster"/>
     <data_table.Table table={@table} label="Seniority list">
       view cell(line, field) {
@@ -68,4 +71,17 @@ pub view RosterScreen() {
       }
     </data_table.Table>
   </section>
+}
+
+// Only the reader's answers can make the list differ from the file's, and they do it by her own
+// line.
+view OwnLineNotice() {
+  live filed = case_on_file(session.member)
+  live depot = depot_for(@filed, in_force)
+
+  if lines(session.depot) != lines(@depot) {
+    <p class="alert warning">
+      "{session.member.first_name()}'s line follows the answers given here. The union's file has {wording.seniority(@filed, @depot)}."
+    </p>
+  }
 }

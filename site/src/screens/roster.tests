@@ -36,7 +36,7 @@ test "her own count is said not to be the file's, above the list and on paper" {
   for is_printing in [false, true] {
     tab.set_printing(is_printing)
     expect tab.is_visible(not_the_files)
-    expect tab.bounding_box(not_the_files).y < tab.bounding_box(css("table")).y
+    expect tab.bounding_box(css(".alert")).y < tab.bounding_box(css("table")).y
   }
 }
 
