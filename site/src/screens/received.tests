@@ -141,3 +141,19 @@ test "her list, her sheet, its printout and her link all have the layoff where s
   member.set_printing(true)
   expect rows(member, ".today") == expected
 }
+
+test "a shift or a qualification that a hand-made link repeats is named once, in Round too" {
+  var case = case_on_file(:dana)
+  case.answers.limits.shifts = [:days, :days]
+  case.answers.skills.extend([:high_voltage, :high_voltage])
+  warning = "For the committee to check: the union's file shows no high-voltage license."
+  tab = open_tab("/?step=received#{pack(case)}")
+  expect tab.texts(css(".particulars dd"))[2..] == [
+    "Diesel certificate, Welding ticket, Bus license, Forklift permit, Inventory training, High-voltage license",
+    "Days, at $25.00 or more",
+  ]
+  expect tab.texts(css(".alert.warning")) == [warning]
+  for label in ["Add to the round", "Round"] { tab.click(label) }
+  expect tab.texts(css(".sheets .limits")) == ["Would accept: Days, at $25.00 or more"]
+  expect tab.texts(css(".sheets .alert")) == [warning]
+}
