@@ -1,5 +1,5 @@
 // Draws members' answers, and checks that every screen points out just what it should.
-import test_tabs { BrowserTab, css }
+import test_tabs { BrowserTab, css, open_tab }
 import ./helpers { having_answered }
 import ./rules/agreement { Terms, in_force }
 import ./rules/answers { Case, ticking }
@@ -10,6 +10,7 @@ import ./rules/people { Member }
 import ./rules/roster { case_on_file, depot_for, post_of, slot_of }
 
 import ./rules/service { Service }
+import ./rules/sheet { pack }
 import ./words
 
 with test_tabs
@@ -75,6 +76,29 @@ test "each qualification on which a sheet and the file differ is named once, and
 
   // Only one that she has added needs the committee's acceptance.
   expect tab.count(css(".sheets input")) == Int(ticked.any(it => not member.skills.has(it)))
+}
+
+// Anyone can make a link, and put any lists in it.
+test "a link reads just as it would if it gave each shift and qualification once" (
+  skills: List<Skill>,
+  shifts: List<Shift>,
+) {
+  set_time_limit(5m)
+  expect read_by_link(skills, shifts)
+    == read_by_link(Set.of(skills).into_list(), Set.of(shifts).into_list())
+}
+
+// All that the sheet says, and then all that Round says once it's added.
+fn read_by_link(skills: [Skill], shifts: [Shift]) -> List<Text> {
+  var case = case_on_file(:dana)
+  (case.answers.skills, case.answers.limits.shifts) = (skills, shifts)
+  tab = open_tab("/?step=received#{pack(case)}")
+  tab.click("Add to the round")
+  on_sheet = tab.texts(css("main"))
+  tab.click("Round")
+  said = on_sheet + tab.texts(css("main"))
+  tab.close()
+  said
 }
 
 // The last two needn't show in her line, and nor need one that puts back what's on file.

@@ -38,6 +38,11 @@ pub fn discrepancies(case: Case, proposed: Terms) -> List<Discrepancy> {
       == (case.answers.skills.has(skill) and not filed.answers.skills.has(skill))
   }
 
+  // Nothing is said twice, even if a link that was made by hand repeats it.
+  claim every later in 0..result.size {
+    every earlier in 0..later { result[earlier] != result[later] }
+  }
+
   claim has_filed_service(case) == every it in result { it is :lacks(_) }
 
   // The sheet says what every clause would do. If it has no warning, none can gain her a day.
