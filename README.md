@@ -108,8 +108,8 @@ These are **proved for this roster,** with any member, any answers and any setti
   arrives whole is always accepted (sheet.stet).
 - **If the sheet has no warning, her days are the file's under any clause.** Where her count differs,
   today or under the clauses being tried, the warning has the file's. It names a hire date that isn't
-  the file's, and each qualification that she claims and the file lacks. If her hire date and breaks
-  are the file's, private leave aside, it can only be about qualifications (discrepancies.stet).
+  the file's, and each qualification that she claims and the file lacks, once. If her hire date and
+  breaks are the file's, private leave aside, it can only be about qualifications (discrepancies.stet).
 - **The qualifications found to be dropped are exactly those on file and not on her sheet,** once each
   and in the order of Limits (discrepancies.stet).
 - **A sheet has sums exactly when its warning is about the hire date, the breaks or the days, and
@@ -148,6 +148,7 @@ These are **only tested:**
   is decoded before the check, and that a refused link shows no sheet.
 - That "Not ranked yet" is on exactly the open posts that she hasn't ranked, and that her turn shows
   a line for each one that was found.
+- That a link which repeats a shift or a qualification reads as it would without the repeats.
 - That a drag moves the row she dragged, and leaves the rest as she saw them.
 - That the sheet shows the warning, the dropped qualifications and the marks that were found, and when
   it says "in order of pay".
@@ -207,7 +208,8 @@ These are **only tested:**
   opens with it last.
 - A link holds her answers as they were when it was made, and anyone who has it can read them. It
   ends in a checksum, and one that's damaged or has none is refused. Anyone can still make one in any
-  member's name, so a sheet that came by link says to confirm it with her.
+  member's name, so a sheet that came by link says to confirm it with her. A shift or a qualification
+  that a link repeats is named once, on the sheet and in Round.
 
 ### The sums under a warning
 

@@ -19,15 +19,18 @@ pub fn post_name(post: Post) -> Text {
 
 pub fn money(cents: Int) -> Text { "${cents / 100}.{(cents % 100).zero_pad(2)}" }
 
+// A link that was made by hand can repeat a qualification or a shift, and a saved round may hold one.
+fn once_each(labels: [Str], separator: Str) -> Text { Set.of(labels).into_list().join(separator) }
+
 pub fn qualifications(skills: [Skill]) -> Text {
-  if skills.is_empty() { "None" } else { skills.map(it => it.label).join(", ") }
+  if skills.is_empty() { "None" } else { once_each(skills.map(it => it.label), ", ") }
 }
 
 pub fn accepts(limits: Limits) -> Text {
   if limits.shifts.is_empty() { return "No shift" }
   pay = if limits.lowest_pay == 0 { "any pay" } else { "{money(limits.lowest_pay)} or more" }
   is_any_shift = Shift.all.all(shift => limits.shifts.has(shift))
-  shifts = if is_any_shift { "Any shift" } else { limits.shifts.map(it => it.label).join(" or ") }
+  shifts = if is_any_shift { "Any shift" } else { once_each(limits.shifts.map(it => it.label), " or ") }
   "{shifts}, at {pay}"
 }
 

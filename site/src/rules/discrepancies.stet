@@ -69,7 +69,7 @@ pub fn discrepancies(case: Case, proposed: Terms) -> List<Discrepancy> {
   proof same_service_same_days(case, proposed)
 
   for skill in given.skills {
-    if not on_file.skills.has(skill) { found.push(:lacks(skill)) }
+    if not on_file.skills.has(skill) { found.push_unique(:lacks(skill)) }
   }
 
   found
