@@ -29,6 +29,10 @@ vacancies and rates.
 **Round** is for the committee, and settles several cuts together. Tick the posts that go, add
 members' sheets with "Add to the round", and read, play or print the turns.
 
+**On a shared computer, erase your answers before you leave.** Parental, medical and military leave
+that a member enters stays in that browser, for the next person to read, until she erases it. "Go back
+to the record on file", on the first screen, erases the answers of the member who is chosen there.
+
 ## The rules it keeps
 
 A post is *open* to someone if the agreement lets her take it and she would accept its shift and pay.

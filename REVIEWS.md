@@ -1,5 +1,9 @@
 # Reviews
 
+The owner has settled all 14 questions below, and README.md gives the rules as they are now. The page
+was changed for 1, 3, 4, 8, 9 and 14, and README.md gained a limit for 10 and a warning for 12. The rest
+stay as the page works.
+
 ## January 9, 2027, at dfef524
 
 **No bug was found.** Seven things below could hurt a user, and are for the owner to decide.
