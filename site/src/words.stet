@@ -19,7 +19,8 @@ pub fn post_name(post: Post) -> Text {
 
 pub fn money(cents: Int) -> Text { "${cents / 100}.{(cents % 100).zero_pad(2)}" }
 
-// A link that was made by hand can repeat a qualification or a shift, and a saved round may hold one.
+// A link that was made by hand can repeat a qualification or a shift, and a saved round may hold
+// one.
 fn once_each(labels: [Str], separator: Str) -> Text { Set.of(labels).into_list().join(separator) }
 
 pub fn qualifications(skills: [Skill]) -> Text {
@@ -30,7 +31,12 @@ pub fn accepts(limits: Limits) -> Text {
   if limits.shifts.is_empty() { return "No shift" }
   pay = if limits.lowest_pay == 0 { "any pay" } else { "{money(limits.lowest_pay)} or more" }
   is_any_shift = Shift.all.all(shift => limits.shifts.has(shift))
-  shifts = if is_any_shift { "Any shift" } else { once_each(limits.shifts.map(it => it.label), " or ") }
+  shifts = if is_any_shift {
+    "Any shift"
+  } else {
+    once_each(limits.shifts.map(it => it.label), " or ")
+  }
+
   "{shifts}, at {pay}"
 }
 

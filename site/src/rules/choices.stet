@@ -237,11 +237,16 @@ pub fn reranked(
   prove before == whole and after == dropped
   proof leaving_out_two(before, moved, layoff)
   proof leaving_out_two(after, moved, layoff)
+
+  // The posts that she didn't drag stay in this order through both steps.
+  spec undragged = before.filter(it => it != moved and it != layoff)
+  prove after.filter(it => it != moved and it != layoff) == undragged
   is_raised = showing.any(it => is_below_layoff(ranking, it) and not is_below_layoff(after, it))
   if not is_raised { return after }
 
   lowered = with_layoff_lowered(after, showing)
   proof leaving_out_two(lowered, moved, layoff)
+  prove lowered.filter(it => it != moved and it != layoff) == undragged
   lowered
 }
 
@@ -304,12 +309,6 @@ fn inserting(others: [Outcome], at: Size, row: Outcome) -> List<Outcome> {
     place_in(result, it) == place_in(others, it) + if place_in(others, it) < at { 0 } else { 1 }
   }
 
-  prove every it: Outcome {
-    others.has(it) == (others[..at].has(it) or others[at..].has(it))
-  }
-
-  proof filter_join(others[..at] + [row], others[at..], it => it != row)
-  proof filter_join(others[..at], [row], it => it != row)
   proof filter_all(others[..at], it => it != row)
   proof filter_all(others[at..], it => it != row)
   others[..at] + [row] + others[at..]
@@ -322,10 +321,7 @@ proof fn leaving_out_keeps_order(rows: [Outcome], gone: Outcome, one: Outcome, o
   claim (place_in(rest, one) < place_in(rest, other))
     == (place_in(rows, one) < place_in(rows, other))
 
-  if rows.size > 0 {
-    filter_join(rows[..1], rows[1..], it => it != gone)
-    leaving_out_keeps_order(rows[1..], gone, one, other)
-  }
+  if rows.size > 0 { leaving_out_keeps_order(rows[1..], gone, one, other) }
 }
 
 // It makes no difference which of two rows is left out first.

@@ -80,7 +80,8 @@ pub fn discrepancies(case: Case, proposed: Terms) -> List<Discrepancy> {
 pub fn dropped_skills(case: Case) -> List<Skill> {
   claim every skill: Skill {
     result.has(skill)
-      == (case_on_file(case.member).answers.skills.has(skill) and not case.answers.skills.has(skill))
+      == (case_on_file(case.member).answers.skills.has(skill)
+        and not case.answers.skills.has(skill))
   }
 
   // Each comes once, in the order of Limits.
