@@ -1,5 +1,5 @@
 import test_tabs { css, open_tab }
-import ../helpers { move_to, remove_danas_leave, toggle }
+import ../helpers { as_member, move_to, remove_danas_leave, toggle }
 
 with test_tabs
 
@@ -51,4 +51,14 @@ test "another shift is a difference too, but a ranking or private leave isn't" {
   toggle(tab, "Nights")
   tab.click("Roster")
   expect tab.is_visible(not_the_files)
+}
+
+test "a lowest pay is a difference too, and the sentence has the reader's own name and count" {
+  tab = as_member("walt")
+  tab.click("Limits")
+  tab.type("Lowest hourly pay", "3000")
+  tab.click("Roster")
+  expect tab.texts(css(".alert")) == [
+    "Walt's line follows the answers given here. The union's file has 11,249 days, number 1 of 24.",
+  ]
 }
