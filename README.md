@@ -11,6 +11,8 @@ one has only been tried in Chromium.
     stet run --watch    # serves it at http://127.0.0.1:8080 (needs Node 22.15 or later)
     stet release        # writes the site to site/dist, to serve at the top of a static site
 
+The page fits screens from 360 pixels wide. It has to be served at `/`, since `/index.html` shows no page.
+
 ## Using it
 
 Choose whose post is cut, and go through four steps.
@@ -184,6 +186,8 @@ These are **only tested:**
   no second mark. Her next move ranks and unmarks those on Options.
 - Until she moves a row, and after "Order by pay again", the sheet says that she left the posts in
   order of pay, and no post is marked.
+- Undo after "Order by pay again" replaces any newer ranking.
+- She can't rank a post that only a clause opens, so a good clause can say "Nobody ends differently".
 - Posts below the layoff keep their numbers and chains, and are marked "Would rather be laid off".
 - Where she puts the layoff opens and closes nothing. Under "Fill vacancies first", what she would
   accept means her shifts and lowest pay. The layoff isn't counted as an option in a clause's summary
@@ -214,6 +218,7 @@ These are **only tested:**
   ends in a checksum, and one that's damaged or has none is refused. Anyone can still make one in any
   member's name, so a sheet that came by link says to confirm it with her. A shift or a qualification
   that a link repeats is named once, on the sheet and in Round.
+- The steps above a received sheet show the reader's own answers, and not the sender's.
 
 ### The sums under a warning
 
@@ -256,6 +261,7 @@ These are **only tested:**
   Shifts, lowest pay and ranking need no acceptance.
 - The switch starts off. It goes off when different answers replace the sheet, and stays as it is
   when the same answers are added again.
+- One switch accepts all of a sheet's corrections.
 - Under a clause, a member ends differently if her job, shift or pay does. Another post in the same
   job and shift is the same ending. The clauses are those being tried on the sheets in that tab, and
   aren't saved here either.
