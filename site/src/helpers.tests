@@ -82,6 +82,12 @@ pub fn correct_break(tab: BrowserTab, from: Str, reason: Str, first: Str, last: 
   tab.click("Committee")
 }
 
+pub fn correct_hire_date(tab: BrowserTab, hired: Str) {
+  for label in ["Service", "Change your hire date"] { tab.click(label) }
+  tab.type("First hired on", hired)
+  for label in ["Save", "Committee"] { tab.click(label) }
+}
+
 pub const mark = "Would rather be laid off"
 
 // Reads each row's number and title, and adds a star if it's marked.

@@ -1,5 +1,8 @@
 import test_tabs { BrowserTab, css, open_tab }
-import ../helpers { add_break, as_member, copied_address, correct_break, toggle }
+import ../helpers {
+  add_break, as_member, copied_address, correct_break, correct_hire_date, remove_danas_leave,
+  toggle,
+}
 import ../round/helpers as round { headlines }
 
 with test_tabs
@@ -75,9 +78,7 @@ const theo_on_file: List<Text> = [
 
 test "another hire date marks no break" {
   tab = as_member("theo")
-  for label in ["Service", "Change your hire date"] { tab.click(label) }
-  tab.type("First hired on", "2019-03-04")
-  for label in ["Save", "Committee"] { tab.click(label) }
+  correct_hire_date(tab, "2019-03-04")
   expect sum_lines(tab, 1) == [
     "On the sheet",
     "Mar 4, 2019 to Feb 28, 2027: 2,919",
@@ -267,4 +268,21 @@ test "dropped qualifications are named after the warning, whether its switch is 
   }
 
   expect hers.is_checked(accept_danas)
+}
+
+test "Round has the warning, the sums, the difference, a dropped qualification and the switch" {
+  set_time_limit(2m)
+  tab = open_tab("/")
+  remove_danas_leave(tab)
+  toggle(tab, "Bus license")
+  for label in ["Committee", "Add to the round", "Round"] { tab.click(label) }
+  parts = [".alert.warning", ".headed h4", ".difference", ".alert:not(.warning)", "label"]
+  expect tab.texts(css(parts.map(it => ".sheets {it}").join(", "))) == [
+    "For the committee to check: the union's file shows different breaks in service; 4,801 days of seniority.",
+    "On the sheet",
+    "On file",
+    "The sheet has 120 more days than the file.",
+    "On file, but not on this sheet: Bus license.",
+    "Accept the corrections",
+  ]
 }

@@ -1,5 +1,5 @@
 import json
-import test_tabs { css }
+import test_tabs { css, open_tab }
 import ../rules/agreement { in_force }
 import ../rules/clauses { Clause, amended, as_proposed }
 import ../rules/jobs { Skill }
@@ -83,4 +83,18 @@ test "a round with all 24 sheets and all seven clauses is shown in full, on a ph
   expect tab.count(css(".sheets li")) == 24 and headlines(tab).size == proposed.turns.size
   expect tab.count(css(".changes td")) == 3 * differences(today, proposed).size
   expect tab.count(css(".missed")) > 24 and not tab.overflows_horizontally(css("html"))
+}
+
+test "a clause and its figure go from Committee to Round, and a reload keeps only the cut" {
+  set_time_limit(2m)
+  tab = open_tab("/?step=committee")
+  tab.click("Protect pay")
+  tab.type("Figure for Protect pay", "100")
+  for label in ["Round", dana] { tab.click(label) }
+  expect tab.texts(css(".turn .pay"))[0] == "$34.10 → $34.10"
+  tab.reload()
+  expect tab.is_checked(dana) and Clause.all.all(it => not tab.is_checked(it.title))
+  expect tab.texts(css(".turn .pay"))[0] == "$34.10 → $29.80"
+  tab.click("Protect pay")
+  expect tab.value("Figure for Protect pay") == "85"
 }

@@ -25,3 +25,8 @@ pub fn cutting(posts: [Text]) -> BrowserTab {
 
 pub fn summary(tab: BrowserTab) -> Text { tab.texts(css(".totals")).join("") }
 pub fn headlines(tab: BrowserTab) -> List<Text> { tab.texts(css(".headline")) }
+
+// Adds the sheet of the tab's own member, and cuts Dana's post.
+pub fn add_and_cut(tab: BrowserTab) {
+  for label in ["Committee", "Add to the round", "Round", dana] { tab.click(label) }
+}

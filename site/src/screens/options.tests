@@ -1,6 +1,6 @@
 import test_tabs { BrowserTab, css, open_tab, wait }
 import ../helpers { mark, move_to, rows, toggle, with_layoff_at }
-import ../round/helpers as round { dana, headlines }
+import ../round/helpers as round { add_and_cut, headlines }
 
 with test_tabs
 
@@ -247,10 +247,8 @@ test "a layoff that she puts last again is below her closed posts too, so she fi
   move_to(tab, row, number)
   toggle(tab, "Evenings")
   expect rows(tab, ".ranking") == her_posts + ["8 Take the layoff"]
-  for label in ["Committee", "Add to the round", "Round", dana, "Fill vacancies first"] {
-    tab.click(label)
-  }
-
+  add_and_cut(tab)
+  tab.click("Fill vacancies first")
   expect headlines(tab) == ["Dana fills Parts clerk, evenings."]
 }
 
@@ -271,4 +269,32 @@ test "a closed post stays below the layoff through a move that takes no post pas
   toggle(tab, "Evenings")
   expect rows(tab, ".ranking")
     == her_posts[..6] + ["7 Take the layoff", "8 Parts clerk, evenings *"]
+}
+
+test "a closed post stays above a layoff that she puts first, and she takes it once it's open" {
+  set_time_limit(2m)
+  tab = open_tab("/?step=options")
+  move_to(tab, "Tire fitter, evenings", 1)
+  toggle(tab, "Evenings")
+  move_to(tab, "the layoff", 1)
+  toggle(tab, "Evenings")
+  expect rows(tab, ".ranking") == [
+    "1 Tire fitter, evenings", "2 Take the layoff", "3 Storekeeper, days *",
+    "4 Tire fitter, days *", "5 Yard driver, days *", "6 Yard driver, evenings *",
+    "7 Parts clerk, days *", "8 Parts clerk, evenings *",
+  ]
+  add_and_cut(tab)
+  expect headlines(tab)[0] == "Dana takes Tire fitter, evenings, and bumps Bea."
+}
+
+test "Undo after ordering by pay replaces a newer ranking" {
+  set_time_limit(2m)
+  tab = open_tab("/?step=options")
+  move_to(tab, "Tire fitter, days", 1)
+  tab.click("Order by pay again")
+  move_to(tab, "the layoff", 1)
+  expect rows(tab, ".ranking")[0] == "1 Take the layoff"
+  tab.click("Undo")
+  expect rows(tab, ".ranking") == her_posts + ["8 Take the layoff"]
+  expect tab.count(css(".refused, .unranked")) == 0
 }

@@ -1,5 +1,7 @@
 import test_tabs { css, open_tab }
-import ../helpers { as_member, move_to, remove_danas_leave, toggle }
+import ../helpers {
+  as_member, correct_break, correct_hire_date, move_to, remove_danas_leave, toggle,
+}
 
 with test_tabs
 
@@ -61,4 +63,19 @@ test "a lowest pay is a difference too, and the sentence has the reader's own na
   expect tab.texts(css(".alert")) == [
     "Walt's line follows the answers given here. The union's file has 11,249 days, number 1 of 24.",
   ]
+}
+
+test "two corrections that cancel out are still pointed out, on Roster and on her sheet" {
+  set_time_limit(2m)
+  tab = open_tab("/")
+  correct_hire_date(tab, "2013-09-08")
+  correct_break(tab, "Feb 1, 2021", "Personal leave", "2021-02-01", "2021-07-01")
+  expect tab.texts(css(".alert")) == [
+    "For the committee to check: the union's file shows a hire date of Sep 9, 2013; different breaks in service.",
+  ]
+  expect tab.is_visible("Both come to the same days.")
+  tab.click("Roster")
+  expect tab.texts(css("tr:has(.you) td"))[..4]
+    == ["9", "Dana Okafor (you)", "Welder, days", "4,801"]
+  expect tab.is_visible(not_the_files)
 }
