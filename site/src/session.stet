@@ -4,9 +4,10 @@ import storage
 import ./rules/agreement { in_force }
 import ./rules/answers { Answers, Case, ticking }
 import ./rules/calendar { Day }
-import ./rules/choices { choices_for, reranked }
+import ./rules/choices { choices_for }
 import ./rules/jobs { Cents, Outcome, Shift, Skill }
 import ./rules/people { Member }
+import ./rules/reranking { reranked }
 import ./rules/roster { case_on_file, depot_for, post_of, slot_of }
 import ./rules/service { Break, Service }
 

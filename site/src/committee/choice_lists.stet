@@ -2,8 +2,9 @@
 import ../parts/choice { Choice }
 import ../rules/agreement { in_force }
 import ../rules/answers { Case }
-import ../rules/choices { choices_for, is_unranked }
+import ../rules/choices { choices_for }
 import ../rules/comparison { Comparison, Row, compare }
+import ../rules/ranking { is_unranked }
 import ../rules/roster { depot_for }
 import ../story
 import ../words

@@ -1,7 +1,7 @@
 // One line of a ranked list: a post and its pay, or the layoff, and what taking it does to others.
 import ../rules/chain { Chain }
-import ../rules/choices { is_below_layoff, is_unranked }
 import ../rules/jobs { Outcome }
+import ../rules/ranking { is_below_layoff, is_unranked }
 import ../story
 import ../words
 

@@ -1,7 +1,8 @@
 import ./agreement { in_force }
 import ./calendar { day }
-import ./choices { choices_for, reranked }
+import ./choices { choices_for }
 import ./jobs { Outcome, Shift, Skill, Slot, layoff }
+import ./reranking { reranked }
 import ./roster { post_of }
 import ./service { Service }
 

@@ -1,8 +1,8 @@
 // One member's turn in a round: what she takes from the depot as it stands (article 6).
 import ./agreement { Terms }
-import ./choices { height, is_below_layoff, is_unranked, row_of }
 import ./depot { Post, Worker, share_a_holder }
 import ./jobs { Outcome, Slot, layoff }
+import ./ranking { depth, is_below_layoff, is_unranked, row_of }
 import ./rights {
   Barrier, barrier_to, comes_before, is_fair, is_in_reach, is_open_to, is_true_reason, preference,
   something_is_open,
@@ -33,12 +33,12 @@ pub spec fn Displaced.may_take(self, at: Int) -> Bool {
 
 // By her ranking, or where that's silent, by article 5.
 spec fn Displaced.wants_more(self, one: Int, other: Int) -> Bool {
-  (a, b) = (height(@ranking, @posts[one].slot), height(@ranking, @posts[other].slot))
+  (a, b) = (depth(@ranking, @posts[one].slot), depth(@ranking, @posts[other].slot))
   if a != b { a < b } else { comes_before(@posts, @lost().shift, one, other) }
 }
 
 spec fn Displaced.would_rather_go(self, at: Int) -> Bool {
-  height(@ranking, layoff) < height(@ranking, @posts[at].slot)
+  depth(@ranking, layoff) < depth(@ranking, @posts[at].slot)
 }
 
 // Whether she put the layoff above an open post in this job and shift, or else above a vacancy that
@@ -161,7 +161,7 @@ pub fn Turn.missed(self) -> List<Missed> {
   }
 
   claim every post in @who.posts {
-    is_higher = height(@who.ranking, post.slot) < height(@who.ranking, @outcome())
+    is_higher = depth(@who.ranking, post.slot) < depth(@who.ranking, @outcome())
     (@who.ranking.has(post.slot) and is_higher) == any it in result { it.post.slot == post.slot }
   }
 
