@@ -4,7 +4,8 @@ import ../rules/agreement { in_force }
 import ../rules/answers { Case }
 import ../rules/choices { choices_for }
 import ../rules/comparison { Comparison, Row, compare }
-import ../rules/ranking { is_unranked }
+import ../rules/jobs { Outcome }
+import ../rules/ranking { Mark, mark_on }
 import ../rules/roster { depot_for }
 import ../story
 import ../words
@@ -45,7 +46,8 @@ view Today(case: Case) {
     <p class="standing">{wording.seniority(case, depot_for(case, in_force))}</p>
     <ol class="bare-list">
       for at, chain in @choices key chain.outcome() {
-        <li><Choice rank={at + 1} chain={chain} ranking={case.answers.ranking}/></li>
+        mark = mark_on(case.answers.ranking, chain.outcome())
+        <li><Choice rank={at + 1} chain={chain} mark={mark}/></li>
       }
     </ol>
     if @choices.is_empty() { <NothingOpen case={case}/> }
@@ -58,14 +60,10 @@ view Proposed(case: Case, found: Comparison) {
     <p class="standing">{wording.seniority(case, found.depot)}</p>
     <ol class="bare-list">
       for row in found.rows key row.now.chain.outcome() {
+        (mark, note) = mark_and_note(row, case.answers.ranking)
         <li class.new={row.is_new()} class.changed={row.has_new_pay() or row.has_new_chain()}>
-          <Choice
-            rank={row.now.rank}
-            chain={row.now.chain}
-            ranking={case.answers.ranking}
-            is_new={row.is_new()}
-          />
-          if note(row, case) is some(text) { <p class="note">{text}</p> }
+          <Choice rank={row.now.rank} chain={row.now.chain} mark={mark}/>
+          if note is some(text) { <p class="note">{text}</p> }
         </li>
       }
     </ol>
@@ -85,16 +83,14 @@ view NothingOpen(case: Case) {
   <p class="alert warning">"No post is open, so {case.member.first_name()} would be laid off."</p>
 }
 
-// Says how a row differs from today's, if it does.
-fn note(row: Row, case: Case) -> Text? {
-  if row.is_new() {
-    return if is_unranked(case.answers.ranking, row.now.chain.outcome()) {
-      "New, and not ranked yet."
-    } else {
-      "New."
-    }
-  }
+// A new post that she hasn't ranked says both in its note, and so needs no mark.
+fn mark_and_note(row: Row, ranking: [Outcome]) -> (Mark?, Text?) {
+  mark = mark_on(ranking, row.now.chain.outcome())
+  if not row.is_new() { return (mark, changes_from_today(row)) }
+  if mark == :unranked { (none, "New, and not ranked yet.") } else { (mark, "New.") }
+}
 
+fn changes_from_today(row: Row) -> Text? {
   was = try row.was
   var parts = List<Text>()
   if was.rank != row.now.rank { parts.push("Was number {was.rank}.") }

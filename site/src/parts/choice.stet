@@ -1,12 +1,10 @@
 // One line of a ranked list: a post and its pay, or the layoff, and what taking it does to others.
 import ../rules/chain { Chain }
-import ../rules/jobs { Outcome }
-import ../rules/ranking { is_below_layoff, is_unranked }
+import ../rules/ranking { Mark }
 import ../story
 import ../words
 
-// `is_new` is for a post that a clause opens, whose own note says if she hasn't ranked it.
-pub view Choice(rank: Int, chain: Chain, ranking: [Outcome], is_new: Bool = false) {
+pub view Choice(rank: Int, chain: Chain, mark: Mark?) {
   <span class="choice">
     <span class="rank">{rank}</span>
     <span class="line">
@@ -23,11 +21,7 @@ pub view Choice(rank: Int, chain: Chain, ranking: [Outcome], is_new: Bool = fals
         {story.ending(chain)}
       </span>
     </span>
-    if is_below_layoff(ranking, chain.outcome()) {
-      <span class="refused">"Would rather be laid off"</span>
-    }
-    if is_unranked(ranking, chain.outcome()) and not is_new {
-      <span class="unranked">"Not ranked yet"</span>
-    }
+    if mark == :refused { <span class="refused">"Would rather be laid off"</span> }
+    if mark == :unranked { <span class="unranked">"Not ranked yet"</span> }
   </span>
 }

@@ -59,3 +59,14 @@ test "a row that says it's new and not ranked yet has no second mark" {
   expect tab.texts(css(".new .note")) == ["New, and not ranked yet."]
   expect not_ranked(tab, ".proposed") == ["9 Welder, evenings"]
 }
+
+test "a post that a clause brings back below the layoff is both new and refused" {
+  set_time_limit(2m)
+  tab = open_tab("/?step=options")
+  move_to(tab, "the layoff", 7)
+  tab.click("Limits")
+  tab.type("Lowest hourly pay", "2710")
+  for label in ["Committee", "Protect pay"] { tab.click(label) }
+  expect rows(tab, ".proposed").last() == "10 Parts clerk, evenings *"
+  expect tab.texts(css(".new .note")).last() == "New."
+}

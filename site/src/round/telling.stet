@@ -57,8 +57,8 @@ pub fn why_closed(missed: Missed, turn: Turn) -> Text {
   "{slot_name(slot)} was closed because {reason}."
 }
 
-pub fn not_ranked(post: Size, turn: Turn) -> Text {
-  "{slot_name(turn.who.posts[post].slot)} was open, and {turn.who.worker.name} hasn't ranked it."
+pub fn not_ranked(post: Post, turn: Turn) -> Text {
+  "{slot_name(post.slot)} was open, and {turn.who.worker.name} hasn't ranked it."
 }
 
 pub fn ending(found: Ending) -> Text {

@@ -52,7 +52,7 @@ view TurnLine(number: Int, turn: Turn) {
     for missed in turn.missed() key missed.post.slot {
       <span class="missed">{telling.why_closed(missed, turn)}</span>
     }
-    for post in turn.unranked() key post {
+    for post in turn.unranked() key post.slot {
       <span class="unranked">{telling.not_ranked(post, turn)}</span>
     }
   </span>

@@ -29,3 +29,14 @@ pub fn is_below_layoff(ranking: [Outcome], outcome: Outcome) -> Bool {
 pub fn is_unranked(ranking: [Outcome], outcome: Outcome) -> Bool {
   not ranking.is_empty() and outcome != layoff and not ranking.has(outcome)
 }
+
+// What a row of her list says about its place.
+pub type Mark = refused | unranked
+
+pub fn mark_on(ranking: [Outcome], outcome: Outcome) -> Mark? {
+  claim (result == :refused) == is_below_layoff(ranking, outcome)
+  claim (result == :unranked) == is_unranked(ranking, outcome)
+
+  if is_below_layoff(ranking, outcome) { return :refused }
+  if is_unranked(ranking, outcome) { :unranked } else { none }
+}

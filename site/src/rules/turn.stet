@@ -186,21 +186,24 @@ pub fn Turn.missed(self) -> List<Missed> {
 
 // One post for each job and shift that was open to her and that she hasn't ranked, in article 5's
 // order. There are none if she has ranked nothing.
-pub fn Turn.unranked(self) -> List<Size> {
-  claim every at in result {
-    @who.may_take(at) and not @who.ranking.is_empty() and not @who.ranking.has(@who.posts[at].slot)
+pub fn Turn.unranked(self) -> List<Post> {
+  claim every post in result {
+    @who.posts.has(post)
+      and is_open_to(@who.worker, @who.lost().job, post, @who.posts, @who.terms)
+      and not @who.ranking.is_empty()
+      and not @who.ranking.has(post.slot)
   }
 
   claim every at, post in @who.posts {
     if @who.may_take(at) and not @who.ranking.is_empty() and not @who.ranking.has(post.slot) {
-      any it in result { @who.posts[it].slot == post.slot }
+      any it in result { it.slot == post.slot }
     }
   }
 
   claim every later in 0..result.size {
     every earlier in 0..later {
-      @who.posts[result[earlier]].slot != @who.posts[result[later]].slot
-        and comes_before(@who.posts, @who.lost().shift, result[earlier], result[later])
+      result[earlier].slot != result[later].slot
+        and comes_before(result, @who.lost().shift, earlier, later)
     }
   }
 
@@ -225,7 +228,7 @@ pub fn Turn.unranked(self) -> List<Size> {
     }
   }
 
-  found
+  found.map(at => @who.posts[at])
 }
 
 // The post that she'd have to take in a job and shift: a vacancy, or else the most junior member's.

@@ -43,7 +43,7 @@ test "a post that she hasn't ranked comes just above the layoff" {
 test "each open job and shift that she hasn't ranked is found once, in article 5's order" {
   posts = [post(:cleaner, :days)] + others.reversed()
   turn = welder_ranks([yard], posts)
-  expect turn.unranked().map(at => some(turn.who.posts[at].slot)) == [tires, mop]
+  expect turn.unranked().map(it => some(it.slot)) == [tires, mop]
   expect welder_ranks([], posts).unranked().is_empty()
 }
 

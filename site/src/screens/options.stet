@@ -5,6 +5,7 @@ import ../parts/choice { Choice }
 import ../parts/chain_player { ChainPlayer }
 import ../rules/chain { Chain, step_aside }
 import ../rules/jobs { Outcome, layoff }
+import ../rules/ranking { mark_on }
 import ../session
 import ../words
 
@@ -81,7 +82,7 @@ view Ranking(following: Chain, on.follow: Outcome) {
         <Choice
           rank={(@outcomes.find(chain.outcome()) else 0) + 1}
           chain={chain}
-          ranking={session.answers.ranking}
+          mark={mark_on(session.answers.ranking, chain.outcome())}
         />
       </button>
     }
