@@ -3,6 +3,7 @@ import ./rules/agreement { Terms }
 import ./rules/calendar { cut_day, opening_day, spell }
 import ./rules/depot { Depot, Limits, Post, Worker }
 import ./rules/jobs { Shift, Skill, Slot }
+import ./rules/lists { once_each }
 import ./rules/rights { Barrier }
 import ./rules/seniority { days_kept, starts_over }
 import ./rules/service { Break, Mistake, Service }
@@ -19,12 +20,8 @@ pub fn post_name(post: Post) -> Text {
 
 pub fn money(cents: Int) -> Text { "${cents / 100}.{(cents % 100).zero_pad(2)}" }
 
-// A link that was made by hand can repeat a qualification or a shift, and a saved round may hold
-// one.
-fn once_each(labels: [Str], separator: Str) -> Text { Set.of(labels).into_list().join(separator) }
-
 pub fn qualifications(skills: [Skill]) -> Text {
-  if skills.is_empty() { "None" } else { once_each(skills.map(it => it.label), ", ") }
+  if skills.is_empty() { "None" } else { once_each(skills).map(it => it.label).join(", ") }
 }
 
 pub fn accepts(limits: Limits) -> Text {
@@ -34,7 +31,7 @@ pub fn accepts(limits: Limits) -> Text {
   shifts = if is_any_shift {
     "Any shift"
   } else {
-    once_each(limits.shifts.map(it => it.label), " or ")
+    once_each(limits.shifts).map(it => it.label).join(" or ")
   }
 
   "{shifts}, at {pay}"

@@ -3,6 +3,7 @@ import ./agreement { Terms, in_force }
 import ./answers { Case }
 import ./calendar { Day }
 import ./jobs { Skill }
+import ./lists { once_each }
 import ./roster { case_on_file, days_of }
 import ./seniority { tally }
 import ./service { Break }
@@ -68,8 +69,8 @@ pub fn discrepancies(case: Case, proposed: Terms) -> List<Discrepancy> {
   proof same_service_same_days(case, in_force)
   proof same_service_same_days(case, proposed)
 
-  for skill in given.skills {
-    if not on_file.skills.has(skill) { found.push_unique(:lacks(skill)) }
+  for skill in once_each(given.skills) {
+    if not on_file.skills.has(skill) { found.push(:lacks(skill)) }
   }
 
   found

@@ -8,6 +8,22 @@ pub fn place_in<T: Equal>(items: [T], item: T) -> Size {
   items.find(item) else items.size
 }
 
+// Keeps the first of each. A link that was made by hand can repeat a qualification, a shift or a
+// row. Its answers are kept as they came, so whatever names them in turn goes through this.
+pub fn once_each<T: Equal + Copy + Owned>(items: [T]) -> List<T> {
+  claim every it: T { result.has(it) == items.has(it) }
+  claim every later in 0..result.size {
+    every earlier in 0..later { result[earlier] != result[later] }
+  }
+
+  var found = List<T>()
+  for item in items { found.push_unique(item) }
+
+  found
+}
+
+expect once_each([2, 1, 2, 3, 1]) == [2, 1, 3]
+
 pub fn inserting<T: Equal + Copy + Owned>(others: [T], at: Size, item: T) -> List<T> {
   require at <= others.size and not others.has(item)
   claim every it: T { result.has(it) == (it == item or others.has(it)) }

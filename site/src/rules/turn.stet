@@ -2,6 +2,7 @@
 import ./agreement { Terms }
 import ./depot { Post, Worker, share_a_holder }
 import ./jobs { Outcome, Slot, layoff }
+import ./lists { once_each }
 import ./ranking { depth, is_below_layoff, is_unranked, row_of }
 import ./rights {
   Barrier, barrier_to, comes_before, is_fair, is_in_reach, is_open_to, is_true_reason, preference,
@@ -173,9 +174,8 @@ pub fn Turn.missed(self) -> List<Missed> {
   }
 
   var found = List<Missed>()
-  for row in @who.ranking[..row_of(@who.ranking, @outcome())] {
-    // A link that was made by hand can repeat a row, or name one that the depot doesn't have.
-    if found.any(it => it.post.slot == row) { continue }
+  for row in once_each(@who.ranking[..row_of(@who.ranking, @outcome())]) {
+    // A link that was made by hand can name a job and shift that the depot doesn't have.
     post = next_to_go(@who.posts, row) else continue
     barrier = @who.barrier(post) else panic("she takes her highest row that's open")
     found.push(Missed { post, barrier })
