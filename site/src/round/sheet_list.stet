@@ -1,8 +1,8 @@
 // The sheets in the round, with their warnings and whether the committee has accepted them.
 import ../committee/bargaining
-import ../committee/warning { Warning }
+import ../committee/file_notes { FileNotes }
 import ../rules/answers { Case }
-import ../rules/discrepancies { discrepancies }
+import ../rules/file_check { check_against_file }
 import ../rules/people { Member }
 import ../words
 import ./entered
@@ -31,7 +31,7 @@ pub view SheetList() {
 }
 
 view SheetLine(case: Case, is_accepted: Bool) {
-  live found = discrepancies(case, bargaining.terms)
+  live found = check_against_file(case, bargaining.terms)
 
   <li>
     <header>
@@ -47,8 +47,8 @@ view SheetLine(case: Case, is_accepted: Bool) {
         "Remove"
       </button>
     </header>
-    <Warning case={case} found={@found} level={4}/>
-    if not @found.is_empty() {
+    <FileNotes found={@found} level={4}/>
+    if @found.has_warning() {
       <label class="screen-only">
         <input
           type="checkbox"

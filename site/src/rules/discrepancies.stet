@@ -6,8 +6,8 @@ import ./jobs { Skill }
 import ./lists { once_each }
 import ./roster { case_on_file, days_of }
 import ./seniority { tally }
-import ./service { Break }
-import ./sheet { is_private, without_private_leave }
+import ./service { Service }
+import ./sheet { is_private }
 
 // A date or a count is the one that the file shows.
 pub type Discrepancy = hired(Day) | other_breaks | days(Int) | proposed_days(Int) | lacks(Skill)
@@ -57,13 +57,16 @@ pub fn discrepancies(case: Case, proposed: Terms) -> List<Discrepancy> {
   var found = List<Discrepancy>()
   if given.service.hired != on_file.service.hired { found.push(:hired(on_file.service.hired)) }
 
-  // Two records can have the same count under these terms, and differ under others.
-  if breaks_told(case) != breaks_told(case_on_file(case.member)) { found.push(:other_breaks) }
+  // Two records can have the same count under these terms, and differ under others. A warning about
+  // private leave would give it away.
+  if given.service.public_part().breaks != on_file.service.public_part().breaks {
+    found.push(:other_breaks)
+  }
 
-  today = (tally(given.service, in_force).days, tally(on_file.service, in_force).days)
-  amended = (tally(given.service, proposed).days, tally(on_file.service, proposed).days)
-  if today.0 != today.1 { found.push(:days(today.1)) }
-  if amended.0 != amended.1 and amended != today { found.push(:proposed_days(amended.1)) }
+  today = counts(given.service, on_file.service, in_force)
+  amended = counts(given.service, on_file.service, proposed)
+  if today.sheet != today.file { found.push(:days(today.file)) }
+  if amended.sheet != amended.file and amended != today { found.push(:proposed_days(amended.file)) }
 
   // The same hire date and breaks come to the same days, so nothing has been found yet.
   proof same_service_same_days(case, in_force)
@@ -76,22 +79,11 @@ pub fn discrepancies(case: Case, proposed: Terms) -> List<Discrepancy> {
   found
 }
 
-// The qualifications that are on file and not on her sheet. They may have lapsed, so they aren't
-// discrepancies for the committee to accept.
-pub fn dropped_skills(case: Case) -> List<Skill> {
-  claim every skill: Skill {
-    result.has(skill)
-      == (case_on_file(case.member).answers.skills.has(skill)
-        and not case.answers.skills.has(skill))
-  }
+// Her days of seniority by each of the two records.
+data Counts { sheet: Int, file: Int }
 
-  // Each comes once, in the order of Limits.
-  claim every later in 0..result.size {
-    every earlier in 0..later { Int(result[earlier]) < Int(result[later]) }
-  }
-
-  on_file = case_on_file(case.member).answers.skills
-  Skill.all.filter(skill => on_file.has(skill) and not case.answers.skills.has(skill))
+fn counts(sheet: Service, file: Service, terms: Terms) -> Counts {
+  Counts { sheet: tally(sheet, terms).days, file: tally(file, terms).days }
 }
 
 // Private leave never costs a day, so it makes no difference which of the two records has any.
@@ -102,6 +94,3 @@ proof fn same_service_same_days(case: Case, terms: Terms) {
     days_of(case.member, case, terms) == days_of(case.member, filed, terms)
   }
 }
-
-// A warning about private leave would give it away.
-fn breaks_told(case: Case) -> List<Break> { without_private_leave(case).answers.service.breaks }

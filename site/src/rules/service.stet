@@ -80,6 +80,11 @@ pub fn Service.new(hired: Day, take breaks: List<Break>) -> Service {
   Service { hired, breaks }
 }
 
+// Parental, medical and military leave never cost a day, so the committee needn't hear of them.
+pub fn Service.public_part(self) -> Service {
+  Service { hired: @hired, breaks: @breaks.filter(away => not away.reason.is_protected) }
+}
+
 // The same record with one break taken out, another put in, or both.
 pub fn Service.exchanging(self, removed: Break?, added: Break?) -> Service {
   // A correction never adds a break: whatever it replaces was there, and is gone.

@@ -6,7 +6,7 @@ import ./agreement { Terms }
 import ./answers { Case }
 import ./people { Member }
 import ./roster { days_of }
-import ./service { Break, Service }
+import ./service { Break }
 
 // A link is her answers in base64, and then a checksum of that text. The checksum shows a changed
 // character. The padding makes the length a multiple of four, which shows a dropped or added one.
@@ -29,19 +29,11 @@ pub spec fn is_public_part(sent: Case, case: Case) -> Bool {
     and told.ranking == known.ranking
 }
 
-// Parental, medical and military leave never cost a day, so the committee needn't hear of them.
 pub fn without_private_leave(case: Case) -> Case {
   claim is_public_part(result, case)
 
-  service = case.answers.service
   var sent = copy case
-  sent.answers.service = Service(
-    service.hired,
-    service.breaks.filter(it => not it.reason.is_protected),
-  ) catch _ {
-    panic("fewer breaks always fit")
-  }
-
+  sent.answers.service = case.answers.service.public_part()
   sent
 }
 

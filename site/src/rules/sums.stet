@@ -1,14 +1,14 @@
 // The two counts behind a warning about service: the sheet's, and the file's.
-import ./agreement { Terms, in_force }
+import ./agreement { in_force }
 import ./answers { Case }
 import ./calendar { cut_day }
-import ./discrepancies { discrepancies, has_filed_service }
+import ./discrepancies { has_filed_service }
 import ./people { staffing }
 import ./roster { case_on_file, days_of }
 import ./round { Round }
 import ./seniority { Tally, days_counted, tally }
 import ./service { Break, Service }
-import ./sheet { is_private, is_public_part, without_private_leave }
+import ./sheet { is_private, is_public_part }
 
 // `unmatched` has the breaks that the other side doesn't.
 pub data Side { service: Service, count: Tally, unmatched: List<Break> }
@@ -61,24 +61,16 @@ pub fn sums_for(case: Case) -> Sums? {
       and file.count.days == days_of(case.member, case_on_file(case.member), in_force)
   }
 
-  if discrepancies(case, in_force).all(it => it is :lacks(_)) { return none }
-
   // The file's private leave is left out too, or it would show as "Only on file".
-  given = without_private_leave(case).answers.service
-  filed = without_private_leave(case_on_file(case.member)).answers.service
+  given = case.answers.service.public_part()
+  filed = case_on_file(case.member).answers.service.public_part()
+  if given == filed { return none }
   Sums { sheet: side(given, filed), file: side(filed, given) }
 }
 
 fn side(service: Service, other: Service) -> Side {
   unmatched = service.breaks.filter(away => not other.breaks.has(away))
   Side { service, count: tally(service, in_force), unmatched }
-}
-
-// No clause can bring up a warning about service that has no sums, or leave sums with no warning.
-pub proof fn sums_go_with_the_warning(case: Case, proposed: Terms) {
-  claim (sums_for(case) is not none) == any found in discrepancies(case, proposed) {
-    found is :hired(_) | :other_breaks | :days(_) | :proposed_days(_)
-  }
 }
 
 // The committee is never shown one count while the round goes by another.

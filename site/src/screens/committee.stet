@@ -2,14 +2,14 @@
 import ../committee/bargaining
 import ../committee/choice_lists { ChoiceLists }
 import ../committee/clause_list { Bargaining }
+import ../committee/file_notes { FileNotes }
 import ../committee/ripples { Ripples }
-import ../committee/warning { Warning }
 import ../committee/wording
 import ../round/add_sheet { AddSheet }
 import ../rules/answers { Case }
 import ../rules/calendar { cut_day, spell }
 import ../rules/comparison { compare }
-import ../rules/discrepancies { discrepancies }
+import ../rules/file_check { check_against_file }
 import ../rules/roster { slot_of }
 import ../words
 
@@ -40,5 +40,5 @@ view Particulars(case: Case) {
     <div><dt>"Qualifications"</dt><dd>{words.qualifications(case.answers.skills)}</dd></div>
     <div><dt>"Would accept"</dt><dd>{words.accepts(case.answers.limits)}</dd></div>
   </dl>
-  <Warning case={case} found={discrepancies(case, bargaining.terms)} level={2}/>
+  <FileNotes found={check_against_file(case, bargaining.terms)} level={2}/>
 }

@@ -1,0 +1,47 @@
+// Says how a sheet differs from the union's file.
+import ../parts/sum { Sum }
+import ../rules/discrepancies { Discrepancy }
+import ../rules/file_check { FileCheck }
+import ../rules/sums { Side, Sums }
+import ../words
+import ./wording
+
+// `level` is that of the sums' headings.
+pub view FileNotes(found: FileCheck, level: Int) {
+  if found.has_warning() { <Warning found={found.discrepancies}/> }
+  if found.sums is some(sums) { <BothSums sums={sums} level={level}/> }
+  if not found.dropped_skills.is_empty() {
+    <p class="alert">
+      "On file, but not on this sheet: {words.qualifications(found.dropped_skills)}."
+    </p>
+  }
+}
+
+view Warning(found: [Discrepancy]) {
+  <p class="alert warning">
+    "For the committee to check: the union's file shows {found.map(wording.on_file).join("; ")}."
+  </p>
+}
+
+view BothSums(sums: Sums, level: Int) {
+  <div class="sums">
+    <p class="basis">"Both sums are under today's agreement."</p>
+    <div class="both">
+      <HeadedSum side={sums.sheet} title="On the sheet" mark="Only on the sheet" level={level}/>
+      <HeadedSum side={sums.file} title="On file" mark="Only on file" level={level}/>
+    </div>
+    <p class="difference">{wording.difference(sums.gain())}</p>
+  </div>
+}
+
+view HeadedSum(side: Side, title: Str, mark: Str, level: Int) {
+  <div class="headed">
+    <h4 aria-level={level}>{title}</h4>
+    <Sum service={side.service} count={side.count}>
+      view label(away) {
+        "{away.reason.label}, {words.dates(away)}"
+        if side.unmatched.has(away) { " "<strong class="only">{mark}</strong> }
+      }
+    </Sum>
+  </div>
+}
