@@ -1,4 +1,5 @@
 // A member's ranked choices as they are today, beside what the clauses would make of them.
+import ../chain_words
 import ../parts/choice { Choice }
 import ../rules/agreement { in_force }
 import ../rules/answers { Case }
@@ -6,11 +7,10 @@ import ../rules/choices { choices_for }
 import ../rules/comparison { Comparison, Row, compare }
 import ../rules/jobs { Outcome }
 import ../rules/ranking { Mark, mark_on }
-import ../rules/roster { depot_for }
-import ../story
+import ../rules/roster { depot_for, post_of }
 import ../words
 import ./bargaining
-import ./wording
+import ./committee_words
 
 pub view ChoiceLists(case: Case) {
   live found = compare(case, bargaining.terms)
@@ -26,9 +26,9 @@ pub view ChoiceLists(case: Case) {
         <p class="screen-only">"Switch on a clause to see how it would change this list."</p>
       } else {
         for proposal in bargaining.proposals key proposal.clause {
-          <p>"“{wording.clause_text(proposal)}”"</p>
+          <p>"“{committee_words.clause_text(proposal)}”"</p>
         }
-        <p><strong>"{wording.effect(@found)}."</strong></p>
+        <p><strong>"{committee_words.effect_on_choices(@found)}."</strong></p>
       }
     </div>
     <div class="lists">
@@ -43,7 +43,7 @@ view Today(case: Case) {
 
   <div class="today">
     <h3>"Under today's agreement"</h3>
-    <p class="standing">{wording.seniority(case, depot_for(case, in_force))}</p>
+    <p class="standing">{words.days_and_number(depot_for(case, in_force), post_of(case.member))}</p>
     <ol class="bare-list">
       for at, chain in @choices key chain.outcome() {
         mark = mark_on(case.answers.ranking, chain.outcome())
@@ -57,7 +57,7 @@ view Today(case: Case) {
 view Proposed(case: Case, found: Comparison) {
   <div class="proposed">
     <h3>"With the {if bargaining.proposals.size == 1 { "clause" } else { "clauses" }}"</h3>
-    <p class="standing">{wording.seniority(case, found.depot)}</p>
+    <p class="standing">{words.days_and_number(found.depot, post_of(case.member))}</p>
     <ol class="bare-list">
       for row in found.rows key row.now.chain.outcome() {
         (mark, note) = mark_and_note(row, case.answers.ranking)
@@ -72,7 +72,7 @@ view Proposed(case: Case, found: Comparison) {
       for closed in found.closed key closed.was.slot() {
         <li class="closed">
           <del>{words.slot_name(closed.was.slot())}</del>
-          <p class="note">"Closed. {wording.why_closed(closed, found.depot)}"</p>
+          <p class="note">"Closed. {committee_words.closed_by_clauses(closed, found.depot)}"</p>
         </li>
       }
     </ul>
@@ -97,7 +97,9 @@ fn changes_from_today(row: Row) -> Text? {
   if row.has_new_pay() { parts.push("Today it pays {words.money(was.chain.pay())}.") }
   if row.has_new_chain() {
     ending = if was.chain.laid_off() is none { "a vacancy" } else { "a layoff" }
-    parts.push("Today it bumps {story.displaced(was.chain).join(" → ")}, and ends in {ending}.")
+    parts.push(
+      "Today it bumps {chain_words.displaced(was.chain).join(" → ")}, and ends in {ending}."
+    )
   }
 
   if parts.is_empty() { none } else { parts.join(" ") }

@@ -2,7 +2,7 @@
 import ../rules/agreement { Terms }
 import ../rules/clauses { Proposal, Side, amended, dial }
 import ./bargaining
-import ./wording
+import ./committee_words
 
 // `children` are the results, which go beside the switches.
 pub view Bargaining(effect_of: fn(Terms) -> Text, children: view()) {
@@ -37,12 +37,12 @@ view ClauseSwitch(draft: Proposal, effect: Str) {
       />
       <strong>{draft.clause.title}</strong>
     </label>
-    <p>{wording.clause_text(draft)}</p>
+    <p>{committee_words.clause_text(draft)}</p>
     if @is_on and dial(draft.clause) is some(range) {
       <input
         type="range"
         aria-label="Figure for {draft.clause.title}"
-        aria-valuetext={wording.clause_text(draft)}
+        aria-valuetext={committee_words.clause_text(draft)}
         min={range.least}
         max={range.most}
         step={range.step}

@@ -4,7 +4,7 @@ import ../rules/discrepancies { Discrepancy }
 import ../rules/file_check { FileCheck }
 import ../rules/sums { Side, Sums }
 import ../words
-import ./wording
+import ./committee_words
 
 // `level` is that of the sums' headings.
 pub view FileNotes(found: FileCheck, level: Int) {
@@ -19,7 +19,7 @@ pub view FileNotes(found: FileCheck, level: Int) {
 
 view Warning(found: [Discrepancy]) {
   <p class="alert warning">
-    "For the committee to check: the union's file shows {found.map(wording.on_file).join("; ")}."
+    "For the committee to check: the union's file shows {found.map(committee_words.on_file).join("; ")}."
   </p>
 }
 
@@ -30,7 +30,7 @@ view BothSums(sums: Sums, level: Int) {
       <HeadedSum side={sums.sheet} title="On the sheet" mark="Only on the sheet" level={level}/>
       <HeadedSum side={sums.file} title="On file" mark="Only on file" level={level}/>
     </div>
-    <p class="difference">{wording.difference(sums.gain())}</p>
+    <p class="difference">{committee_words.difference(sums.gain())}</p>
   </div>
 }
 

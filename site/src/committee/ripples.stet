@@ -4,7 +4,7 @@ import ../rules/answers { Case }
 import ../rules/comparison { Shifted, across_the_depot, layoffs }
 import ../rules/people { Member }
 import ./bargaining
-import ./wording
+import ./committee_words
 
 pub view Ripples(case: Case) {
   live shifted = across_the_depot(case, bargaining.terms)
@@ -34,7 +34,7 @@ view Side(heading: Str, tone: Literal, members: [Shifted]) {
       for shifted in members key shifted.member {
         <li>
           <strong>{shifted.member.first_name()}</strong>" "
-          <span>{wording.shift_in_prospects(shifted)}</span>
+          <span>{committee_words.shift_in_prospects(shifted)}</span>
         </li>
       }
     </ul>

@@ -1,7 +1,7 @@
 // Plays one chain on the board, move by move, with its story below.
 import icons { Icon }
+import ../chain_words
 import ../rules/chain { Chain }
-import ../story
 import ../words
 import ./board { SceneBoard }
 import ./playback { playback }
@@ -29,7 +29,7 @@ pub view ChainPlayer(chain: Chain) {
     "Under each name are that person's days of seniority. Choose a line to stop the chain there."
   </small>
   <ol class="story bare-list">
-    for at, beat in story.beats(chain) key at {
+    for at, beat in chain_words.beats(chain) key at {
       <li>
         <StoryLine player={@player} stage={at}>
           <strong>{beat.headline}</strong>" "<span>{beat.detail}</span>

@@ -1,7 +1,7 @@
 // One line of a ranked list: a post and its pay, or the layoff, and what taking it does to others.
+import ../chain_words
 import ../rules/chain { Chain }
 import ../rules/ranking { Mark }
-import ../story
 import ../words
 
 pub view Choice(rank: Int, chain: Chain, mark: Mark?) {
@@ -16,9 +16,9 @@ pub view Choice(rank: Int, chain: Chain, mark: Mark?) {
       }
     </span>
     <span class="line consequences">
-      <span class="trail">{story.trail(chain)}</span>
+      <span class="trail">{chain_words.trail(chain)}</span>
       <span class="ending {if chain.laid_off() is none { "gain" } else { "loss" }}">
-        {story.ending(chain)}
+        {chain_words.how_it_ends(chain)}
       </span>
     </span>
     if mark == :refused { <span class="refused">"Would rather be laid off"</span> }

@@ -2,9 +2,9 @@
 // passes through wrong values as it's typed, and one that's half entered mustn't be counted.
 import time
 import widgets/dialog
+import ../member_words
 import ../rules/service { Break, Reason }
 import ../session
-import ../words
 
 // `original` is the break to correct, or none for a new one.
 pub view BreakForm(original: Break?, on.close) {
@@ -21,7 +21,7 @@ pub view BreakForm(original: Break?, on.close) {
 
     away = Break { reason: @reason, first: from.day_number(), last: to.day_number() }
     session.change_break(session.member, original, away) catch found {
-      @problem = words.mistake(found)
+      @problem = member_words.mistake(found)
       return
     }
 
@@ -56,7 +56,7 @@ pub view HireDateForm(on.close) {
     }
 
     session.set_hire_date(date.day_number()) catch found {
-      @problem = words.mistake(found)
+      @problem = member_words.mistake(found)
       return
     }
 

@@ -1,4 +1,5 @@
 // Says whether one post is open to the member, and why.
+import ../member_words
 import ../rules/depot { Depot }
 import ../rules/rights { barrier }
 import ../words
@@ -8,9 +9,9 @@ pub view Verdict(depot: Depot, cut: Size, picked: Size?) {
     if picked is some(post) {
       <strong>"{words.post_name(depot.posts[post])}. "</strong>
       if barrier(depot, cut, post) is some(found) {
-        {words.closed_because(found, depot, cut, post)}
+        {member_words.closed_because(found, depot, cut, post)}
       } else {
-        {words.open_because(depot, cut, post)}
+        {member_words.open_because(depot, cut, post)}
       }
     } else {
       "Choose any post on the board to see why it's open or closed to you."

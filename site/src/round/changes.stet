@@ -4,7 +4,7 @@ import extra/data_table
 import ../committee/bargaining
 import ../rules/endings { differences }
 import ../rules/settlement { Settlement }
-import ./telling
+import ./round_words
 
 data Line { name: Text, today: Text, proposed: Text }
 Line is fields.Fields
@@ -13,8 +13,8 @@ pub view Changes(today: Settlement, proposed: Settlement) {
   live lines = differences(today, proposed).map(it => {
     Line {
       name: today.depot.holder(it.post).name,
-      today: telling.ending(it.today),
-      proposed: telling.ending(it.proposed),
+      today: round_words.where_she_ends(it.today),
+      proposed: round_words.where_she_ends(it.proposed),
     }
   })
 
@@ -31,7 +31,7 @@ pub view Changes(today: Settlement, proposed: Settlement) {
       if bargaining.proposals.is_empty() {
         "Switch on a clause to see how it would change this round."
       } else {
-        "{telling.effect(@lines.size)}. Under today's agreement: {telling.summary(today.totals())}"
+        "{round_words.effect_on_endings(@lines.size)}. Under today's agreement: {round_words.summary(today.totals())}"
       }
     </p>
     if not @lines.is_empty() {

@@ -5,8 +5,8 @@ import ../parts/playback { playback }
 import ../parts/story_line { StoryLine }
 import ../rules/settlement { Settlement }
 import ../rules/turn { Turn }
+import ./round_words
 import ./staging { round_scene }
-import ./telling
 
 // Give this a `key` that changes with the turns, so that each round plays from its start.
 pub view Turns(settled: Settlement) {
@@ -26,7 +26,7 @@ pub view Turns(settled: Settlement) {
     </div>
     <div>
       <StoryLine player={@player} stage={0}>
-        <span class="cuts">{telling.cuts(settled.depot.posts)}</span>
+        <span class="cuts">{round_words.cuts(settled.depot.posts)}</span>
       </StoryLine>
       <ol class="turns bare-list">
         for at, turn in settled.turns key at {
@@ -44,16 +44,16 @@ pub view Turns(settled: Settlement) {
 view TurnLine(number: Int, turn: Turn) {
   <span class="turn">
     <span class="number">{number}</span>
-    <strong class="headline" class.loss={turn.to is none}>{telling.headline(turn)}</strong>
+    <strong class="headline" class.loss={turn.to is none}>{round_words.headline(turn)}</strong>
     <span class="detail">
-      <span class="lost">{telling.loss(turn)}</span>
-      <span class="pay figure">{telling.pay(turn)}</span>
+      <span class="lost">{round_words.loss(turn)}</span>
+      <span class="pay figure">{round_words.pay(turn)}</span>
     </span>
     for missed in turn.missed() key missed.post.slot {
-      <span class="missed">{telling.why_closed(missed, turn)}</span>
+      <span class="missed">{round_words.why_missed(missed, turn)}</span>
     }
     for post in turn.unranked() key post.slot {
-      <span class="unranked">{telling.not_ranked(post, turn)}</span>
+      <span class="unranked">{round_words.not_ranked(post, turn)}</span>
     }
   </span>
 }

@@ -92,3 +92,10 @@ pub fn Depot.seniority_list(self) -> List<Worker> {
 
   @posts.filter_map(post => post.holder).sorted_by(it => (-it.days, it.hired, it.lot))
 }
+
+// The seniority list, and where the holder of this post is on it.
+pub fn Depot.list_and_place(self, post: Size) -> (List<Worker>, Size) {
+  list = @seniority_list()
+  place = list.find(@holder(post)) else panic("a member is always on the list")
+  (list, place)
+}

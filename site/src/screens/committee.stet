@@ -2,9 +2,9 @@
 import ../committee/bargaining
 import ../committee/choice_lists { ChoiceLists }
 import ../committee/clause_list { Bargaining }
+import ../committee/committee_words
 import ../committee/file_notes { FileNotes }
 import ../committee/ripples { Ripples }
-import ../committee/wording
 import ../round/add_sheet { AddSheet }
 import ../rules/answers { Case }
 import ../rules/calendar { cut_day, spell }
@@ -20,7 +20,7 @@ pub view CommitteeScreen(case: Case, children: view()) {
     children()
     <AddSheet case={case}/>
   </section>
-  <Bargaining effect_of={terms => wording.effect(compare(case, terms))}>
+  <Bargaining effect_of={terms => committee_words.effect_on_choices(compare(case, terms))}>
     <ChoiceLists case={case}/>
     if not bargaining.proposals.is_empty() { <Ripples case={case}/> }
   </Bargaining>

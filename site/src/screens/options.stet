@@ -1,8 +1,8 @@
 // Lists a member's options for her to rank, and follows the one that she picks.
 import extra/sortable { Sortable }
 import widgets/toasts
-import ../parts/choice { Choice }
 import ../parts/chain_player { ChainPlayer }
+import ../parts/choice { Choice }
 import ../rules/chain { Chain, step_aside }
 import ../rules/jobs { Outcome, layoff }
 import ../rules/ranking { mark_on }

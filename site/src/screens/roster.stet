@@ -2,7 +2,6 @@
 import fields
 import time
 import extra/data_table
-import ../committee/wording
 import ../rules/agreement { in_force }
 import ../rules/calendar { spell }
 import ../rules/depot { Depot }
@@ -76,12 +75,11 @@ pub view RosterScreen() {
 // Only the reader's answers can make the list differ from the file's, and they do it by her own
 // line.
 view OwnLineNotice() {
-  live filed = case_on_file(session.member)
-  live depot = depot_for(@filed, in_force)
+  live filed = depot_for(case_on_file(session.member), in_force)
 
-  if lines(session.depot) != lines(@depot) {
+  if lines(session.depot) != lines(@filed) {
     <p class="alert warning">
-      "{session.member.first_name()}'s line follows the answers given here. The union's file has {wording.seniority(@filed, @depot)}."
+      "{session.member.first_name()}'s line follows the answers given here. The union's file has {words.days_and_number(@filed, session.post)}."
     </p>
   }
 }

@@ -3,12 +3,12 @@ import icons { Icon }
 import widgets/toasts
 import ../committee/bargaining
 import ../committee/clause_list { Bargaining }
-import ../committee/wording
+import ../committee/committee_words
 import ../round/changes { Changes }
 import ../round/cut_list { CutList }
 import ../round/entered
+import ../round/round_words
 import ../round/sheet_list { SheetList }
-import ../round/telling
 import ../round/turns { Turns }
 import ../rules/agreement { in_force }
 import ../rules/endings { differences }
@@ -29,7 +29,9 @@ pub view RoundScreen() {
   </div>
   <Answer settled={@settled}/>
   <Bargaining
-    effect_of={terms => telling.effect(differences(@today, entered.round.settled(terms)).size)}
+    effect_of={
+      terms => round_words.effect_on_endings(differences(@today, entered.round.settled(terms)).size)
+    }
   >
     <Changes today={@today} proposed={@settled}/>
   </Bargaining>
@@ -48,7 +50,7 @@ view Answer(settled: Settlement) {
   <section class="panel">
     <header>
       <h2 class="totals" aria-live="polite">
-        if @totals.cut == 0 { "No post is cut yet." } else { {telling.summary(@totals)} }
+        if @totals.cut == 0 { "No post is cut yet." } else { {round_words.summary(@totals)} }
       </h2>
       <div class="row screen-only">
         <button on.click={Window.print()}><Icon name={icons.printer}/>"Print"</button>
@@ -58,7 +60,7 @@ view Answer(settled: Settlement) {
       </div>
     </header>
     for proposal in bargaining.proposals key proposal.clause {
-      <p class="under">"With the proposed clause: “{wording.clause_text(proposal)}”"</p>
+      <p class="under">"With the proposed clause: “{committee_words.clause_text(proposal)}”"</p>
     }
     if @totals.cut == 0 {
       <p>"To begin, tick each post that's cut in the list above."</p>

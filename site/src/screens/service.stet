@@ -1,6 +1,7 @@
 // Asks about a member's service, and shows how her seniority is counted.
 import icons { Icon }
 import widgets/toasts
+import ../member_words
 import ../parts/record_forms { BreakForm, HireDateForm }
 import ../parts/sum { Sum }
 import ../rules/agreement { in_force }
@@ -45,7 +46,7 @@ action remove_break(away: Break) {
   session.change_break(who, away, none)
   if await toasts.show_with_button("{away.reason.label} removed.", "Undo") {
     session.change_break(who, none, away) catch found {
-      toasts.show(words.mistake(found), kind: :error)
+      toasts.show(member_words.mistake(found), kind: :error)
     }
   }
 }
@@ -64,7 +65,7 @@ view Breaks() {
         <div>
           <strong>{away.reason.label}</strong>
           <span>{words.dates(away)}</span>
-          <small>{words.break_ruling(session.answers.service, at, in_force)}</small>
+          <small>{member_words.break_ruling(session.answers.service, at, in_force)}</small>
         </div>
         <button
           class="ghost icon"
@@ -123,21 +124,21 @@ view Timeline(service: Service) {
 
 // The people just above and below her, whom a few days either way could pass.
 view Neighbors() {
-  live you = session.depot.holder(session.post)
-  live list = session.depot.seniority_list()
-  live place = @list.find(@you) else panic("a member is always on the list")
+  (list, place) = session.depot.list_and_place(session.post)
 
-  <h3>"Number {@place + 1} of {@list.size} on the seniority list"</h3>
+  <h3>"Number {place + 1} of {list.size} on the seniority list"</h3>
   <ol class="neighbors bare-list">
-    for at in max(0, @place - 2)..min(@list.size, @place + 3) {
-      worker = @list[at]
-      <li class.you={at == @place}>
+    for at in max(0, place - 2)..min(list.size, place + 3) {
+      worker = list[at]
+      <li class.you={at == place}>
         <span class="figure">"{at + 1}."</span>
         <span>
           <strong>
-            if at == @place { "You" } else { {worker.name} }
+            if at == place { "You" } else { {worker.name} }
           </strong>
-          if at != @place { <small>" {words.standing(worker, @you)}"</small> }
+          if at != place {
+            <small>" {member_words.standing(worker, list[place])}"</small>
+          }
         </span>
         <span class="figure">{worker.days.with_commas()}</span>
       </li>

@@ -7,7 +7,7 @@ test "the ending that's told names whoever has no post at the end" (member: Memb
   for chain in choices_for(case_on_file(member), terms) {
     posts = chain.posts_after(chain.moves())
     missing = Member.all.filter(it => not posts.any(post => post.holder?.lot == it.lot))
-    told = (ending(chain), beats(chain).last()?.headline else "")
+    told = (how_it_ends(chain), beats(chain).last()?.headline else "")
     if missing == [member] {
       expect told == ("{member.first_name()} is laid off", "You're laid off.")
     } else if missing is [only] {

@@ -51,6 +51,6 @@ pub fn trail(chain: Chain) -> Text {
   if names.is_empty() { "Bumps nobody" } else { "Bumps {names.join(" → ")}" }
 }
 
-pub fn ending(chain: Chain) -> Text {
+pub fn how_it_ends(chain: Chain) -> Text {
   if chain.laid_off() is some(last) { "{last.name} is laid off" } else { "Ends in a vacancy" }
 }

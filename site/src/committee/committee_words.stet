@@ -1,11 +1,9 @@
-// The committee's words. They speak of the member by name, since others will read them.
-import ../rules/answers { Case }
+// Tells the committee what the clauses would do, and how a sheet differs from the file.
 import ../rules/calendar { spell }
 import ../rules/clauses { Proposal }
 import ../rules/comparison { Closed, Comparison, Shifted }
 import ../rules/depot { Depot }
 import ../rules/discrepancies { Discrepancy }
-import ../rules/roster { post_of }
 import ../words { days, money }
 
 pub fn clause_text(proposal: Proposal) -> Text {
@@ -22,7 +20,7 @@ pub fn clause_text(proposal: Proposal) -> Text {
 }
 
 // Sums up a comparison in a few words.
-pub fn effect(found: Comparison) -> Text {
+pub fn effect_on_choices(found: Comparison) -> Text {
   counts = [
     ("opens", found.rows.count(it => it.is_new()), "option"),
     ("closes", found.closed.size, "option"),
@@ -37,7 +35,7 @@ pub fn effect(found: Comparison) -> Text {
   sentence[..1].upper_ascii() + sentence[1..]
 }
 
-pub fn why_closed(closed: Closed, depot: Depot) -> Text {
+pub fn closed_by_clauses(closed: Closed, depot: Depot) -> Text {
   match closed.barrier {
     :senior_holder => "{depot.holder(closed.was.path[1]).name} would be senior."
     :other_department => "It's in another department."
@@ -45,12 +43,6 @@ pub fn why_closed(closed: Closed, depot: Depot) -> Text {
     // No clause on the table can close a post for any other reason.
     else => "The new terms would close it."
   }
-}
-
-pub fn seniority(case: Case, depot: Depot) -> Text {
-  (worker, list) = (depot.holder(post_of(case.member)), depot.seniority_list())
-  place = list.find(worker) else panic("a member is always on the list")
-  "{days(worker.days)}, number {place + 1} of {list.size}"
 }
 
 // Finishes the sentence "The union's file shows…".

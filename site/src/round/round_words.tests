@@ -18,7 +18,7 @@ fn dana_is_told(
   for member in [Member.dana, also_cut] { round.set_cut(post_of(member), true) }
 
   turn = round.settled(terms).turns[1]
-  turn.missed().map(it => why_closed(it, turn))
+  turn.missed().map(it => why_missed(it, turn))
 }
 
 test "each reason for a closed post is put in words" {

@@ -1,5 +1,5 @@
 import ./rules/agreement { in_force }
-import ./rules/service { Reason }
+import ./rules/service { Break, Reason }
 import ./rules/timeline { stretches }
 
 // How many days a ruling tells her that she keeps.

@@ -38,7 +38,7 @@ pub fn pay(turn: Turn) -> Text {
   "{money(turn.who.lost().job.rate)} → {turn.pay().map(money) else "no pay"}"
 }
 
-pub fn why_closed(missed: Missed, turn: Turn) -> Text {
+pub fn why_missed(missed: Missed, turn: Turn) -> Text {
   (name, slot) = (turn.who.worker.name, missed.post.slot)
   reason = match missed.barrier {
     :own_post | :cut => "it was cut"
@@ -61,13 +61,13 @@ pub fn not_ranked(post: Post, turn: Turn) -> Text {
   "{slot_name(post.slot)} was open, and {turn.who.worker.name} hasn't ranked it."
 }
 
-pub fn ending(found: Ending) -> Text {
+pub fn where_she_ends(found: Ending) -> Text {
   place = found.place else return "Laid off"
   "{if found.is_own_post { "Own post: " } else { "" }}{slot_name(place.slot)}, at {money(place.pay)}"
 }
 
 // Sums up what clauses do to a round.
-pub fn effect(changed: Int) -> Text {
+pub fn effect_on_endings(changed: Int) -> Text {
   if changed == 0 { return "Nobody ends differently" }
   "{changed.with_noun("member ends", "members end")} differently"
 }
