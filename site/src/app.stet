@@ -4,7 +4,7 @@ import router
 import widgets/dialog
 import widgets/toasts
 import ./committee/send { BrowserCopier, Copier, Send }
-import ./rules/sheet
+import ./rules/links
 import ./screens/agreement { AgreementScreen }
 import ./screens/committee { CommitteeScreen }
 import ./screens/limits { LimitsScreen }
@@ -22,7 +22,7 @@ with Copier = BrowserCopier {}
 
 // Whatever any screen copies ends in answers from `pack`, which leaves out private leave.
 claim before Copier.write(link) {
-  any sheet.pack(_) returned packed { link.ends_with("?step=received#{packed}") }
+  any links.pack(_) returned packed { link.ends_with("?step=received#{packed}") }
 }
 
 claim never uses Clipboard except [Copier]

@@ -10,7 +10,7 @@ import ./rules/people { Member }
 import ./rules/roster { case_on_file, depot_for, post_of, slot_of }
 
 import ./rules/service { Service }
-import ./rules/sheet { pack }
+import ./rules/links { pack }
 import ./words
 
 with test_tabs

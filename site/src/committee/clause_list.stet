@@ -1,6 +1,6 @@
 // The switches for the proposed clauses. Each says what it would do by itself.
 import ../rules/agreement { Terms }
-import ../rules/clauses { Proposal, Side, amended, dial }
+import ../rules/clauses { Party, Proposal, amended, dial }
 import ./bargaining
 import ./committee_words
 
@@ -15,9 +15,9 @@ pub view Bargaining(effect_of: fn(Terms) -> Text, children: view()) {
 view ClauseList(effect_of: fn(Terms) -> Text) {
   <section class="panel screen-only">
     <h2>"Try a clause"</h2>
-    for side in Side.all {
-      <h3>"The {side.name} proposes"</h3>
-      for draft in bargaining.drafts if draft.clause.side == side key draft.clause {
+    for party in Party.all {
+      <h3>"The {party.name} proposes"</h3>
+      for draft in bargaining.drafts if draft.clause.party == party key draft.clause {
         <ClauseSwitch draft={draft} effect={effect_of(amended([draft]))}/>
       }
     }

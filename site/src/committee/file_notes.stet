@@ -2,7 +2,7 @@
 import ../parts/sum { Sum }
 import ../rules/discrepancies { Discrepancy }
 import ../rules/file_check { FileCheck }
-import ../rules/sums { Side, Sums }
+import ../rules/sums { MarkedSum, Sums }
 import ../words
 import ./committee_words
 
@@ -27,20 +27,20 @@ view BothSums(sums: Sums, level: Int) {
   <div class="sums">
     <p class="basis">"Both sums are under today's agreement."</p>
     <div class="both">
-      <HeadedSum side={sums.sheet} title="On the sheet" mark="Only on the sheet" level={level}/>
-      <HeadedSum side={sums.file} title="On file" mark="Only on file" level={level}/>
+      <HeadedSum sum={sums.sheet} title="On the sheet" mark="Only on the sheet" level={level}/>
+      <HeadedSum sum={sums.file} title="On file" mark="Only on file" level={level}/>
     </div>
     <p class="difference">{committee_words.difference(sums.gain())}</p>
   </div>
 }
 
-view HeadedSum(side: Side, title: Str, mark: Str, level: Int) {
+view HeadedSum(sum: MarkedSum, title: Str, mark: Str, level: Int) {
   <div class="headed">
     <h4 aria-level={level}>{title}</h4>
-    <Sum service={side.service} count={side.count}>
+    <Sum service={sum.service} count={sum.count}>
       view label(away) {
         "{away.reason.label}, {words.dates(away)}"
-        if side.unmatched.has(away) { " "<strong class="only">{mark}</strong> }
+        if sum.unmatched.has(away) { " "<strong class="only">{mark}</strong> }
       }
     </Sum>
   </div>

@@ -18,8 +18,12 @@ pub view Ripples(case: Case) {
       </strong>
     </p>
     <div class="sides">
-      <Side heading="better off" tone="gain" members={@shifted.filter(it => it.is_gain())}/>
-      <Side heading="worse off" tone="loss" members={@shifted.filter(it => not it.is_gain())}/>
+      <MemberList heading="better off" tone="gain" members={@shifted.filter(it => it.is_gain())}/>
+      <MemberList
+        heading="worse off"
+        tone="loss"
+        members={@shifted.filter(it => not it.is_gain())}
+      />
     </div>
     <small class="muted">
       "Better and worse go by the best pay that's open to a member, and then by the number of options. They leave out the risk of being bumped by someone else."
@@ -27,7 +31,7 @@ pub view Ripples(case: Case) {
   </section>
 }
 
-view Side(heading: Str, tone: Literal, members: [Shifted]) {
+view MemberList(heading: Str, tone: Literal, members: [Shifted]) {
   <div data-tone={tone}>
     <h3 class={tone}>"{members.size} {heading}"</h3>
     <ul class="bare-list">

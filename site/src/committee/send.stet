@@ -3,7 +3,7 @@ import browser
 import icons { Icon }
 import widgets/toasts
 import ../rules/answers { Case }
-import ../rules/sheet { pack }
+import ../rules/links { pack }
 
 // The clipboard is behind a port, so that a test can play a browser that refuses to copy.
 pub port Copier {

@@ -1,7 +1,7 @@
 // The depot as a board, with a seat for each post and a name tag for each person.
 import ../rules/depot { Depot }
 import ../rules/jobs { Job, Shift }
-import ../rules/rights { barrier }
+import ../rules/one_cut { barrier }
 import ../words
 import ./floor_plan { columns, spot, width }
 import ./scene { Arrow, Figure, Role, Scene, gate_row }

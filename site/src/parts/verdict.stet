@@ -1,7 +1,7 @@
 // Says whether one post is open to the member, and why.
 import ../member_words
 import ../rules/depot { Depot }
-import ../rules/rights { barrier }
+import ../rules/one_cut { barrier }
 import ../words
 
 pub view Verdict(depot: Depot, cut: Size, picked: Size?) {

@@ -1,9 +1,8 @@
 // Follows a cut through each displaced colleague (article 5).
 import ./depot { Depot, Post, Worker, fewer_below, is_above, posts_below, share_a_holder }
 import ./jobs { Outcome, Slot, layoff }
-import ./rights {
-  goes_first, is_fair, is_in_reach, is_open, open_posts, prefers, something_is_open,
-}
+import ./one_cut { is_open, open_posts, prefers }
+import ./rights { goes_first, is_fair, is_in_reach, something_is_open }
 
 // `path` begins with the post that's cut, and the holder of each post on it moves to the next.
 //

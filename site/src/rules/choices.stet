@@ -4,9 +4,9 @@ import ./answers { Case }
 import ./chain { Chain, follow, step_aside }
 import ./depot { Depot }
 import ./jobs { Outcome, layoff }
+import ./one_cut { is_open, open_posts, prefers }
 import ./people { Member, staffing }
 import ./ranking { depth, is_below_layoff, row_of }
-import ./rights { is_open, open_posts, prefers }
 import ./roster { days_of, depot_for, is_depot_for, post_of, record_of, vacancies_are_apart }
 
 // Article 3, on two people's own records.

@@ -1,12 +1,12 @@
 // The clauses on the bargaining table, and what each would do to the terms.
 import ./agreement { Terms, in_force }
 
-pub type Side = union | employer
+pub type Party = union | employer
 
 // The figure in a clause that the committee can try other values for.
 pub data Dial { least: Int, most: Int, step: Int, proposed: Int }
 
-pub table Clause | title: Str                  | side: Side {
+pub table Clause | title: Str                  | party: Party {
   personal_leave | "Count more personal leave" | :union
   layoff         | "Count more of a layoff"    | :union
   bridge         | "Bridge a resignation"      | :union

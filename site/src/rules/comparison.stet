@@ -5,8 +5,9 @@ import ./chain { Chain }
 import ./choices { choices_for, open_chains }
 import ./depot { Depot }
 import ./jobs { Outcome }
+import ./one_cut { barrier }
 import ./people { Member }
-import ./rights { Barrier, barrier }
+import ./rights { Barrier }
 import ./roster { depot_for, is_depot_for, post_of }
 
 pub data Ranked { rank: Int, chain: Chain }

@@ -1,7 +1,7 @@
 import ./chain { follow }
 import ./clauses { Clause, amended, as_proposed }
 import ./jobs { Skill }
-import ./rights { open_posts }
+import ./one_cut { open_posts }
 import ./roster { case_on_file }
 
 fn for_dana(terms: Terms) -> Comparison { compare(case_on_file(:dana), terms) }

@@ -3,11 +3,11 @@ import ./agreement { Terms, in_force }
 import ./answers { Case }
 import ./calendar { Day }
 import ./jobs { Skill }
+import ./links { is_private }
 import ./lists { once_each }
 import ./roster { case_on_file, days_of }
 import ./seniority { tally }
 import ./service { Service }
-import ./sheet { is_private }
 
 // A date or a count is the one that the file shows.
 pub type Discrepancy = hired(Day) | other_breaks | days(Int) | proposed_days(Int) | lacks(Skill)

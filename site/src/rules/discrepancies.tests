@@ -1,5 +1,5 @@
+import ./links { without_private_leave }
 import ./people { Member }
-import ./sheet { without_private_leave }
 
 test "the record on file gets no warning, with or without its private leave" (terms: Terms) {
   for member in Member.all {

@@ -1,6 +1,6 @@
 // Which posts are open to someone who has lost their own (article 4).
 import ./agreement { Terms }
-import ./depot { Depot, Post, Worker, fewer_below, posts_below }
+import ./depot { Post, Worker, fewer_below, posts_below }
 import ./jobs { Job, Shift, Skill }
 
 // Why a post is closed to someone. Their own limits come last, so those are only given as the
@@ -79,13 +79,6 @@ pub proof fn something_is_open(worker: Worker, lost: Job, to: Int, posts: [Post]
   }
 }
 
-// Whether `to` is open to the holder of `from`.
-pub spec fn is_open(depot: Depot, from: Int, to: Int) -> Bool {
-  if not (0 <= from < depot.posts.size and 0 <= to < depot.posts.size) { return false }
-  worker = depot.posts[from].holder else return false
-  is_open_to(worker, depot.posts[from].slot.job, depot.posts[to], depot.posts, depot.terms)
-}
-
 // Whether it's true to give this as the reason why someone can't take one of `posts`.
 pub spec fn is_true_reason(
   reason: Barrier,
@@ -117,20 +110,6 @@ pub spec fn is_true_reason(
     :shift_refused => is_up_to_her and not worker.limits.shifts.has(post.slot.shift)
     :pay_too_low => is_up_to_her and terms.pay(lost, job) < worker.limits.lowest_pay
   }
-}
-
-// What stops the holder of `from` from taking `to`, if anything does.
-pub fn barrier(depot: Depot, from: Size, to: Size) -> Barrier? {
-  claim (result is none) == is_open(depot, from, to)
-  claim (result == :own_post) == (from == to)
-  claim if result is some(reason) {
-    lost = depot.posts[from].slot.job
-    depot.posts[from].holder is some(worker)
-      and is_true_reason(reason, worker, lost, depot.posts[to], depot.posts, depot.terms)
-  }
-
-  lost = depot.posts[from].slot.job
-  barrier_to(depot.holder(from), lost, depot.posts[to], depot.posts, depot.terms)
 }
 
 // What stops someone who has lost a job from taking one of `posts`, if anything does.
@@ -194,43 +173,6 @@ pub spec fn comes_before(posts: [Post], own_shift: Shift, one: Int, other: Int) 
   is_earlier = (Int(a.slot.shift), one) < (Int(b.slot.shift), other)
   holder = a.holder else return b.holder is not none or is_earlier
   b.holder is some(colleague) and colleague.outranks(holder)
-}
-
-// Whether the holder of `from` is taken to want `one` more than `other`.
-pub spec fn prefers(depot: Depot, from: Int, one: Int, other: Int) -> Bool {
-  comes_before(depot.posts, depot.posts[from].slot.shift, one, other)
-}
-
-// Every post that's open to the holder of `from`, in the order that they're taken to want them.
-pub fn open_posts(depot: Depot, from: Size) -> List<Size> {
-  claim every to in result { is_open(depot, from, to) }
-  claim every to in 0..depot.posts.size {
-    if is_open(depot, from, to) { result.has(to) }
-  }
-
-  claim every at in 1..result.size {
-    depot.posts[result[at - 1]].slot.job.rate >= depot.posts[result[at]].slot.job.rate
-  }
-
-  claim every later in 0..result.size {
-    every earlier in 0..later { prefers(depot, from, result[earlier], result[later]) }
-  }
-
-  var found = List<Size>()
-  for to in 0..depot.posts.size {
-    invariant every later in 0..found.size {
-      found[later] < to and every earlier in 0..later { found[earlier] < found[later] }
-    }
-
-    if barrier(depot, from, to) is none { found.push(to) }
-  }
-
-  found.sort_by(to => preference(depot.posts, depot.posts[from].slot.shift, to))
-  prove every later in 0..found.size {
-    every earlier in 0..later { found[earlier] != found[later] }
-  }
-
-  found
 }
 
 // Sorts posts in article 5's order.

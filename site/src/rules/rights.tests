@@ -1,5 +1,6 @@
 import ./depot { Limits }
 import ./helpers { cut, depot_of, post, worker }
+import ./one_cut { barrier, open_posts }
 
 // Says what stops a day welder from taking each of the other posts.
 fn barriers(welder: Worker, others: List<Post>, terms: Terms = Terms {}) -> List<Barrier?> {

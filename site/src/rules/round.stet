@@ -4,10 +4,10 @@ import ./agreement { Terms }
 import ./answers { Answers, Case }
 import ./depot { Depot, Post, Worker }
 import ./jobs { Outcome, Skill }
+import ./links { is_public_part, without_private_leave }
 import ./people { Member, staffing }
 import ./roster { as_worker, case_on_file, days_of, stands_for }
 import ./settlement { Settlement, settle }
-import ./sheet { is_public_part, without_private_leave }
 
 // `is_accepted` is the committee's switch, "Accept the corrections".
 pub data Sheet { answers: Answers, is_accepted: Bool = false }

@@ -3,28 +3,28 @@ import ./agreement { in_force }
 import ./answers { Case }
 import ./calendar { cut_day }
 import ./discrepancies { has_filed_service }
+import ./links { is_private, is_public_part }
 import ./people { staffing }
 import ./roster { case_on_file, days_of }
 import ./round { Round }
 import ./seniority { Tally, days_counted, tally }
 import ./service { Break, Service }
-import ./sheet { is_private, is_public_part }
 
-// `unmatched` has the breaks that the other side doesn't.
-pub data Side { service: Service, count: Tally, unmatched: List<Break> }
-pub data Sums { sheet: Side, file: Side }
+// `unmatched` has the breaks that the other sum doesn't.
+pub data MarkedSum { service: Service, count: Tally, unmatched: List<Break> }
+pub data Sums { sheet: MarkedSum, file: MarkedSum }
 
 // How many more days the sheet has than the file. It's negative if the sheet has fewer.
 pub fn Sums.gain(self) -> Int { @sheet.count.days - @file.count.days }
 
 // Whether the sum has this record's hire date, and its breaks but for private leave.
-spec fn Side.is_for(self, record: Service) -> Bool {
+spec fn MarkedSum.is_for(self, record: Service) -> Bool {
   @service.hired == record.hired
     and @service.breaks == record.breaks.filter(away => not is_private(away))
 }
 
 // Whether each line leaves the days that the calendar gives, with the breaks down to that line.
-spec fn Side.adds_up(self) -> Bool {
+spec fn MarkedSum.adds_up(self) -> Bool {
   (hired, breaks, costs) = (@service.hired, @service.breaks, @count.deductions)
   @count.since_hire == cut_day - hired
     and costs.size == breaks.size
@@ -35,7 +35,7 @@ spec fn Side.adds_up(self) -> Bool {
     }
 }
 
-spec fn Side.is_marked_against(self, other: Side) -> Bool {
+spec fn MarkedSum.is_marked_against(self, other: MarkedSum) -> Bool {
   every away in @service.breaks {
     @unmatched.has(away) == not any it in other.service.breaks {
       it.reason == away.reason and it.first == away.first and it.last == away.last
@@ -65,12 +65,12 @@ pub fn sums_for(case: Case) -> Sums? {
   given = case.answers.service.public_part()
   filed = case_on_file(case.member).answers.service.public_part()
   if given == filed { return none }
-  Sums { sheet: side(given, filed), file: side(filed, given) }
+  Sums { sheet: marked_sum(given, filed), file: marked_sum(filed, given) }
 }
 
-fn side(service: Service, other: Service) -> Side {
+fn marked_sum(service: Service, other: Service) -> MarkedSum {
   unmatched = service.breaks.filter(away => not other.breaks.has(away))
-  Side { service, count: tally(service, in_force), unmatched }
+  MarkedSum { service, count: tally(service, in_force), unmatched }
 }
 
 // The committee is never shown one count while the round goes by another.

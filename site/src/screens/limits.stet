@@ -2,7 +2,7 @@
 import ../parts/board { Board }
 import ../parts/verdict { Verdict }
 import ../rules/jobs { Job, Shift, Skill }
-import ../rules/rights { open_posts }
+import ../rules/one_cut { open_posts }
 import ../session
 import ../words
 

@@ -1,6 +1,6 @@
 // A sheet that came by link. It can be added to the round, but never replaces the reader's answers.
 import router
-import ../rules/sheet { unpack }
+import ../rules/links { unpack }
 import ./committee { CommitteeScreen }
 
 pub view ReceivedScreen() {

@@ -3,9 +3,9 @@ import json
 import test_tabs { BrowserTab, css, open_tab }
 import ../committee/send { Copier }
 import ../helpers { Refusing, copied_address, rows, with_layoff_at }
+import ../rules/links { pack }
 import ../rules/people { Member }
 import ../rules/roster { case_on_file }
-import ../rules/sheet { pack }
 
 with test_tabs
 
