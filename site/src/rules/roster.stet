@@ -54,11 +54,11 @@ pub spec fn days_of(member: Member, case: Case, terms: Terms) -> Int {
   days_counted(service.hired, cut_day, service.breaks, terms)
 }
 
-pub spec fn stands_for(worker: Worker, member: Member, case: Case, terms: Terms) -> Bool {
-  record = record_of(member, case)
+// Whether this is the member as one record has her, with her days counted one at a time.
+pub spec fn stands_for(worker: Worker, member: Member, record: Answers, terms: Terms) -> Bool {
   worker.lot == member.lot
     and worker.hired == record.service.hired
-    and worker.days == days_of(member, case, terms)
+    and worker.days == days_counted(record.service.hired, cut_day, record.service.breaks, terms)
     and worker.skills == record.skills
     and worker.limits == record.limits
 }
@@ -69,7 +69,8 @@ pub spec fn is_depot_for(depot: Depot, case: Case, terms: Terms) -> Bool {
     depot.posts[at].slot == staffing[at].0
       and not depot.posts[at].is_cut
       and if staffing[at].1 is some(member) {
-        depot.posts[at].holder is some(worker) and stands_for(worker, member, case, terms)
+        depot.posts[at].holder is some(worker)
+          and stands_for(worker, member, record_of(member, case), terms)
       } else {
         depot.posts[at].holder is none
       }
@@ -80,23 +81,30 @@ pub spec fn is_depot_for(depot: Depot, case: Case, terms: Terms) -> Bool {
 pub fn depot_for(case: Case, terms: Terms) -> Depot {
   claim is_depot_for(result, case, terms)
 
-  posts = staffing.map(((slot, member)) => {
-    Post { slot, holder: member.map(it => as_worker(it, case, terms)) }
+  staffed(terms, is_cut: _ => false, worker_for: member => {
+    as_worker(member, if member == case.member { case.answers } else { files[Int(member)] }, terms)
+  })
+}
+
+// The roster's posts and their holders, for one cut or for a round.
+pub fn staffed(terms: Terms, is_cut: fn(Size) -> Bool, worker_for: fn(Member) -> Worker) -> Depot {
+  posts = List.filled_by(staffing.size, at => {
+    (slot, holder) = staffing[at]
+    Post { slot, holder: holder.map(member => worker_for(member)), is_cut: is_cut(at) }
   })
 
   Depot.of(posts, terms) else panic("two people drew the same lot")
 }
 
-pub fn as_worker(member: Member, case: Case, terms: Terms) -> Worker {
-  claim stands_for(result, member, case, terms)
+pub fn as_worker(member: Member, record: Answers, terms: Terms) -> Worker {
+  claim stands_for(result, member, record, terms)
 
-  answers = if member == case.member { case.answers } else { files[Int(member)] }
   Worker {
     name: member.first_name(),
     lot: member.lot,
-    hired: answers.service.hired,
-    days: tally(answers.service, terms).days,
-    skills: answers.skills,
-    limits: answers.limits,
+    hired: record.service.hired,
+    days: tally(record.service, terms).days,
+    skills: record.skills,
+    limits: record.limits,
   }
 }

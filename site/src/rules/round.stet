@@ -2,11 +2,11 @@
 import json { Json }
 import ./agreement { Terms }
 import ./answers { Answers, Case }
-import ./depot { Depot, Post, Worker }
+import ./depot { Depot, Worker }
 import ./jobs { Outcome, Skill }
 import ./links { is_public_part, without_private_leave }
 import ./people { Member, staffing }
-import ./roster { as_worker, case_on_file, days_of, stands_for }
+import ./roster { as_worker, case_on_file, days_of, staffed, stands_for }
 import ./settlement { Settlement, settle }
 
 // `is_accepted` is the committee's switch, "Accept the corrections".
@@ -113,10 +113,8 @@ pub fn Round.restore(edit self, cleared: Round) {
 // Whether this is the member as the round has to count her.
 spec fn Round.counts_as(self, worker: Worker, member: Member, terms: Terms) -> Bool {
   filed = case_on_file(member)
-  sheet = @sheets.get(member) else return stands_for(worker, member, filed, terms)
-  if sheet.is_accepted {
-    return stands_for(worker, member, Case { member, answers: sheet.answers }, terms)
-  }
+  sheet = @sheets.get(member) else return stands_for(worker, member, filed.answers, terms)
+  if sheet.is_accepted { return stands_for(worker, member, sheet.answers, terms) }
 
   worker.lot == member.lot
     and worker.hired == filed.answers.service.hired
@@ -157,14 +155,11 @@ fn Round.ranking_of(self, member: Member) -> List<Outcome> {
 fn Round.depot(self, terms: Terms) -> Depot {
   claim @makes(result, terms)
 
-  posts = List.filled_by(staffing.size, at => {
-    (slot, holder) = staffing[at]
-    worker =
-      holder.map(member => as_worker(member, Case { member, answers: @record(member) }, terms))
-    Post { slot, holder: worker, is_cut: @cuts.has(at) }
-  })
-
-  Depot.of(posts, terms) else panic("two people drew the same lot")
+  staffed(
+    terms,
+    is_cut: at => @cuts.has(at),
+    worker_for: member => as_worker(member, @record(member), terms),
+  )
 }
 
 pub fn Round.settled(self, terms: Terms) -> Settlement {
