@@ -48,6 +48,8 @@
 
 .seat { border: 1.5px dashed var(--rule); color: var(--muted-foreground); font-size: inherit; }
 button.seat { cursor: pointer; }
+/* A board that plays a story is only a picture. */
+.board[aria-hidden] .seat { pointer-events: none; }
 
 .seat.open {
   border-color: var(--gain);

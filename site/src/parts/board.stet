@@ -1,41 +1,36 @@
 // The depot as a board, with a seat for each post and a name tag for each person.
-import ../rules/depot { Depot }
+import ../rules/depot { Depot, Post }
 import ../rules/jobs { Job, Shift }
 import ../rules/one_cut { barrier }
 import ../words
 import ./floor_plan { columns, spot, width }
 import ./scene { Arrow, Figure, Role, Scene, gate_row }
 
-// `cut` is the member's own post. Choosing any seat sends its position.
-pub view Board(depot: Depot, cut: Size, picked: Size?, on.pick: Size) {
+// `own` is the member's own post. Choosing any seat sends its position.
+pub view Board(depot: Depot, own: Size, picked: Size?, on.pick: Size) {
   <div class="board" style.--columns={columns}>
     <Headings/>
     <div class="floor">
       for at, post in depot.posts key at {
-        is_open = barrier(depot, cut, at) is none
-        <button
-          class="plain seat"
-          class.open={is_open}
-          class.cut={at == cut}
-          style.--row={spot(at).row}
-          style.--column={spot(at).column}
+        <Seat
+          at={at}
+          post={post}
+          class.open={barrier(depot, own, at) is none}
           aria-label={words.post_name(post)}
           aria-pressed={picked == at}
           on.click={on.pick(at)}
-        >
-          if at == cut { "Cut" } else if post.holder is none { "Vacant" }
-        </button>
+        />
       }
       for at, post in depot.posts key at {
         worker = post.holder else continue
-        role: Role = if at == cut {
+        role: Role = if at == own {
           :you
-        } else if barrier(depot, cut, at) is none {
+        } else if barrier(depot, own, at) is none {
           :open
         } else {
           :other
         }
-        <Tag figure={Figure { worker, place: spot(at), role }} is_you={at == cut}/>
+        <Tag figure={Figure { worker, place: spot(at), role }} is_you={at == own}/>
       }
     </div>
   </div>
@@ -55,22 +50,25 @@ pub view SceneBoard(scene: Scene) {
     <Headings><div class="gate-label"><b class="loss">"Laid off"</b></div></Headings>
     <div class="floor">
       <div class="gate"></div>
-      for at, post in scene.posts key at {
-        <div
-          class="seat"
-          class.cut={post.is_cut}
-          style.--row={spot(at).row}
-          style.--column={spot(at).column}
-        >
-          if post.is_cut { "Cut" } else if post.holder is none { "Vacant" }
-        </div>
-      }
+      for at, post in scene.posts key at { <Seat at={at} post={post} tabindex="-1"/> }
       for arrow in scene.arrows key arrow.from { <Pointer arrow={arrow} rows={rows}/> }
       for figure in scene.figures key figure.worker.lot {
         <Tag figure={figure} is_you={figure.worker == scene.you}/>
       }
     </div>
   </div>
+}
+
+view Seat(at: Size, post: Post, ...button) {
+  <button
+    class="plain seat"
+    class.cut={post.is_cut}
+    style.--row={spot(at).row}
+    style.--column={spot(at).column}
+    ...
+  >
+    if post.is_cut { "Cut" } else if post.holder is none { "Vacant" }
+  </button>
 }
 
 // The curve stretches with the board. Its head is apart from it, so that it keeps its shape.

@@ -22,10 +22,8 @@ pub data Scene {
 pub const gate_row = Job.all.size
 
 pub fn chain_scene(chain: Chain, stage: Size) -> Scene {
-  var posts = copy chain.depot.posts
-  posts[chain.path[0]].is_cut = true
   Scene {
-    posts,
+    posts: chain.depot.posts,
     figures: figures(chain, stage),
     arrows: arrows(chain, stage),
     you: chain.post(0).holder,

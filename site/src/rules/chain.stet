@@ -2,7 +2,7 @@
 import ./depot { Depot, Post, Worker, fewer_below, is_above, posts_below, share_a_holder }
 import ./jobs { Outcome, Slot, layoff }
 import ./one_cut { is_open, open_posts, prefers }
-import ./rights { goes_first, is_fair, is_in_reach, something_is_open }
+import ./rights { is_fair, is_in_reach, is_open_to, something_is_open }
 
 // `path` begins with the post that's cut, and the holder of each post on it moves to the next.
 //
@@ -11,7 +11,7 @@ import ./rights { goes_first, is_fair, is_in_reach, something_is_open }
 // `earlier_moves_change_no_rights` proves it.
 pub type Chain { pub readonly depot: Depot, pub readonly path: List<Size> }
   claim @path.size > 0 and every post in @path { post < @depot.posts.size }
-  claim @depot.posts[@path[0]].holder is not none
+  claim @depot.posts[@path[0]].is_cut and @depot.posts[@path[0]].holder is not none
   claim every step in 1..@path.size { is_open(@depot, @path[step - 1], @path[step]) }
   // Nobody displaces a person with greater seniority, or takes a post they aren't qualified for.
   claim descends(@depot, @path)
@@ -43,7 +43,7 @@ spec fn descends(depot: Depot, path: [Size]) -> Bool {
 
 // The holder of `cut` takes `choice`, and each person displaced takes the best post open to them.
 pub fn follow(depot: Depot, cut: Size, choice: Size) -> Chain {
-  proved require is_open(depot, cut, choice)
+  proved require is_open(depot, cut, choice) and depot.posts[cut].is_cut
   claim terminates
   claim identical(result.depot, depot) and result.path.size >= 2
   claim result.path[0] == cut and result.path[1] == choice
@@ -86,7 +86,7 @@ proof fn open_if_in_reach(depot: Depot, from: Int) {
 
 // The holder of `cut` is laid off, and nobody moves.
 pub fn step_aside(depot: Depot, cut: Size) -> Chain {
-  require cut < depot.posts.size and depot.posts[cut].holder is not none
+  require cut < depot.posts.size and depot.posts[cut].is_cut and depot.posts[cut].holder is not none
   claim identical(result.depot, depot) and result.path == [cut]
 
   Chain { depot, path: [cut] }
@@ -147,8 +147,8 @@ pub fn Chain.laid_off(self) -> Worker? {
   // Once everyone has moved, no vacancy and no junior's post is left that a laid-off colleague may
   // have and would accept.
   claim if result is some(colleague) and @path.size > 1 {
-    every at in 0..at_the_end.size {
-      at == @path[0] or not is_in_reach(colleague, last.slot.job, at_the_end[at], @depot.terms)
+    every post in at_the_end {
+      not is_in_reach(colleague, last.slot.job, post, @depot.terms)
     }
   }
 
@@ -162,7 +162,9 @@ pub fn Chain.posts_after(self, moves: Size) -> List<Post> {
   spec before = @depot.posts
 
   claim result.size == before.size and result[@path[0]].holder is none
-  claim every at in 0..before.size { result[at].slot == before[at].slot }
+  claim every at in 0..before.size {
+    result[at].slot == before[at].slot and result[at].is_cut == before[at].is_cut
+  }
 
   // Nobody holds two posts.
   claim every a in 0..before.size {
@@ -198,16 +200,11 @@ pub proof fn earlier_moves_change_no_rights(chain: Chain, moves: Size, to: Size)
 
   spec now = chain.posts_after(moves)
   spec left = chain.depot.posts[chain.path[moves]]
-  spec terms = chain.depot.terms
   spec cut = chain.path[0]
 
   claim if left.holder is some(worker) {
-    is_first = every other in 0..now.size {
-      other == cut or not goes_first(now[other], now[to], worker, left.slot.job, terms)
-    }
-
     is_open(chain.depot, chain.path[moves], to)
-      == (to != cut and is_in_reach(worker, left.slot.job, now[to], terms) and is_first)
+      == is_open_to(worker, left.slot.job, now[to], now, chain.depot.terms)
   }
 
   // A post that has changed hands was out of this person's reach before, and still is.

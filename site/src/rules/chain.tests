@@ -1,11 +1,11 @@
 import ./agreement { Terms }
 import ./depot { Limits }
-import ./helpers { depot_of, post, worker }
+import ./helpers { cut, depot_of, post, worker }
 import ./jobs { Job, Shift, Skill, Slot }
 
 fn ladder(cleaner: Worker?) -> Depot {
   depot_of([
-    post(:welder, :days, worker(40)),
+    cut(post(:welder, :days, worker(40))),
     post(:storekeeper, :days, worker(30)),
     post(:yard_driver, :days, worker(20)),
     post(:cleaner, :days, cleaner),
@@ -91,7 +91,7 @@ test "judging each move on the old depot gives the same chain as playing it out"
   for cut, post in depot.posts {
     if post.holder is none { continue }
     for choice in open_posts(depot, cut) {
-      expect follow(depot, cut, choice).path == played_out(depot, cut, choice)
+      expect follow(depot.with_only_cut(cut), cut, choice).path == played_out(depot, cut, choice)
     }
   }
 }

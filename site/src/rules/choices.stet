@@ -95,6 +95,7 @@ pub spec fn is_her_list(chains: [Chain], depot: Depot, cut: Int, ranking: [Outco
 
 // A chain for each open post, with the best paid first.
 pub fn open_chains(depot: Depot, cut: Size) -> List<Chain> {
+  require depot.posts[cut].is_cut
   claim every chain in result {
     identical(chain.depot, depot) and chain.path[0] == cut and not chain.is_layoff()
   }
@@ -109,6 +110,7 @@ pub fn open_chains(depot: Depot, cut: Size) -> List<Chain> {
 
 // Her list, which is empty if there's nothing to choose.
 fn ranked(depot: Depot, cut: Size, ranking: [Outcome]) -> List<Chain> {
+  require depot.posts[cut].is_cut
   claim is_her_list(result, depot, cut, ranking)
 
   var chains = open_chains(depot, cut)

@@ -120,11 +120,17 @@ pub fn across_the_depot(case: Case, terms: Terms) -> List<Shifted> {
 pub fn layoffs(case: Case, terms: Terms) -> Int {
   depot = depot_for(case, terms)
   Member.all.count(member => {
-    open_chains(depot, post_of(member)).first().map(it => it.laid_off() is not none) else true
+    chains_if_cut(depot, member).first().map(it => it.laid_off() is not none) else true
   })
 }
 
 fn prospect(depot: Depot, member: Member) -> Prospect {
-  chains = open_chains(depot, post_of(member))
+  chains = chains_if_cut(depot, member)
   Prospect { best_pay: chains.map(it => it.pay()).max() else 0, options: chains.size }
+}
+
+// The reader's own post isn't cut then, so a senior member may take it.
+fn chains_if_cut(depot: Depot, member: Member) -> List<Chain> {
+  cut = post_of(member)
+  open_chains(depot.with_only_cut(cut), cut)
 }

@@ -1,5 +1,7 @@
 import ./chain { follow }
 import ./clauses { Clause, amended, as_proposed }
+import ./depot { Post }
+import ./helpers { depot_of }
 import ./jobs { Skill }
 import ./one_cut { open_posts }
 import ./roster { case_on_file }
@@ -75,6 +77,10 @@ test "no mix of the clauses lowers anyone's pay, or closes a post for a reason t
   }
 }
 
+fn uncut(depot: Depot) -> Depot {
+  depot_of(depot.posts.map(it => Post { ..it, is_cut: false }), depot.terms)
+}
+
 fn plain_prospect(depot: Depot, cut: Size) -> Prospect {
   var found = Prospect { best_pay: 0, options: 0 }
   for to, post in depot.posts {
@@ -93,14 +99,14 @@ test "the whole depot's figures agree with a plain count, and follow her answers
 ) {
   var case = case_on_file(who)
   case.answers.skills = skills
-  (today, proposed) = (depot_for(case, in_force), depot_for(case, terms))
+  (today, proposed) = (uncut(depot_for(case, in_force)), uncut(depot_for(case, terms)))
   var shifted = List<Shifted>(), laid_off = 0
   for member in Member.all {
     cut = post_of(member)
     (before, after) = (plain_prospect(today, cut), plain_prospect(proposed, cut))
     if before != after { shifted.push(Shifted { member, before, after }) }
     is_absorbed = open_posts(proposed, cut).first() is some(best)
-      and follow(proposed, cut, best).laid_off() is none
+      and follow(proposed.with_only_cut(cut), cut, best).laid_off() is none
     if not is_absorbed { laid_off += 1 }
   }
 

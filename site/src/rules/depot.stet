@@ -30,8 +30,7 @@ pub proof fn seniority_is_an_order(a: Worker, b: Worker, c: Worker) {
   claim a.outranks(b) == ((-a.days, a.hired, a.lot) < (-b.days, b.hired, b.lot))
 }
 
-// `is_cut` marks the posts that go in a round. Where there's only one cut, it's the member's own
-// post, which is closed to her and to everyone junior without being marked.
+// `is_cut` marks a post that goes: the member's own, or each one that's ticked in a round.
 pub data Post { slot: Slot, holder: Worker?, is_cut: Bool = false }
 
 // Whether one person holds both posts.
@@ -78,6 +77,15 @@ pub fn Depot.of(take posts: List<Post>, terms: Terms) -> Depot? {
   }
 
   Depot { posts, terms }
+}
+
+// The same people in the same posts, as if this were the one post cut.
+pub fn Depot.with_only_cut(self, cut: Size) -> Depot {
+  claim result.terms == @terms and result.posts.size == @posts.size
+  claim every at, post in @posts { result.posts[at] == Post { ..post, is_cut: at == cut } }
+
+  posts = List.filled_by(@posts.size, at => Post { ..@posts[at], is_cut: at == cut })
+  Depot { posts, terms: @terms }
 }
 
 // The holder of a post that's known to have one.

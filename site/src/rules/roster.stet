@@ -63,11 +63,12 @@ pub spec fn stands_for(worker: Worker, member: Member, record: Answers, terms: T
     and worker.limits == record.limits
 }
 
-// Whether the depot has these terms and the roster's posts, and each person has their own record.
+// Whether the depot has these terms and the roster's posts, only hers is cut, and each person has
+// their own record.
 pub spec fn is_depot_for(depot: Depot, case: Case, terms: Terms) -> Bool {
   depot.terms == terms and depot.posts.size == staffing.size and every at in 0..staffing.size {
     depot.posts[at].slot == staffing[at].0
-      and not depot.posts[at].is_cut
+      and depot.posts[at].is_cut == (at == post_of(case.member))
       and if staffing[at].1 is some(member) {
         depot.posts[at].holder is some(worker)
           and stands_for(worker, member, record_of(member, case), terms)
@@ -81,7 +82,8 @@ pub spec fn is_depot_for(depot: Depot, case: Case, terms: Terms) -> Bool {
 pub fn depot_for(case: Case, terms: Terms) -> Depot {
   claim is_depot_for(result, case, terms)
 
-  staffed(terms, is_cut: _ => false, worker_for: member => {
+  own = post_of(case.member)
+  staffed(terms, is_cut: at => at == own, worker_for: member => {
     as_worker(member, if member == case.member { case.answers } else { files[Int(member)] }, terms)
   })
 }

@@ -29,7 +29,7 @@ pub view LimitsScreen() {
         }
       </h2>
       <Verdict depot={session.depot} cut={session.post} picked={@picked}/>
-      <Board depot={session.depot} cut={session.post} picked={@picked} on.pick={@picked = value}/>
+      <Board depot={session.depot} own={session.post} picked={@picked} on.pick={@picked = value}/>
       <small class="muted">
         "Green posts are open. Under each name are that person's days of seniority."
       </small>

@@ -298,3 +298,11 @@ test "Undo after ordering by pay replaces a newer ranking" {
   expect rows(tab, ".ranking") == her_posts + ["8 Take the layoff"]
   expect tab.count(css(".refused, .unranked")) == 0
 }
+
+test "the board that plays a chain marks her post as cut, and its seats can't be chosen" {
+  tab = open_tab("/?step=options")
+  expect tab.texts(css(".seat.cut")) == ["Cut"] and tab.count(css(".seat", text: "Vacant")) == 3
+  tab.focus("Replay")
+  tab.press("tab")
+  expect tab.texts(css(":focus strong")) == ["Your post is cut."]
+}
