@@ -6,6 +6,8 @@ import ../words
 import ./floor_plan { columns, spot, width }
 import ./scene { Arrow, Figure, Role, Scene, gate_row }
 
+pub const tag_legend = "Under each name are that person's days of seniority."
+
 // `own` is the member's own post. Choosing any seat sends its position.
 pub view Board(depot: Depot, own: Size, picked: Size?, on.pick: Size) {
   <div class="board" style.--columns={columns}>

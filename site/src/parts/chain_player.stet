@@ -1,10 +1,10 @@
 // Plays one chain on the board, move by move, with its story below.
-import icons { Icon }
 import ../chain_words
 import ../rules/chain { Chain }
 import ../words
 import ./board { SceneBoard }
 import ./playback { playback }
+import ./replay { Caption, Replay }
 import ./scene { chain_scene, last_stage }
 import ./story_line { StoryLine }
 
@@ -20,14 +20,10 @@ pub view ChainPlayer(chain: Chain) {
         "If you choose {words.slot_name(chain.slot())}"
       }
     </h2>
-    <button class="small" on.click={@player.replay()}>
-      <Icon name={icons.rotate_ccw}/>"Replay"
-    </button>
+    <Replay player={@player}/>
   </header>
   <SceneBoard scene={chain_scene(chain, @player.stage)}/>
-  <small class="muted">
-    "Under each name are that person's days of seniority. Choose a line to stop the chain there."
-  </small>
+  <Caption story="chain" part="line"/>
   <ol class="story bare-list">
     for at, beat in chain_words.beats(chain) key at {
       <li>

@@ -1,6 +1,5 @@
 .stage { display: grid; gap: 0.6rem; }
 footer { display: flex; align-items: center; justify-content: space-between; gap: 1rem; }
-footer button { flex: none; }
 .cuts { font-size: 0.85rem; }
 
 li { margin: 0; break-inside: avoid; }

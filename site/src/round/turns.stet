@@ -1,7 +1,7 @@
 // The turns of a round in order, and the board that plays them.
-import icons { Icon }
 import ../parts/board { SceneBoard }
 import ../parts/playback { playback }
+import ../parts/replay { Caption, Replay }
 import ../parts/story_line { StoryLine }
 import ../rules/settlement { Settlement }
 import ../rules/turn { Turn }
@@ -16,12 +16,8 @@ pub view Turns(settled: Settlement) {
     <div class="stage screen-only">
       <SceneBoard scene={round_scene(settled, @player.stage)}/>
       <footer>
-        <small class="muted">
-          "Under each name are that person's days of seniority. Choose a turn to stop the round there."
-        </small>
-        <button class="small" on.click={@player.replay()}>
-          <Icon name={icons.rotate_ccw}/>"Replay"
-        </button>
+        <Caption story="round" part="turn"/>
+        <Replay player={@player}/>
       </footer>
     </div>
     <div>

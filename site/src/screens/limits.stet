@@ -1,5 +1,5 @@
 // Asks what a member can do and would accept, beside a board that shows what each answer opens.
-import ../parts/board { Board }
+import ../parts/board { Board, tag_legend }
 import ../parts/verdict { Verdict }
 import ../rules/jobs { Job, Shift, Skill }
 import ../rules/one_cut { open_posts }
@@ -30,9 +30,7 @@ pub view LimitsScreen() {
       </h2>
       <Verdict depot={session.depot} cut={session.post} picked={@picked}/>
       <Board depot={session.depot} own={session.post} picked={@picked} on.pick={@picked = value}/>
-      <small class="muted">
-        "Green posts are open. Under each name are that person's days of seniority."
-      </small>
+      <small class="muted">"Green posts are open. {tag_legend}"</small>
     </section>
   </div>
 }

@@ -9,6 +9,9 @@ test "the board marks the posts that are open to Dana" {
   expect tab.is_visible("7 posts are open to you")
   expect open_names(tab) == ["Priya", "Cal", "Bea", "Noor", "Theo", "Mei"]
   expect tab.count(css(".seat.open")) == 7
+  expect tab.is_visible(
+    "Green posts are open. Under each name are that person's days of seniority."
+  )
 }
 
 test "each answer opens or closes posts, and is remembered" {

@@ -89,6 +89,7 @@ test "the board plays a chain, and ends with everyone where the story puts them"
 
 test "a line of the story stops the play there, and Replay starts it over" {
   tab = open_tab("/?step=options")
+  expect tab.has_text(css("#chain small"), "seniority. Choose a line to stop the chain there.")
   tab.click(css(".story strong", text: "Priya bumps Cal."))
   wait(10s)
   expect tab.texts(css(".tag[data-role=displaced] b")) == ["Cal"]

@@ -99,6 +99,7 @@ test "the board plays the turns, stops at one, and starts over when the round ch
   wait(4s)
   expect tagged(tab, "moved") == ["Bea", "Cal", "Dana", "Omar", "Priya"]
   expect tab.count(css(".arrow")) == 5
+  expect tab.has_text(css(".stage small"), "seniority. Choose a turn to stop the round there.")
   tab.click(css(".turns li:nth-child(2) button"))
   wait(5s)
   expect tagged(tab, "displaced") == ["Cal", "Priya"]

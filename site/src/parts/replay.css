@@ -1,0 +1,1 @@
+button { flex: none; }
