@@ -72,11 +72,8 @@ pub fn discrepancies(case: Case, proposed: Terms) -> List<Discrepancy> {
   proof same_service_same_days(case, in_force)
   proof same_service_same_days(case, proposed)
 
-  for skill in once_each(given.skills) {
-    if not on_file.skills.has(skill) { found.push(:lacks(skill)) }
-  }
-
-  found
+  unbacked = once_each(given.skills).filter(skill => not on_file.skills.has(skill))
+  found + unbacked.map(skill => Discrepancy.lacks(skill))
 }
 
 // Her days of seniority by each of the two records.

@@ -174,7 +174,12 @@ pub fn Turn.missed(self) -> List<Missed> {
   }
 
   var found = List<Missed>()
-  for row in once_each(@who.ranking[..row_of(@who.ranking, @outcome())]) {
+  higher = once_each(@who.ranking[..row_of(@who.ranking, @outcome())])
+  for done, row in higher {
+    invariant every post in @who.posts {
+      higher[..done].has(post.slot) == any it in found { it.post.slot == post.slot }
+    }
+
     // A link that was made by hand can name a job and shift that the depot doesn't have.
     post = next_to_go(@who.posts, row) else continue
     barrier = @who.barrier(post) else panic("she takes her highest row that's open")
@@ -225,6 +230,13 @@ pub fn Turn.unranked(self) -> List<Post> {
   prove every later in 0..found.size {
     every earlier in 0..later {
       @who.posts[found[earlier]].slot != @who.posts[found[later]].slot
+        and comes_before(@who.posts, @who.lost().shift, found[earlier], found[later])
+    }
+  }
+
+  prove every at, post in @who.posts {
+    if @who.may_take(at) and is_unranked(@who.ranking, post.slot) {
+      any it in found { @who.posts[it].slot == post.slot }
     }
   }
 
