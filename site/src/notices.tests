@@ -1,16 +1,15 @@
 // Draws members' answers, and checks that every screen points out just what it should.
 import test_tabs { BrowserTab, css, open_tab }
-import ./helpers { having_answered }
+import ./helpers { having_answered, times_said, unranked_rows }
 import ./rules/agreement { Terms, in_force }
 import ./rules/answers { Case, ticking }
 import ./rules/choices { open_chains }
 import ./rules/clauses { Clause, amended, as_proposed }
 import ./rules/jobs { Outcome, Shift, Skill }
+import ./rules/links { pack }
 import ./rules/people { Member }
 import ./rules/roster { case_on_file, depot_for, post_of, slot_of }
-
 import ./rules/service { Service }
-import ./rules/links { pack }
 import ./words
 
 with test_tabs
@@ -22,19 +21,8 @@ fn left_out(case: Case, terms: Terms) -> List<Text> {
   open.filter(it => not ranking.is_empty() and not ranking.has(it)).map(words.slot_name)
 }
 
-fn times_said(text: Str, phrase: Str) -> Int {
-  text.lower_ascii().split_text(phrase.lower_ascii()).list().size - 1
-}
-
-// Has a row's title once for each time that the row says so.
-fn said_to_be_unranked(tab: BrowserTab, row: Str) -> List<Text> {
-  (titles, wholes) = (tab.texts(css("{row} .title")), tab.texts(css("{row}:has(.title)")))
-  var found = List<Text>()
-  for at, title in titles {
-    for _ in 0..times_said(wholes[at], "not ranked yet") { found.push(title) }
-  }
-
-  found
+fn said_to_be_unranked(tab: BrowserTab, list: Str) -> List<Text> {
+  unranked_rows(tab, list).map(it => it.title)
 }
 
 test "exactly the open posts that she hasn't ranked are pointed out, once, wherever she's shown" (
@@ -47,10 +35,10 @@ test "exactly the open posts that she hasn't ranked are pointed out, once, where
   (case.answers.ranking, case.answers.limits.shifts) = (ranking, Shift.all)
   (today, proposed) = (left_out(case, in_force), left_out(case, amended([as_proposed(clause)])))
   tab = having_answered(case, "options")
-  expect said_to_be_unranked(tab, ".option") == today
+  expect said_to_be_unranked(tab, ".ranking") == today
   for label in ["Committee", clause.title, "Add to the round"] { tab.click(label) }
-  expect said_to_be_unranked(tab, ".today li") == today
-  expect said_to_be_unranked(tab, ".proposed li") == proposed
+  expect said_to_be_unranked(tab, ".today") == today
+  expect said_to_be_unranked(tab, ".proposed") == proposed
 
   name = member.first_name()
   for label in ["Round", "{words.slot_name(slot_of(member))} ({name})"] { tab.click(label) }

@@ -1,18 +1,16 @@
 import test_tabs { BrowserTab, css, open_tab, role }
 import ./committee/send { Copier }
-import ./helpers { Refusing }
+import ./helpers { Refusing, answers_key, choose_member }
 import ./rules/jobs { Slot }
 import ./steps { Step }
 
 with test_tabs
 
-const who = "Whose post is cut on Mar 1, 2027?"
-
 test "looking at someone else in another tab leaves this one's member and form alone" {
   (one, other) = (open_tab("/?step=service"), open_tab("/"))
   one.click("Add a break")
   one.type("First day away", "2023-01-01")
-  other.type(who, "noor")
+  choose_member(other, "noor")
   expect one.has_text(css(".kicker"), "Dana Okafor")
   expect one.value("First day away") == "2023-01-01"
   expect open_tab("/").is_visible("Start as Noor")
@@ -29,7 +27,7 @@ const errands: List<List<Text>> = [
 test "nothing that's done for another member in a second tab changes any screen of the first" {
   (one, other) = (open_tab("/?step={each(Step.all).name}"), open_tab("/"))
   before = one.texts(css("main"))
-  other.type(who, "theo")
+  choose_member(other, "theo")
   for errand in errands {
     for label in errand { other.click(label) }
     expect one.texts(css("main")) == before
@@ -45,7 +43,7 @@ fn open_screen(step: Step) -> BrowserTab {
 test "every screen and field follows what a second tab answers" with Copier = Refusing {} {
   set_time_limit(2m)
   (step, other) = (each(Step.all), open_tab("/"))
-  other.type(who, "theo")
+  choose_member(other, "theo")
   one = open_screen(step)
   for errand in errands {
     for label in errand { other.click(label) }
@@ -55,23 +53,21 @@ test "every screen and field follows what a second tab answers" with Copier = Re
   }
 }
 
-const key = "if-my-job-is-cut"
-
 test "no single press of a button loses an answer for good" {
   set_time_limit(2m)
   var hers = case_on_file(:dana)
   hers.answers.ranking = [Slot { job: :tire_fitter, shift: :evenings }]
   saved = json.encode(Saved { cases: [hers] })
   tab = open_tab("/?step={each(Step.welcome, :service, :limits, :options, :committee).name}")
-  tab.store(:local, key, saved)
+  tab.store(:local, answers_key, saved)
   buttons = buttons_of(tab)
   expect not buttons.is_empty()
 
   // The story's lines come last, and change when an option is picked, so they're pressed first.
   for name in reverse buttons {
     tab.click(role(:button, name))
-    if tab.stored(:local, key) != saved { tab.click("Undo") }
-    expect tab.stored(:local, key) == saved
+    if tab.stored(:local, answers_key) != saved { tab.click("Undo") }
+    expect tab.stored(:local, answers_key) == saved
     tab.press("escape")
   }
 }
@@ -89,7 +85,7 @@ fn buttons_of(tab: BrowserTab) -> List<Text> {
 test "she's told when her saved answers can't be read, until she answers again" {
   tab = open_tab("/?step=committee")
   expect tab.count(role(:alert)) == 0
-  tab.store(:local, key, `{"member":"nobody"}`)
+  tab.store(:local, answers_key, `{"member":"nobody"}`)
   tab.reload()
   expect tab.texts(role(:alert))
     == ["The answers saved in this browser can't be read, so this is the record on file."]
@@ -104,7 +100,7 @@ test "a ranking that was saved before the layoff had a row opens with the layoff
     `"skills":["inventory"],"limits":{"shifts":["days","evenings"],"lowest_pay":2500},`,
     `"ranking":[{"job":"parts_clerk","shift":"evenings"}]}}]}`,
   ]
-  tab.store(:local, key, saved.join(""))
+  tab.store(:local, answers_key, saved.join(""))
   tab.reload()
   expect tab.texts(css(".choice .title"))
     == ["Parts clerk, evenings", "Parts clerk, days", "Take the layoff"]

@@ -3,7 +3,7 @@ import ../helpers {
   add_break, as_member, copied_address, correct_break, correct_hire_date, remove_danas_leave,
   toggle,
 }
-import ../round/helpers as round { headlines }
+import ../round/helpers as round { accept_danas, headlines }
 
 with test_tabs
 
@@ -40,6 +40,7 @@ const cals_warning = "For the committee to check: the union's file shows differe
 fn cal_laid_off() -> BrowserTab {
   tab = as_member("cal")
   correct_break(tab, "Sep 1, 2016", "Layoff", "2016-09-01", "2017-05-14")
+  tab.click("Committee")
   tab
 }
 
@@ -55,6 +56,7 @@ test "Cal's layoff is set against his resignation, on his own sheet and by his l
 test "a layoff with another last day is marked in both sums" {
   tab = as_member("theo")
   correct_break(tab, "Apr 6, 2020", "Layoff", "2020-04-06", "2020-10-10")
+  tab.click("Committee")
   expect shown(tab) == [
     basis,
     "On the sheet",
@@ -79,6 +81,7 @@ const theo_on_file: List<Text> = [
 test "another hire date marks no break" {
   tab = as_member("theo")
   correct_hire_date(tab, "2019-03-04")
+  tab.click("Committee")
   expect sum_lines(tab, 1) == [
     "On the sheet",
     "Mar 4, 2019 to Feb 28, 2027: 2,919",
@@ -91,7 +94,6 @@ test "another hire date marks no break" {
 
 test "a resignation costs the days that an earlier break had left" {
   tab = as_member("theo")
-  tab.click("Service")
   add_break(tab, "Resigned and rehired", "2022-03-01", "2022-03-31")
   tab.click("Committee")
   expect sum_lines(tab, 1) == [
@@ -107,7 +109,6 @@ test "a resignation costs the days that an earlier break had left" {
 
 test "a leave that costs nothing has its line, and one day more costs one" {
   tab = as_member("marek")
-  tab.click("Service")
   add_break(tab, "Personal leave", "2022-06-01", "2022-06-30")
   tab.click("Committee")
   expect shown(tab) == [
@@ -122,6 +123,7 @@ test "a leave that costs nothing has its line, and one day more costs one" {
     "Both come to the same days.",
   ]
   correct_break(tab, "Jun 1, 2022", "Personal leave", "2022-06-01", "2022-07-01")
+  tab.click("Committee")
   expect sum_lines(tab, 1)[2..] == [
     "Personal leave, Jun 1, 2022 to Jul 1, 2022 Only on the sheet: −1",
     "Days of seniority: 4,843",
@@ -212,7 +214,7 @@ fn expect_stacked(tab: BrowserTab) {
 // On file, Dana has a parental leave too.
 test "private leave is in neither sum, on her own sheet, by her link or in Round" {
   dana = as_member("dana")
-  for label in ["Service", "Remove the break from Feb 1, 2021"] { dana.click(label) }
+  remove_danas_leave(dana)
   add_break(
     dana,
     each("Parental leave", "Medical leave", "Military leave"),
@@ -237,7 +239,6 @@ test "private leave is in neither sum, on her own sheet, by her link or in Round
 }
 
 const no_inventory = "On file, but not on this sheet: Inventory training."
-const accept_danas = "Accept the corrections on Dana's sheet"
 
 test "a dropped qualification is named on her sheet, her link, Round and paper, and doesn't count" {
   set_time_limit(2m)

@@ -1,20 +1,16 @@
 import test_tabs { BrowserTab, css, open_tab }
-import ../helpers { copied_address, move_to, remove_danas_leave, rows }
+import ../helpers {
+  copied_address, having_moved, move_to, remove_danas_leave, rows, unranked_mark, unranked_rows,
+}
 
 with test_tabs
 
-// The number and title of each row that's marked.
 fn not_ranked(tab: BrowserTab, list: Str) -> List<Text> {
-  (lines, wholes) = (rows(tab, list), tab.texts(css("{list} .choice")))
-  List
-    .filled_by(lines.size, at => at)
-    .filter(at => wholes[at].contains("Not ranked yet"))
-    .map(at => lines[at])
+  unranked_rows(tab, list).map(it => "{it.rank} {it.title}")
 }
 
 fn ranked_and_without_leave() -> BrowserTab {
-  tab = open_tab("/?step=options")
-  move_to(tab, "Tire fitter, evenings", 2)
+  tab = having_moved("Tire fitter, evenings", 2)
   remove_danas_leave(tab)
   tab.click("Options")
   tab
@@ -23,7 +19,7 @@ fn ranked_and_without_leave() -> BrowserTab {
 test "a post that opens after she has ranked is marked on Options, her sheet, her link and paper" {
   set_time_limit(2m)
   hers = ranked_and_without_leave()
-  expect not_ranked(hers, ".ranking") == ["8 Welder, evenings"]
+  expect not_ranked(hers, ".ranking") == ["8 Welder, evenings"] and hers.is_visible(unranked_mark)
   for tab in [hers, open_tab(copied_address(hers), browser: "steward")] {
     tab.click("Count more of a layoff")
     for is_printing in [false, true] {
@@ -57,13 +53,13 @@ test "a row that says it's new and not ranked yet has no second mark" {
   for label in ["Committee", "Allow bumping up"] { tab.click(label) }
   expect tab.texts(css(".new .title")) == ["Mechanic, evenings"]
   expect tab.texts(css(".new .note")) == ["New, and not ranked yet."]
-  expect not_ranked(tab, ".proposed") == ["9 Welder, evenings"]
+  expect not_ranked(tab, ".proposed") == ["8 Mechanic, evenings", "9 Welder, evenings"]
+  expect tab.texts(css(".proposed .unranked")) == [unranked_mark]
 }
 
 test "a post that a clause brings back below the layoff is both new and refused" {
   set_time_limit(2m)
-  tab = open_tab("/?step=options")
-  move_to(tab, "the layoff", 7)
+  tab = having_moved("the layoff", 7)
   tab.click("Limits")
   tab.type("Lowest hourly pay", "2710")
   for label in ["Committee", "Protect pay"] { tab.click(label) }

@@ -1,12 +1,13 @@
 import json
 import test_tabs { css, open_tab }
+import ../helpers { round_key }
 import ../rules/agreement { in_force }
 import ../rules/clauses { Clause, amended, as_proposed }
 import ../rules/jobs { Skill }
 import ../rules/people { Member, staffing }
 import ../rules/roster { case_on_file }
 import ../rules/round { Round }
-import ./helpers { cutting, dana, headlines, omar, summary }
+import ./helpers as round_helpers { cutting, dana, headlines, omar, summary }
 
 with test_tabs
 
@@ -74,7 +75,7 @@ test "a round with all 24 sheets and all seven clauses is shown in full, on a ph
   set_time_limit(2m)
   tab = cutting([])
   tab.resize(360, 740)
-  tab.store(:local, "if-my-job-is-cut-round", json.encode(fullest_round()))
+  tab.store(:local, round_key, json.encode(fullest_round()))
   for clause in Clause.all { tab.click(clause.title) }
   (today, proposed) = (
     fullest_round().settled(in_force),

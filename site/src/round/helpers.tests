@@ -5,6 +5,7 @@ import ../words { slot_name }
 
 pub const dana = "Welder, days (Dana)"
 pub const omar = "Storekeeper, evenings (Omar)"
+pub const accept_danas = "Accept the corrections on Dana's sheet"
 
 pub const danas_chain: List<Text> = [
   "Dana takes Storekeeper, days, and bumps Priya.",

@@ -1,11 +1,10 @@
 import test_tabs { BrowserTab, css, open_tab }
-import ../helpers { as_member, copied_address, with_layoff_at }
-import ./helpers as round { cutting, dana, danas_chain, headlines, omar, summary }
+import ../helpers {
+  answers_key, as_member, copied_address, having_moved, remove_danas_leave, round_key,
+}
+import ./helpers as round { accept_danas, cutting, dana, danas_chain, headlines, omar, summary }
 
 with test_tabs
-
-const accept_danas = "Accept the corrections on Dana's sheet"
-const remove_leave = "Remove the break from Feb 1, 2021"
 
 // Opens her link in a new tab of the committee's browser, and adds it.
 fn add_link(member: BrowserTab) { open_tab(copied_address(member)).click("Add to the round") }
@@ -27,7 +26,7 @@ test "a link that's added in another tab changes the round, until it's removed" 
 
 test "Dana chooses the layoff, and is told that Omar is senior" {
   set_time_limit(2m)
-  tab = with_layoff_at(2)
+  tab = having_moved("the layoff", 2)
   for label in ["Committee", "Add to the round", "See the round", dana, omar] { tab.click(label) }
   expect headlines(tab)
     == ["Omar takes Storekeeper, days, and bumps Priya.", "Dana chooses the layoff."]
@@ -38,7 +37,8 @@ test "Dana chooses the layoff, and is told that Omar is senior" {
 
 test "Dana's leave is lost until her corrections are accepted, and again once her sheet changes" {
   (hers, tab) = (open_tab("/?step=service"), cutting([dana]))
-  for label in [remove_leave, "Committee", "Add to the round"] { hers.click(label) }
+  remove_danas_leave(hers)
+  for label in ["Committee", "Add to the round"] { hers.click(label) }
   expect headlines(tab) == danas_chain and not tab.is_checked(accept_danas)
   expect first_line(tab) == "Dana takes Storekeeper, days, and bumps Priya. 4,801"
   expect tab.texts(css(".sheets .alert")) == hers.texts(css(".alert.warning"))
@@ -86,23 +86,23 @@ test "Theo's new qualification counts only while it's accepted" {
 
 test "the round and the reader's own answers never change each other" {
   sender = as_member("dana")
-  for label in ["Service", remove_leave] { sender.click(label) }
+  remove_danas_leave(sender)
   (own, tab) = (open_tab("/?step=limits"), cutting([dana]))
   own.click("Forklift permit")
   expect headlines(tab) == danas_chain
-  (saved, shown) = (own.stored(:local, "if-my-job-is-cut"), own.texts(css("main")))
+  (saved, shown) = (own.stored(:local, answers_key), own.texts(css("main")))
   add_link(sender)
   tab.click(accept_danas)
-  expect own.stored(:local, "if-my-job-is-cut") == saved and own.texts(css("main")) == shown
+  expect own.stored(:local, answers_key) == saved and own.texts(css("main")) == shown
 }
 
 test "her own sheet is saved in the round just as her link would be, without private leave" {
   own = open_tab("/?step=committee", browser: "dana")
   own.click("Add to the round")
   add_link(own)
-  saved = own.stored(:local, "if-my-job-is-cut-round") else never
+  saved = own.stored(:local, round_key) else never
   expect saved.contains("personal") and not saved.contains("parental")
-  expect cutting([]).stored(:local, "if-my-job-is-cut-round") == saved
+  expect cutting([]).stored(:local, round_key) == saved
 }
 
 test "sheets are listed by name, in whatever order they came" {
@@ -113,7 +113,7 @@ test "sheets are listed by name, in whatever order they came" {
 // Dana's and Theo's posts are cut. Both sheets have a warning, and hers is accepted.
 fn with_two_sheets() -> BrowserTab {
   (hers, his) = (as_member("dana"), as_member("theo"))
-  for label in ["Service", remove_leave] { hers.click(label) }
+  remove_danas_leave(hers)
   for label in ["Limits", "Inventory training"] { his.click(label) }
   for member in [hers, his] { add_link(member) }
   tab = cutting([dana, "Yard driver, evenings (Theo)"])

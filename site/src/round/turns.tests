@@ -1,6 +1,6 @@
 import test_tabs { BrowserTab, css, open_tab }
-import ../helpers { correct_break, move_to, remove_danas_leave, toggle, with_layoff_at }
-import ./helpers as round { add_and_cut, headlines, summary }
+import ../helpers { correct_break, having_moved, remove_danas_leave, toggle }
+import ./helpers as round { accept_danas, add_and_cut, headlines, summary }
 
 with test_tabs
 
@@ -15,13 +15,12 @@ fn unranked(tab: BrowserTab) -> List<List<Text>> {
 
 test "her turn names a post that she passes over unranked, once it's open, and on paper too" {
   set_time_limit(2m)
-  tab = open_tab("/?step=options")
-  move_to(tab, "Tire fitter, evenings", 2)
+  tab = having_moved("Tire fitter, evenings", 2)
   remove_danas_leave(tab)
   add_and_cut(tab)
   expect headlines(tab)[0] == "Dana takes Storekeeper, days, and bumps Priya."
   expect unranked(tab) == [[], [], []]
-  tab.click("Accept the corrections on Dana's sheet")
+  tab.click(accept_danas)
   expect headlines(tab)[0] == "Dana takes Storekeeper, days, and bumps Priya."
   expect unranked(tab) == [[welder], [], []]
   tab.set_printing(true)
@@ -31,7 +30,7 @@ test "her turn names a post that she passes over unranked, once it's open, and o
 test "her turn names each post that a clause opens, in article 5's order, even if she takes it" {
   set_time_limit(2m)
   mechanic = "Mechanic, evenings was open, and Dana hasn't ranked it."
-  tab = with_layoff_at(1)
+  tab = having_moved("the layoff", 1)
   add_and_cut(tab)
   expect headlines(tab) == ["Dana chooses the layoff."] and unranked(tab) == [[]]
   tab.click("Count more personal leave")
@@ -45,13 +44,12 @@ test "her turn names each post that a clause opens, in article 5's order, even i
 
 test "accepting a correction that costs her a day closes her first choice, and her turn says why" {
   set_time_limit(2m)
-  tab = open_tab("/?step=options")
-  move_to(tab, "Yard driver, days", 1)
+  tab = having_moved("Yard driver, days", 1)
   correct_break(tab, "Feb 1, 2021", "Personal leave", "2021-02-01", "2021-07-01")
   add_and_cut(tab)
   expect tab.texts(css(".lost"))[0] == "4,801 days. Lost Welder, days, in the cut."
   expect headlines(tab)[0] == "Dana takes Yard driver, days, and bumps Noor."
-  tab.click("Accept the corrections on Dana's sheet")
+  tab.click(accept_danas)
   expect tab.texts(css(".lost"))[0] == "4,800 days. Lost Welder, days, in the cut."
   expect headlines(tab)[0] == "Dana takes Storekeeper, days, and bumps Priya."
   expect tab.texts(css(".missed")) == ["Yard driver, days was closed because Noor is senior."]
@@ -72,8 +70,7 @@ test "a member who accepts no shift is laid off with nothing open, on her sheet 
 
 test "a clause that only opens a post that she couldn't rank changes nobody's ending" {
   set_time_limit(2m)
-  tab = open_tab("/?step=options")
-  move_to(tab, "Parts clerk, evenings", 6)
+  tab = having_moved("Parts clerk, evenings", 6)
   add_and_cut(tab)
   (clauses, effects) = (tab.texts(css(".clause strong")), tab.texts(css(".effect")))
   for clause in ["Count more personal leave", "Allow bumping up"] {

@@ -1,5 +1,5 @@
 import test_tabs { BrowserTab, css, open_tab }
-import ../helpers { correct_break, rows, with_layoff_at }
+import ../helpers { as_member, correct_break, correct_hire_date, having_moved, rows }
 
 with test_tabs
 
@@ -83,8 +83,7 @@ test "filling vacancies first leaves nobody better off, but ends in fewer layoff
 }
 
 test "with nothing open, the sheet says so" {
-  tab = open_tab("/")
-  tab.type("Whose post is cut on Mar 1, 2027?", "ravi")
+  tab = as_member("ravi")
   tab.click("Committee")
   tab.click("Protect pay")
   expect tab.count(css(".alert", text: "No post is open, so Ravi would be laid off.")) == 2
@@ -103,10 +102,7 @@ test "a printout has the sheet and the clause's wording, and no controls" {
 test "the sheet points out what the union's file doesn't back up" {
   tab = open_tab("/?step=committee")
   expect tab.count(css(".alert")) == 0
-  tab.click("Service")
-  tab.click("Change your hire date")
-  tab.type("First hired on", "2013-09-01")
-  tab.click("Save")
+  correct_hire_date(tab, "2013-09-01")
   tab.click("Limits")
   tab.click("High-voltage license")
   tab.click("Committee")
@@ -128,8 +124,7 @@ test "each clause keeps a figure of its own" {
 
 // Today a resignation wipes out all that came before it, so its first day changes no count.
 test "the sheet points out days that the file doesn't back up, even if only a clause counts them" {
-  tab = open_tab("/")
-  tab.type("Whose post is cut on Mar 1, 2027?", "cal")
+  tab = as_member("cal")
   tab.click("Service")
   tab.click("Change the break from Sep 1, 2016")
   tab.type("First day away", "2017-05-14")
@@ -182,9 +177,9 @@ test "a closed option stays ranked through a reordering, and a clause can bring 
 }
 
 test "a day's difference today doesn't hide 255 under a clause" {
-  tab = open_tab("/")
-  tab.type("Whose post is cut on Mar 1, 2027?", "cal")
+  tab = as_member("cal")
   correct_break(tab, "Sep 1, 2016", "Resigned and rehired", "2017-05-13", "2017-05-13")
+  tab.click("Committee")
   tab.click("Bridge a resignation")
   expect tab.texts(css(".standing"))
     == ["3,578 days, number 14 of 24", "6,355 days, number 7 of 24"]
@@ -195,9 +190,9 @@ test "a day's difference today doesn't hide 255 under a clause" {
 
 // On file, it's the layoff clause that helps Theo, and the leave clause does nothing for him.
 test "a break that the file doesn't back up is pointed out before any clause is switched on" {
-  tab = open_tab("/")
-  tab.type("Whose post is cut on Mar 1, 2027?", "theo")
+  tab = as_member("theo")
   correct_break(tab, "Apr 6, 2020", "Personal leave", "2020-06-05", "2021-01-10")
+  tab.click("Committee")
   expect tab.texts(css(".standing")) == ["2,638 days, number 18 of 24"]
   expect tab.texts(css(".effect"))[..2] == ["Opens 1 option", "No change"]
   expect tab.texts(css(".alert"))
@@ -205,7 +200,7 @@ test "a break that the file doesn't back up is pointed out before any clause is 
 }
 
 test "a post that a clause opens goes just above the layoff, and isn't marked as refused" {
-  tab = with_layoff_at(4)
+  tab = having_moved("the layoff", 4)
   for label in ["Committee", "Count more personal leave"] { tab.click(label) }
   expect rows(tab, ".proposed")[3..] == [
     "4 Welder, evenings", "5 Take the layoff", "6 Yard driver, days *", "7 Yard driver, evenings *",
@@ -216,7 +211,7 @@ test "a post that a clause opens goes just above the layoff, and isn't marked as
 }
 
 test "a vacancy that she put below the layoff still has to be filled first" {
-  tab = with_layoff_at(4)
+  tab = having_moved("the layoff", 4)
   for label in ["Committee", "Fill vacancies first"] { tab.click(label) }
   expect rows(tab, ".proposed") == ["1 Take the layoff", "2 Parts clerk, evenings *"]
   expect tab.texts(css(".summary strong")) == ["Closes 6 options."]

@@ -1,4 +1,5 @@
 import test_tabs { BrowserTab, css, open_tab }
+import ../helpers { as_member }
 
 with test_tabs
 
@@ -72,8 +73,7 @@ test "the board gives each job's rate and each person's days" {
 }
 
 test "the pay slider's lowest notch means any pay, as it did before she touched it" {
-  tab = open_tab("/")
-  tab.type("Whose post is cut on Mar 1, 2027?", "walt")
+  tab = as_member("walt")
   tab.click("Limits")
   for pay in ["2160", "2150"] { tab.type("Lowest hourly pay", pay) }
   tab.click("Committee")

@@ -1,5 +1,5 @@
 import test_tabs { BrowserTab, css, open_tab, wait }
-import ../helpers { mark, move_to, rows, toggle, with_layoff_at }
+import ../helpers { as_member, having_moved, move_to, refused_mark, rows, toggle }
 import ../round/helpers as round { add_and_cut, headlines }
 
 with test_tabs
@@ -142,8 +142,7 @@ test "a post that opens after she has ranked goes just above the layoff, even if
 }
 
 test "a tie between two people hired on one day is told as going by lot" {
-  tab = open_tab("/")
-  tab.type("Whose post is cut on Mar 1, 2027?", "eli")
+  tab = as_member("eli")
   tab.click("Options")
   expect tab.texts(css(".story li"))[1]
     == "You bump Ravi. Cleaner, nights, still $21.50. Tied on days, and senior by lot."
@@ -196,7 +195,7 @@ test "a layoff that's first is played out after a reload, and Undo brings it bac
   tab.drag("Move the layoff", "Move Storekeeper, days")
   tab.reload()
   expect tab.texts(css(".story li"))[1..] == ["You're laid off. Nobody else moves."]
-  expect tab.texts(css(".refused")) == List<Text>.filled(7, mark)
+  expect tab.texts(css(".refused")) == List<Text>.filled(7, refused_mark)
   tab.click("Order by pay again")
   expect tab.count(css(".refused")) == 0
   expect tab.texts(css(".choice .title"))[7] == "Take the layoff"
@@ -207,7 +206,7 @@ test "a layoff that's first is played out after a reload, and Undo brings it bac
 }
 
 test "posts that her answers open go just above the layoff, and aren't marked as refused" {
-  tab = with_layoff_at(4)
+  tab = having_moved("the layoff", 4)
   for label in ["Limits", "Nights", "Options"] { tab.click(label) }
   expect rows(tab, ".ranking") == [
     "1 Storekeeper, days", "2 Tire fitter, days", "3 Tire fitter, evenings", "4 Welder, nights",
@@ -222,15 +221,14 @@ test "posts that her answers open go just above the layoff, and aren't marked as
 }
 
 test "a post below the layoff can still be followed" {
-  tab = with_layoff_at(1)
+  tab = having_moved("the layoff", 1)
   follow(tab, "Tire fitter, days")
   expect tab.texts(css(".story strong"))[1..3] == ["You bump Cal.", "Cal fills a vacancy."]
 }
 
 // She has ranked all seven posts, and the three on evenings are closed for now.
 fn ranked_and_without_evenings() -> BrowserTab {
-  tab = open_tab("/?step=options")
-  move_to(tab, "Tire fitter, days", 1)
+  tab = having_moved("Tire fitter, days", 1)
   toggle(tab, "Evenings")
   tab
 }
@@ -264,7 +262,7 @@ test "a layoff that she moves down passes the closed posts, as far as the next o
 
 test "a closed post stays below the layoff through a move that takes no post past it" {
   set_time_limit(2m)
-  tab = with_layoff_at(7)
+  tab = having_moved("the layoff", 7)
   toggle(tab, "Evenings")
   move_to(tab, "Tire fitter, days", 1)
   toggle(tab, "Evenings")
@@ -274,8 +272,7 @@ test "a closed post stays below the layoff through a move that takes no post pas
 
 test "a closed post stays above a layoff that she puts first, and she takes it once it's open" {
   set_time_limit(2m)
-  tab = open_tab("/?step=options")
-  move_to(tab, "Tire fitter, evenings", 1)
+  tab = having_moved("Tire fitter, evenings", 1)
   toggle(tab, "Evenings")
   move_to(tab, "the layoff", 1)
   toggle(tab, "Evenings")
@@ -290,8 +287,7 @@ test "a closed post stays above a layoff that she puts first, and she takes it o
 
 test "Undo after ordering by pay replaces a newer ranking" {
   set_time_limit(2m)
-  tab = open_tab("/?step=options")
-  move_to(tab, "Tire fitter, days", 1)
+  tab = having_moved("Tire fitter, days", 1)
   tab.click("Order by pay again")
   move_to(tab, "the layoff", 1)
   expect rows(tab, ".ranking")[0] == "1 Take the layoff"

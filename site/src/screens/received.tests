@@ -2,7 +2,7 @@ import codec
 import json
 import test_tabs { BrowserTab, css, open_tab }
 import ../committee/send { Copier }
-import ../helpers { Refusing, copied_address, rows, with_layoff_at }
+import ../helpers { Refusing, add_break, as_member, copied_address, having_moved, rows }
 import ../rules/links { pack }
 import ../rules/people { Member }
 import ../rules/roster { case_on_file }
@@ -33,12 +33,7 @@ test "a damaged link says so, and shows nobody's sheet" {
 }
 
 fn add_leave(tab: BrowserTab, reason: Str) {
-  tab.click("Service")
-  tab.click("Add a break")
-  tab.type("Reason", reason)
-  tab.type("First day away", "2023-01-01")
-  tab.type("Last day away", "2023-12-31")
-  tab.click("Save")
+  add_break(tab, reason, "2023-01-01", "2023-12-31")
   expect tab.is_visible("Jan 1, 2023 to Dec 31, 2023")
 }
 
@@ -118,8 +113,7 @@ test "a member who'd take the layoff first has it first on the sheet that she se
 
 test "the committee gets all that a member is offered, in the order that she sees" {
   set_time_limit(2m)
-  member = open_tab("/")
-  member.type("Whose post is cut on Mar 1, 2027?", each(Member.all).name)
+  member = as_member(each(Member.all).name)
   member.click("Options")
   if member.is_visible("No post is open to you, so you'd be laid off.") { return }
   offered = member.texts(css(".option"))
@@ -132,7 +126,7 @@ test "her list, her sheet, its printout and her link all have the layoff where s
     "5 Yard driver, days *", "6 Yard driver, evenings *", "7 Parts clerk, days *",
     "8 Parts clerk, evenings *",
   ]
-  member = with_layoff_at(4)
+  member = having_moved("the layoff", 4)
   member.reload()
   expect rows(member, ".ranking") == expected
   steward = open_tab(copied_address(member), browser: "steward")

@@ -70,6 +70,7 @@ test "two corrections that cancel out are still pointed out, on Roster and on he
   tab = open_tab("/")
   correct_hire_date(tab, "2013-09-08")
   correct_break(tab, "Feb 1, 2021", "Personal leave", "2021-02-01", "2021-07-01")
+  tab.click("Committee")
   expect tab.texts(css(".alert")) == [
     "For the committee to check: the union's file shows a hire date of Sep 9, 2013; different breaks in service.",
   ]

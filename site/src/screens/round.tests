@@ -1,5 +1,8 @@
 import test_tabs { BrowserTab, css, open_tab, role, wait }
-import ../round/helpers { cutting, dana, danas_chain, every_post, headlines, omar, summary }
+import ../helpers { answers_key, round_key }
+import ../round/helpers as round {
+  cutting, dana, danas_chain, every_post, headlines, omar, summary,
+}
 import ../rules/people { Member }
 
 with test_tabs
@@ -79,9 +82,9 @@ test "cutting every post lays everyone off in every tab, until it's cleared, and
 
 test "the committee is told when the saved round can't be read, and not about anyone's answers" {
   tab = cutting([dana])
-  tab.store(:local, "if-my-job-is-cut", "?")
+  tab.store(:local, answers_key, "?")
   expect tab.count(role(:alert)) == 0 and headlines(tab) == danas_chain
-  tab.store(:local, "if-my-job-is-cut-round", "?")
+  tab.store(:local, round_key, "?")
   tab.reload()
   expect tab.texts(role(:alert))
     == ["The round saved in this browser can't be read, so this one starts empty."]

@@ -1,5 +1,5 @@
 import test_tabs { css, open_tab }
-import ../helpers { add_break }
+import ../helpers { add_break, choose_member }
 
 with test_tabs
 
@@ -141,10 +141,10 @@ test "Undo gives a break back to the member who had it, though someone else is s
   tab = open_tab("/?step=service")
   tab.click("Remove the break from Feb 1, 2021")
   tab.click("Someone else?")
-  tab.type("Whose post is cut on Mar 1, 2027?", "noor")
+  choose_member(tab, "noor")
   tab.click("Undo")
   for (member, breaks) in [("noor", 0), ("dana", 2)] {
-    tab.type("Whose post is cut on Mar 1, 2027?", member)
+    choose_member(tab, member)
     tab.click("Service")
     expect tab.count(css(".breaks li")) == breaks
     tab.click("Someone else?")

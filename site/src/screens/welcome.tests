@@ -1,9 +1,8 @@
 import test_tabs { css, open_tab }
+import ../helpers { answers_key, choose_member }
 import ../rules/jobs { Shift, Skill }
 
 with test_tabs
-
-const who = "Whose post is cut on Mar 1, 2027?"
 
 test "the first screen shows Dana's longest chain" {
   tab = open_tab("/")
@@ -14,7 +13,7 @@ test "the first screen shows Dana's longest chain" {
 
 test "the most junior member loses a tie by lot, and has nowhere to go" {
   tab = open_tab("/")
-  tab.type(who, "ravi")
+  choose_member(tab, "ravi")
   expect tab.is_visible("If you take the layoff")
   tab.click("Start as Ravi")
   expect tab.texts(css(".total")) == ["511 days"]
@@ -25,12 +24,12 @@ test "each member's answers are kept apart, until they're forgotten" {
   tab = open_tab("/?step=limits")
   tab.click("Nights")
   tab.click("If My Job Is Cut")
-  tab.type(who, "noor")
+  choose_member(tab, "noor")
   tab.click("Limits")
   expect not tab.is_checked("Nights")
   tab.back()
   expect not tab.is_visible("Go back to the record on file")
-  tab.type(who, "dana")
+  choose_member(tab, "dana")
   tab.click("Go back to the record on file")
   tab.press("escape")
   tab.click("Go back to the record on file")
@@ -43,7 +42,7 @@ test "an answer that's changed and changed back leaves nothing to forget" {
   tab = open_tab("/")
 
   // Dana has a lowest pay on file, and Walt has none.
-  tab.type(who, each("dana", "walt"))
+  choose_member(tab, each("dana", "walt"))
   tab.click("Limits")
   for label in Shift.all.map(it => it.label) + Skill.all.map(it => it.label) {
     for _ in 0..2 { tab.click(label) }
@@ -56,7 +55,7 @@ test "an answer that's changed and changed back leaves nothing to forget" {
 
 test "saved answers that can't be read give way to the record on file" {
   tab = open_tab("/")
-  tab.store(:local, "if-my-job-is-cut", `{"member":"nobody"}`)
+  tab.store(:local, answers_key, `{"member":"nobody"}`)
   tab.reload()
   expect tab.is_visible("Start as Dana")
 }
@@ -64,13 +63,13 @@ test "saved answers that can't be read give way to the record on file" {
 test "forgetting one member's answers keeps another's" {
   tab = open_tab("/")
   for member in ["noor", "dana"] {
-    tab.type(who, member)
+    choose_member(tab, member)
     for label in ["Limits", "Nights", "Someone else?"] { tab.click(label) }
   }
 
   tab.click("Go back to the record on file")
   tab.click("Forget them")
-  tab.type(who, "noor")
+  choose_member(tab, "noor")
   tab.click("Limits")
   expect tab.is_checked("Nights")
 }
