@@ -1,7 +1,5 @@
 import ./agreement { Terms }
-import ./depot { Limits }
-import ./helpers { cut, depot_of, post, worker }
-import ./jobs { Job, Shift, Skill, Slot }
+import ./helpers { Sketch, cut, depot_of, post, sketched_post, worker }
 
 fn ladder(cleaner: Worker?) -> Depot {
   depot_of([
@@ -38,37 +36,6 @@ test "stepping aside moves nobody" {
   expect names(chain.posts_after(0)) == ["-", "W30", "W20", "-"]
 }
 
-// With so few values, ties and shared jobs are common.
-type Few = Int where 0 <= it <= 2
-
-data Sketch {
-  job: Few,
-  shift: Few,
-  days: Few,
-  hired: Few,
-  is_vacant: Bool,
-  lacks: Skill,
-  refuses: Shift?,
-}
-
-fn sketched(sketches: [Sketch], terms: Terms) -> Depot {
-  jobs = [Job.welder, Job.tire_fitter, Job.cleaner]
-  depot_of(
-    List.filled_by(sketches.size, lot => {
-      sketch = sketches[lot]
-      limits = Limits { shifts: Shift.all.filter(shift => shift != sketch.refuses) }
-      skills = Skill.all.filter(skill => skill != sketch.lacks)
-      holder = Worker {
-        ..worker(sketch.days, lot: lot, skills: skills, limits: limits),
-        hired: sketch.hired,
-      }
-
-      post(jobs[sketch.job], Shift.all[sketch.shift], if sketch.is_vacant { none } else { holder })
-    }),
-    terms,
-  )
-}
-
 // Plays a chain out as a steward would, by changing the depot after each move. The displaced person
 // is pinned to the post that was cut, at their old rate, while they choose.
 fn played_out(depot: Depot, cut: Size, choice: Size) -> List<Size> {
@@ -87,7 +54,8 @@ test "judging each move on the old depot gives the same chain as playing it out"
   sketches: List<Sketch>,
   terms: Terms,
 ) {
-  depot = sketched(sketches[..min(sketches.size, 12)], terms)
+  posts = List.filled_by(min(sketches.size, 12), lot => sketched_post(sketches[lot], lot))
+  depot = depot_of(posts, terms)
   for cut, post in depot.posts {
     if post.holder is none { continue }
     for choice in open_posts(depot, cut) {

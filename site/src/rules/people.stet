@@ -77,7 +77,8 @@ pub fn breaks_on_file(member: Member) -> List<Break> {
   }
 }
 
-fn away(reason: Reason, first: Str, last: Str) -> Break {
+// A break whose dates are written in the source.
+pub fn away(reason: Reason, first: Str, last: Str) -> Break {
   Break { reason, first: day(first), last: day(last) }
 }
 

@@ -13,7 +13,7 @@ fn cutting(members: [Member]) -> Round {
   round
 }
 
-// Each turn as the ticket writes it, with the person who's bumped in brackets.
+// Each turn's member, job and shift, with the person who's bumped in brackets.
 fn told(round: Round) -> List<Text> {
   round.settled(in_force).turns.map(turn => {
     post = turn.taken() else return "{turn.who.worker.name} laid off"

@@ -1,10 +1,7 @@
 import ./agreement { in_force }
 import ./calendar { day }
+import ./people { away }
 import ./service { Reason }
-
-fn away(reason: Reason, first: Str, last: Str) -> Break {
-  Break { reason, first: day(first), last: day(last) }
-}
 
 // From March 1, 2023 to the cut there are four years, one of them with a leap day.
 fn four_years(breaks: List<Break>, terms: Terms = in_force) -> Tally {

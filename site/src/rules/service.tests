@@ -1,8 +1,5 @@
 import ./calendar { day }
-
-fn away(reason: Reason, first: Str, last: Str) -> Break {
-  Break { reason, first: day(first), last: day(last) }
-}
+import ./people { away }
 
 const hired = day("2010-06-01")
 const spring = away(:personal, "2015-03-01", "2015-05-31")

@@ -1,7 +1,6 @@
 import ./agreement { Terms }
-import ./depot { Limits, Worker }
-import ./helpers { cut, depot_of, post, worker }
-import ./jobs { Job, Shift, Skill, Slot, layoff }
+import ./helpers { Few, Sketch, cut, depot_of, post, sketched_post, sketched_slot, worker }
+import ./jobs { Slot, layoff }
 
 fn unranked(posts: List<Post>) -> Settlement {
   settle(depot_of(posts), posts.map(_ => List<Outcome>()))
@@ -36,42 +35,16 @@ test "a post that a senior member has just taken can't be taken again" {
   expect moves(round) == [(1, 2), (0, none), (2, none)]
 }
 
-// With so few values, ties and shared jobs are common.
-type Few = Int where 0 <= it <= 2
+// A drawn post, with all that a round adds to it.
+data Entry { sketch: Sketch, is_cut: Bool, lowest_pay: Few, ranking: List<(Few, Few)?> }
 
-data Sketch {
-  job: Few,
-  shift: Few,
-  days: Few,
-  hired: Few,
-  is_vacant: Bool,
-  is_cut: Bool,
-  lacks: Skill,
-  refuses: Shift?,
-  lowest_pay: Few,
-  ranking: List<(Few, Few)?>,
+fn entered_post(entry: Entry, lot: Int) -> Post {
+  held = sketched_post(entry.sketch, lot, lowest_pay: 1400 * entry.lowest_pay)
+  Post { ..held, is_cut: entry.is_cut }
 }
 
-const few_jobs = [Job.welder, Job.tire_fitter, Job.cleaner]
-
-fn sketched_post(sketch: Sketch, lot: Int) -> Post {
-  shifts = Shift.all.filter(shift => shift != sketch.refuses)
-  limits = Limits { shifts, lowest_pay: 1400 * sketch.lowest_pay }
-  skills = Skill.all.filter(skill => skill != sketch.lacks)
-  holder = Worker {
-    ..worker(sketch.days, lot: lot, skills: skills, limits: limits),
-    hired: sketch.hired,
-  }
-
-  Post {
-    slot: Slot { job: few_jobs[sketch.job], shift: Shift.all[sketch.shift] },
-    holder: if sketch.is_vacant { none } else { holder },
-    is_cut: sketch.is_cut,
-  }
-}
-
-fn sketched_ranking(sketch: Sketch) -> List<Outcome> {
-  sketch.ranking.map(row => row.map(it => Slot { job: few_jobs[it.0], shift: Shift.all[it.1] }))
+fn entered_ranking(entry: Entry) -> List<Outcome> {
+  entry.ranking.map(row => row.map(((job, shift)) => sketched_slot(job, shift)))
 }
 
 // Articles 4 to 6 as a steward would play them: the cut posts leave the board, and those who have
@@ -137,10 +110,10 @@ fn played_out(posts: [Post], rankings: [List<Outcome>], terms: Terms) -> List<(S
   }
 }
 
-test "a round is settled as a steward would play it out" (sketches: List<Sketch>, terms: Terms) {
-  few = sketches[..min(sketches.size, 14)]
+test "a round is settled as a steward would play it out" (entries: List<Entry>, terms: Terms) {
+  few = entries[..min(entries.size, 14)]
   (posts, rankings) =
-    (List.filled_by(few.size, lot => sketched_post(few[lot], lot)), few.map(sketched_ranking))
+    (List.filled_by(few.size, lot => entered_post(few[lot], lot)), few.map(entered_ranking))
   round = settle(depot_of(posts, terms), rankings)
   expect moves(round) == played_out(posts, rankings, terms)
 

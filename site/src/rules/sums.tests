@@ -1,11 +1,6 @@
-import ./calendar { day }
 import ./jobs { Skill }
-import ./people { Member }
+import ./people { Member, away }
 import ./service { Reason }
-
-fn away(reason: Reason, first: Str, last: Str) -> Break {
-  Break { reason, first: day(first), last: day(last) }
-}
 
 fn with_breaks(member: Member, breaks: List<Break>) -> Case {
   var case = case_on_file(member)
