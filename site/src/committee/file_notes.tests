@@ -1,9 +1,12 @@
 import test_tabs { BrowserTab, css, open_tab }
 import ../helpers {
-  add_break, as_member, copied_address, correct_break, correct_hire_date, remove_danas_leave,
-  toggle,
+  add_break, as_member, copied_address, correct_break, correct_hire_date, having_answered,
+  remove_danas_leave, times_said, toggle,
 }
-import ../round/helpers as round { accept_danas, headlines }
+import ../round/helpers as round { accept_danas, dana, headlines }
+import ../rules/jobs { Skill }
+import ../rules/people { Member }
+import ../rules/roster { case_on_file }
 
 with test_tabs
 
@@ -213,10 +216,10 @@ fn expect_stacked(tab: BrowserTab) {
 
 // On file, Dana has a parental leave too.
 test "private leave is in neither sum, on her own sheet, by her link or in Round" {
-  dana = as_member("dana")
-  remove_danas_leave(dana)
+  hers = as_member("dana")
+  remove_danas_leave(hers)
   add_break(
-    dana,
+    hers,
     each("Parental leave", "Medical leave", "Military leave"),
     "2021-02-01",
     "2021-06-30",
@@ -232,8 +235,8 @@ test "private leave is in neither sum, on her own sheet, by her link or in Round
     "Days of seniority: 4,801",
     "The sheet has 120 more days than the file.",
   ]
-  steward = open_tab(copied_address(dana))
-  expect shown(dana) == expected and shown(steward) == expected
+  steward = open_tab(copied_address(hers))
+  expect shown(hers) == expected and shown(steward) == expected
   for label in ["Add to the round", "Round"] { steward.click(label) }
   expect shown(steward) == expected
 }
@@ -246,7 +249,7 @@ test "a dropped qualification is named on her sheet, her link, Round and paper, 
   toggle(hers, "Inventory training")
   (steward, tab) = (open_tab(copied_address(hers)), open_tab("/?step=round"))
   steward.click("Add to the round")
-  for label in [round.dana, "Fill vacancies first"] { tab.click(label) }
+  for label in [dana, "Fill vacancies first"] { tab.click(label) }
   expect headlines(tab)[0] == "Dana takes Tire fitter, days, and bumps Cal."
   expect tab.count(css(".sheets input")) == 0
   for it in [hers, steward, tab] {
@@ -286,4 +289,24 @@ test "Round has the warning, the sums, the difference, a dropped qualification a
     "On file, but not on this sheet: Bus license.",
     "Accept the corrections",
   ]
+}
+
+test "each qualification on which a sheet and the file differ is named once, and no other" (
+  member: Member,
+  ticked: List<Skill>,
+) {
+  set_time_limit(5m)
+  var case = case_on_file(member)
+  case.answers.skills = Skill.all.filter(it => ticked.has(it))
+  tab = having_answered(case, "committee")
+  for label in ["Add to the round", "Round"] {
+    tab.click(label)
+    said = tab.texts(css(".alert")).join(" ")
+    for skill in Skill.all {
+      expect times_said(said, skill.label) == Int(ticked.has(skill) != member.skills.has(skill))
+    }
+  }
+
+  // Only one that she has added needs the committee's acceptance.
+  expect tab.count(css(".sheets input")) == Int(ticked.any(it => not member.skills.has(it)))
 }

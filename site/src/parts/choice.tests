@@ -1,7 +1,15 @@
 import test_tabs { BrowserTab, css, open_tab }
 import ../helpers {
-  copied_address, having_moved, move_to, remove_danas_leave, rows, unranked_mark, unranked_rows,
+  copied_address, having_answered, having_moved, move_to, remove_danas_leave, rows, unranked_mark,
+  unranked_rows,
 }
+import ../rules/agreement { Terms, in_force }
+import ../rules/answers { Case }
+import ../rules/choices { open_chains }
+import ../rules/clauses { Clause, amended, as_proposed }
+import ../rules/jobs { Outcome, Shift }
+import ../rules/people { Member }
+import ../rules/roster { case_on_file, depot_for, post_of, slot_of }
 
 with test_tabs
 
@@ -65,4 +73,32 @@ test "a post that a clause brings back below the layoff is both new and refused"
   for label in ["Committee", "Protect pay"] { tab.click(label) }
   expect rows(tab, ".proposed").last() == "10 Parts clerk, evenings *"
   expect tab.texts(css(".new .note")).last() == "New."
+}
+
+// The posts that are open to her and that her ranking leaves out, in article 5's order.
+fn left_out(case: Case, terms: Terms) -> List<Text> {
+  ranking = case.answers.ranking
+  open = open_chains(depot_for(case, terms), post_of(case.member)).map(it => it.slot())
+  open.filter(it => not ranking.is_empty() and not ranking.has(it)).map(words.slot_name)
+}
+
+test "exactly the open posts that she hasn't ranked are pointed out, once, wherever she's shown" (
+  member: Member,
+  ranking: List<Outcome>,
+  clause: Clause,
+) {
+  set_time_limit(5m)
+  var case = case_on_file(member)
+  (case.answers.ranking, case.answers.limits.shifts) = (ranking, Shift.all)
+  (today, proposed) = (left_out(case, in_force), left_out(case, amended([as_proposed(clause)])))
+  tab = having_answered(case, "options")
+  expect unranked_rows(tab, ".ranking").map(it => it.title) == today
+  for label in ["Committee", clause.title, "Add to the round"] { tab.click(label) }
+  expect unranked_rows(tab, ".today").map(it => it.title) == today
+  expect unranked_rows(tab, ".proposed").map(it => it.title) == proposed
+
+  name = member.first_name()
+  for label in ["Round", "{words.slot_name(slot_of(member))} ({name})"] { tab.click(label) }
+  expect tab.texts(css(".turn > span")).filter(it => it.contains("ranked"))
+    == proposed.map(post => "{post} was open, and {name} hasn't ranked it.")
 }

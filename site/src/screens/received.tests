@@ -3,6 +3,7 @@ import json
 import test_tabs { BrowserTab, css, open_tab }
 import ../committee/send { Copier }
 import ../helpers { Refusing, add_break, as_member, copied_address, having_moved, rows }
+import ../rules/jobs { Shift, Skill }
 import ../rules/links { pack }
 import ../rules/people { Member }
 import ../rules/roster { case_on_file }
@@ -150,4 +151,27 @@ test "a shift or a qualification that a hand-made link repeats is named once, in
   for label in ["Add to the round", "Round"] { tab.click(label) }
   expect tab.texts(css(".sheets .limits")) == ["Would accept: Days, at $25.00 or more"]
   expect tab.texts(css(".sheets .alert")) == [warning]
+}
+
+// Anyone can make a link, and put any lists in it.
+test "a link reads just as it would if it gave each shift and qualification once" (
+  skills: List<Skill>,
+  shifts: List<Shift>,
+) {
+  set_time_limit(5m)
+  expect read_by_link(skills, shifts)
+    == read_by_link(Set.of(skills).into_list(), Set.of(shifts).into_list())
+}
+
+// All that the sheet says, and then all that Round says once it's added.
+fn read_by_link(skills: [Skill], shifts: [Shift]) -> List<Text> {
+  var case = case_on_file(:dana)
+  (case.answers.skills, case.answers.limits.shifts) = (skills, shifts)
+  tab = open_tab("/?step=received#{pack(case)}")
+  tab.click("Add to the round")
+  on_sheet = tab.texts(css("main"))
+  tab.click("Round")
+  said = on_sheet + tab.texts(css("main"))
+  tab.close()
+  said
 }

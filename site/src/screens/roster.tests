@@ -1,7 +1,11 @@
 import test_tabs { css, open_tab }
 import ../helpers {
-  as_member, correct_break, correct_hire_date, move_to, remove_danas_leave, toggle,
+  as_member, correct_break, correct_hire_date, having_answered, move_to, remove_danas_leave, toggle,
 }
+import ../rules/answers { Case, ticking }
+import ../rules/jobs { Outcome, Shift, Skill }
+import ../rules/people { Member }
+import ../rules/service { Service }
 
 with test_tabs
 
@@ -79,4 +83,46 @@ test "two corrections that cancel out are still pointed out, on Roster and on he
   expect tab.texts(css("tr:has(.you) td"))[..4]
     == ["9", "Dana Okafor (you)", "Welder, days", "4,801"]
   expect tab.is_visible(not_the_files)
+}
+
+// The last two needn't show in her line, and nor need one that puts back what's on file.
+type Change =
+  | hired_earlier(u8)
+  | skill(Skill, Bool)
+  | shift(Shift, Bool)
+  | lowest_pay(u8)
+  | no_first_break
+  | rank(List<Outcome>)
+
+fn changed(member: Member, changes: [Change]) -> Case {
+  var given = case_on_file(member).answers
+  for change in changes {
+    (hired, breaks) = (given.service.hired, copy given.service.breaks)
+    match change {
+      :hired_earlier(days) => given.service = Service(hired - days, breaks)
+      :skill(it, is_held) => given.skills = ticking(Skill.all, given.skills, it, is_held)
+      :shift(it, is_on) => given.limits.shifts = ticking(Shift.all, given.limits.shifts, it, is_on)
+      :lowest_pay(dimes) => given.limits.lowest_pay = 10 * Int(dimes)
+      :no_first_break => given.service = given.service.exchanging(breaks.first(), none)
+      :rank(ranking) => given.ranking = ranking
+    }
+  }
+
+  Case { member, answers: given }
+}
+
+test "Roster gives the file's count exactly when what it lists isn't the file's" (
+  member: Member,
+  first: Change,
+  second: Change?,
+) {
+  set_time_limit(5m)
+  tab = having_answered(case_on_file(member), "roster")
+  (on_file, line) = (tab.texts(css("td")), tab.texts(css("tr:has(.you) td")))
+  tab.close()
+  hers = having_answered(changed(member, [first, second else first]), "roster")
+  notice = "{member.first_name()}'s line follows the answers given here. "
+    + "The union's file has {line[3]} days, number {line[0]} of 24."
+  expect hers.is_visible(notice) == (hers.texts(css("td")) != on_file)
+  expect hers.has_text(css("main"), "union's file") == hers.is_visible(notice)
 }
