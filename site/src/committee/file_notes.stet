@@ -8,8 +8,11 @@ import ./committee_words
 
 // `level` is that of the sums' headings.
 pub view FileNotes(found: FileCheck, level: Int) {
+  // No clause changes the sums, so trying one needn't draw them again.
+  live sums = found.sums
+
   if found.has_warning() { <Warning found={found.discrepancies}/> }
-  if found.sums is some(sums) { <BothSums sums={sums} level={level}/> }
+  if @sums is some(sums) { <BothSums sums={sums} level={level}/> }
   if not found.dropped_skills.is_empty() {
     <p class="alert">
       "On file, but not on this sheet: {words.qualifications(found.dropped_skills)}."

@@ -11,7 +11,11 @@ pub fn width(shift: Shift) -> Int {
   Job.all.map(job => staffing.count(((slot, _)) => slot == Slot { job, shift })).max() else 0
 }
 
-pub fn spot(post: Size) -> Spot {
+const spots: List<Spot> = List.filled_by(staffing.size, post => find_spot(post))
+
+pub fn spot(post: Size) -> Spot { spots[post] }
+
+fn find_spot(post: Size) -> Spot {
   slot = staffing[post].0
   shift_start = Shift.all[..Int(slot.shift)].sum(width)
   Spot {
@@ -21,6 +25,5 @@ pub fn spot(post: Size) -> Spot {
 }
 
 test "every post has a spot of its own" {
-  spots = List.filled_by(staffing.size, post => spot(post))
   expect Set.of(spots).size == staffing.size and spots.all(it => it.column < columns)
 }
