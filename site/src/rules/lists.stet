@@ -33,8 +33,6 @@ pub fn inserting<T: Equal + Copy + Owned>(others: [T], at: Size, item: T) -> Lis
     place_in(result, it) == place_in(others, it) + if place_in(others, it) < at { 0 } else { 1 }
   }
 
-  proof filter_all(others[..at], it => it != item)
-  proof filter_all(others[at..], it => it != item)
   others[..at] + [item] + others[at..]
 }
 

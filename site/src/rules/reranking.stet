@@ -101,10 +101,6 @@ fn with_all_ranked(ranking: [Outcome], showing: [Outcome]) -> List<Outcome> {
   claim every it: Outcome { result.has(it) == (showing.has(it) or ranking.has(it)) }
 
   above = place_in(ranking, layoff)
-  prove every it: Outcome {
-    ranking.has(it) == (ranking[..above].has(it) or ranking[above..].has(it))
-  }
-
   ranking[..above] + showing.filter(it => not ranking.has(it)) + ranking[above..]
 }
 
