@@ -129,3 +129,15 @@ test "the board has room for all 24 who are laid off, on a phone too" {
 
   expect not tab.overflows_horizontally(css("html"))
 }
+
+test "a round that has already been saved still opens" {
+  tab = cutting([])
+  saved = [
+    `{"cuts":[8],"sheets":[["dana",{"answers":{"service":{"hired":15957,"breaks":[]},`,
+    `"skills":["welding"],"limits":{"shifts":["evenings"],"lowest_pay":2500},"ranking":[]},`,
+    `"is_accepted":true}]]}`,
+  ]
+  tab.store(:local, round_key, saved.join(""))
+  tab.reload()
+  expect headlines(tab)[0] == "Dana takes Welder, evenings, and bumps Marek."
+}
